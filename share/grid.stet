@@ -1,5 +1,6 @@
 // The grid of yeses and noes, which the page draws and the server reasons from. Lists and items are
 // known here only by their positions.
+import ./matching { Matching, agrees }
 
 pub const min_lists = 2
 pub const max_lists = 4
@@ -105,6 +106,11 @@ pub fn Grid.has_rival_yes(self, cell: Cell) -> Bool {
 // The grid as a player sees it, where a yes crosses out the blanks in its row and its column. Those
 // noes aren't saved, so they go when the yes does.
 pub fn Grid.crossed_out(self, shape: Shape) -> Grid {
+  // Right marks never cross out a true match.
+  claim every answer: Matching {
+    if answer.is_one_to_one(shape) and agrees(self, answer) { agrees(result, answer) }
+  }
+
   var shown = copy self
   for cell in shape.cells() {
     if not @marks.has(cell) and @has_rival_yes(cell) { shown.marks[cell] = false }

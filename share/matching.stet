@@ -1,5 +1,5 @@
 // A full answer to a puzzle: who owns what.
-import ./grid { Item, ItemIndex, ListIndex, Shape }
+import ./grid { Grid, Item, ItemIndex, ListIndex, Shape }
 
 // `owners[list][index]` says who has that item.
 pub data Matching { owners: List<List<ItemIndex>> }
@@ -50,4 +50,9 @@ pub fn Matching.partner(self, shape: Shape, item: Item, list: ListIndex) -> Item
   }
 
   shape.items_in(list).first_where(other => @pairs(item, other))
+}
+
+// Whether all of a grid's marks are right, if this is the answer.
+pub spec fn agrees(grid: Grid, answer: Matching) -> Bool {
+  every cell, mark in grid.marks { mark == answer.pairs(cell.first, cell.second) }
 }

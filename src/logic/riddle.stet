@@ -2,7 +2,7 @@
 import /share/grid { Cell, Shape }
 import /share/matching { Matching }
 import ./clues { Clue, is_answer }
-import ./solver { agrees, solve }
+import ./solver { solve }
 import ./steps { all_steps }
 
 // The `where` is checked whenever a Riddle is made or read from the disk, so nothing has to be

@@ -1,6 +1,6 @@
 // Fills in a grid as a careful player would, by taking steps until there are none left.
 import /share/grid { Cell, Grid }
-import /share/matching { Matching }
+import /share/matching { Matching, agrees }
 import ./steps { Fact, Step, all_hold_for }
 
 pub fn is_marked(fact: Fact, grid: Grid) -> Bool { grid.mark(fact.cell()) == fact.is_yes }
@@ -10,10 +10,6 @@ pub fn is_blank(fact: Fact, grid: Grid) -> Bool { not grid.marks.has(fact.cell()
 // Whether the grid has the marks that a step builds on, and lacks one that it would add.
 pub fn can_take(step: Step, grid: Grid) -> Bool {
   step.given.all(fact => is_marked(fact, grid)) and step.found.any(fact => is_blank(fact, grid))
-}
-
-pub spec fn agrees(grid: Grid, answer: Matching) -> Bool {
-  every cell, mark in grid.marks { mark == answer.pairs(cell.first, cell.second) }
 }
 
 // No step would add anything to a settled grid.

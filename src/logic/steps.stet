@@ -30,12 +30,26 @@ pub spec fn Step.holds_for(self, matching: Matching) -> Bool {
   }
 }
 
+// A step is sound if its conclusion is forced by the marks and the one clue that it names.
+pub spec fn Step.is_sound(self, shape: Shape, clues: [Clue]) -> Bool {
+  match @reason {
+    :clue(index) => index < clues.size and every matching: Matching {
+      if fits(matching, shape, clues[index]) { @holds_for(matching) }
+    }
+    else => every matching: Matching {
+      if matching.is_one_to_one(shape) { @holds_for(matching) }
+    }
+  }
+}
+
 pub spec fn all_hold_for(steps: [Step], matching: Matching) -> Bool {
   every step in steps { step.holds_for(matching) }
 }
 
 // Every step that could ever be taken in a puzzle.
 pub fn all_steps(shape: Shape, clues: [Clue]) -> List<Step> {
+  claim every step in result { step.is_sound(shape, clues) }
+
   // No step leads from true marks to a false one, whatever the answer is.
   claim every answer: Matching {
     if is_answer(answer, shape, clues) {
@@ -48,7 +62,11 @@ pub fn all_steps(shape: Shape, clues: [Clue]) -> List<Step> {
   }
 
   var steps = grid_steps(shape)
-  for index, clue in clues { steps.append(clue_steps(shape, clue, :clue(index))) }
+  for index, clue in clues {
+    invariant every step in steps { step.is_sound(shape, clues) }
+
+    steps.append(clue_steps(shape, clue, :clue(index)))
+  }
 
   // That Ann isn't Bo is true, but has no cell.
   steps.retain(step => step.found.all(fact => shape.has_cell(fact.cell())))
@@ -58,6 +76,7 @@ pub fn all_steps(shape: Shape, clues: [Clue]) -> List<Step> {
 // ## Steps that need no clue
 
 fn grid_steps(shape: Shape) -> List<Step> {
+  claim every step in result { step.reason is not :clue(_) }
   claim every answer: Matching {
     if answer.is_one_to_one(shape) { all_hold_for(result, answer) }
   }
@@ -73,6 +92,7 @@ fn grid_steps(shape: Shape) -> List<Step> {
 
 fn pair_steps(shape: Shape, item: Item, partner: Item) -> List<Step> {
   proved require shape.has_item(item) and shape.has_item(partner)
+  claim every step in result { step.reason is not :clue(_) }
   claim every answer: Matching {
     if answer.is_one_to_one(shape) { all_hold_for(result, answer) }
   }
@@ -85,6 +105,7 @@ fn pair_steps(shape: Shape, item: Item, partner: Item) -> List<Step> {
 }
 
 fn link_steps(shape: Shape, item: Item, partner: Item) -> List<Step> {
+  claim every step in result { step.reason is :linked }
   claim every answer: Matching { all_hold_for(result, answer) }
 
   var steps = List<Step>()
@@ -107,6 +128,7 @@ fn link_step(item: Item, known: Fact) -> Step {
 // ## Steps from a clue
 
 fn clue_steps(shape: Shape, clue: Clue, reason: Reason) -> List<Step> {
+  claim every step in result { step.reason == reason }
   claim every answer: Matching {
     if fits(answer, shape, clue) { all_hold_for(result, answer) }
   }

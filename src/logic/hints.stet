@@ -1,0 +1,81 @@
+// Hints, which start from the player's own marks.
+import /share/grid { Cell, Grid, Shape }
+import /share/matching { agrees }
+import ./riddle { Riddle }
+import ./solver { can_take, is_blank, is_marked, is_settled, solve }
+import ./steps { Fact, Step, all_hold_for, all_steps }
+
+pub type Hint = wrong_mark(cell: Cell, mark: Bool) | deduction(step: Step) | all_done
+
+pub fn next_hint(riddle: Riddle, grid: Grid) -> Hint {
+  // A wrong mark always comes first.
+  claim (result is :wrong_mark(_, _)) == not agrees(grid, riddle.answer)
+
+  claim match result {
+    :wrong_mark(cell, mark) =>
+      grid.mark(cell) == mark and mark != riddle.answer.pairs(cell.first, cell.second)
+    :deduction(step) => is_useful(step, riddle, grid.crossed_out(riddle.shape))
+    // Nobody is ever stuck, whichever right marks they've made.
+    :all_done => grid.crossed_out(riddle.shape).is_full(riddle.shape)
+  }
+
+  // No hint leads a player to a wrong mark.
+  claim if result is :deduction(step) {
+    every fact in step.found { fact.is_true_of(riddle.answer) }
+  }
+
+  for cell, mark in grid.marks {
+    if mark != riddle.answer.pairs(cell.first, cell.second) { return :wrong_mark(cell, mark) }
+  }
+
+  match next_step(riddle, grid.crossed_out(riddle.shape)) {
+    some(step) => :deduction(step)
+    none => :all_done
+  }
+}
+
+// The step builds only on marks that the player can see, and fills only blank cells.
+spec fn is_useful(step: Step, riddle: Riddle, shown: Grid) -> Bool {
+  step.is_sound(riddle.shape, riddle.clues)
+    and (every fact in step.given { is_marked(fact, shown) })
+    and not step.found.is_empty()
+    and every fact in step.found { riddle.shape.has_cell(fact.cell()) and is_blank(fact, shown) }
+}
+
+fn next_step(riddle: Riddle, shown: Grid) -> Step? {
+  proved require agrees(shown, riddle.answer)
+  claim match result {
+    some(step) => is_useful(step, riddle, shown)
+    none => shown.is_full(riddle.shape)
+  }
+
+  steps = all_steps(riddle.shape, riddle.clues)
+  open = steps.filter(step => can_take(step, shown))
+  prove if open.is_empty() { is_settled(shown, steps) }
+  best = try open.min_by(step => rank(step, riddle.shape, shown))
+  Step { ..best, found: best.found.filter(fact => is_blank(fact, shown)) }
+}
+
+// A hint has a price, so it should be worth having. The best finds a yes. After that comes a clue
+// that has more to give, and then whichever no brings a row closest to its yes.
+fn rank(step: Step, shape: Shape, grid: Grid) -> (Int, Int) {
+  news = step.found.filter(fact => is_blank(fact, grid))
+  if news.any(fact => fact.is_yes) { return (0, step.given.size) }
+  if step.reason is :clue(_) { return (1, -news.size) }
+  (2, news.sum(fact => blanks_in_row(fact, shape, grid)))
+}
+
+fn blanks_in_row(fact: Fact, shape: Shape, grid: Grid) -> Int {
+  shape.items_in(fact.other.list).count(other => is_blank(Fact { ..fact, other }, grid))
+}
+
+// The steps that hints alone would take from an empty grid to the answer.
+pub fn walkthrough(riddle: Riddle) -> List<Step> {
+  var grid = Grid {}, taken = List<Step>()
+  while next_hint(riddle, grid) is :deduction(step) {
+    for fact in step.found { grid.marks[fact.cell()] = fact.is_yes }
+    taken.push(step)
+  }
+
+  taken
+}
