@@ -1,0 +1,93 @@
+// Checks what an editor has typed. Besides making a grid, it has to give clues that can be read in
+// only one way, or a puzzle could have one answer in its logic and two in its words.
+import calls
+import unicode
+import /share/grid { max_items, max_lists, min_items, min_lists }
+import /share/theme { Theme, ThemeList }
+
+const max_title = 60
+const max_story = 300
+const max_name = 16
+const max_phrase = 40
+
+// Returns the theme without stray spaces, or fails with the first thing that has to be put right.
+pub fn proofread(typed: Theme) -> Theme {
+  theme = Theme { title: tidy(typed.title), story: tidy(typed.story), lists: tidy_lists(typed) }
+  check_filled(theme.title, max_title, "Give the puzzle a title")
+  if theme.story.char_count() > max_story {
+    fail calls.invalid("Keep the story to {max_story} characters.")
+  }
+
+  if not (min_lists <= theme.lists.size <= max_lists) {
+    fail calls.invalid("A puzzle needs {min_lists} to {max_lists} lists.")
+  }
+
+  for index, list in theme.lists {
+    check_filled(list.name, max_name, "Give list {index + 1} a name")
+    check_items(list, theme.lists[0])
+    if index > 0 { check_wording(list) }
+  }
+
+  check_distinct(theme.lists.map(list => list.name), "Each list needs its own name.")
+  check_distinct(theme.lists.flat_map(list => list.items), "Each item needs its own name.")
+  check_distinct(theme.lists.map(list => list.comparison), "Compare each list in its own words.")
+  theme
+}
+
+fn tidy(text: Str) -> Text { unicode.trim(text).words().list().join(" ") }
+
+fn tidy_lists(theme: Theme) -> List<ThemeList> {
+  var lists = List<ThemeList>()
+  for index, typed in theme.lists {
+    var list = ThemeList { name: tidy(typed.name), items: typed.items.map(item => tidy(item)) }
+    if index > 0 {
+      (list.phrase, list.comparison) = (tidy(typed.phrase), tidy(typed.comparison))
+    }
+
+    lists.push(list)
+  }
+
+  lists
+}
+
+fn check_filled(text: Str, limit: Int, request: Str) {
+  if text.is_empty() or text.char_count() > limit {
+    fail calls.invalid("{request} of up to {limit} characters.")
+  }
+}
+
+fn check_items(list: ThemeList, owners: ThemeList) {
+  count = owners.items.size
+  if not (min_items <= count <= max_items) {
+    fail calls.invalid("“{owners.name}” needs {min_items} to {max_items} items.")
+  }
+
+  if list.items.size != count {
+    fail calls.invalid("“{list.name}” needs {count} items, the same as “{owners.name}”.")
+  }
+
+  for item in list.items {
+    check_filled(item, max_name, "Give each item in “{list.name}” a name")
+  }
+}
+
+fn check_wording(list: ThemeList) {
+  if list.phrase.bytes.count(byte => byte == '_') != 1 {
+    fail calls.invalid(
+      "The wording for “{list.name}” needs one _ for the item, as in “owns the _”."
+    )
+  }
+
+  if max(list.phrase.char_count(), list.comparison.char_count()) > max_phrase {
+    fail calls.invalid("Keep each wording for “{list.name}” to {max_phrase} characters.")
+  }
+}
+
+fn check_distinct(names: [Text], advice: Str) {
+  var seen = Set<Text>()
+  for name in names {
+    if not name.is_empty() and not seen.add(unicode.name_key(name)) {
+      fail calls.invalid("“{name}” is there twice. {advice}")
+    }
+  }
+}

@@ -1,0 +1,54 @@
+// These are the words for the small puzzle in logic/clues.tests.
+pub const vet_theme = Theme {
+  title: "At the vet",
+  lists: [
+    ThemeList { name: "Owners", items: ["Ann", "Bo", "Cy"] },
+    ThemeList { name: "Pets", items: ["cat", "dog", "fish"], phrase: "owns the _" },
+    ThemeList {
+      name: "Times",
+      items: ["nine", "ten", "eleven"],
+      phrase: "comes at _",
+      comparison: "comes before",
+    },
+  ],
+}
+
+fn refusal(spoil: fn(edit Theme)) -> Text {
+  var theme = copy vet_theme
+  spoil(edit theme)
+  _ = proofread(theme) catch error { return error.message }
+  "accepted"
+}
+
+test "stray spaces are dropped, and so is any wording for the owners" {
+  var typed = copy vet_theme
+  typed.title = "  At   the vet "
+  typed.lists[1].items[0] = " cat"
+  typed.lists[0].comparison = "is taller than"
+  expect proofread(typed) == vet_theme
+}
+
+test "lists that don't make a grid are refused" {
+  expect refusal(theme => theme.lists.truncate(each(0, 1))) == "A puzzle needs 2 to 4 lists."
+  expect refusal(theme => theme.lists[0].items.truncate(2)) == "“Owners” needs 3 to 5 items."
+  expect refusal(theme => theme.lists[1].items.push("newt"))
+    == "“Pets” needs 3 items, the same as “Owners”."
+}
+
+test "blank and overlong words are refused" {
+  expect refusal(theme => theme.title = " ") == "Give the puzzle a title of up to 60 characters."
+  expect refusal(theme => theme.story = "a".repeat(301)) == "Keep the story to 300 characters."
+  expect refusal(theme => theme.lists[1].name = "") == "Give list 2 a name of up to 16 characters."
+  expect refusal(theme => theme.lists[1].items[0] = "é".repeat(16)) == "accepted"
+  expect refusal(theme => theme.lists[1].items[0] = "é".repeat(17))
+    == "Give each item in “Pets” a name of up to 16 characters."
+}
+
+test "words that would make a clue ambiguous are refused" {
+  expect refusal(theme => theme.lists[each(1, 2)].items[2] = " CAT")
+    == "“CAT” is there twice. Each item needs its own name."
+  expect refusal(theme => theme.lists[1].comparison = "comes before")
+    == "“comes before” is there twice. Compare each list in its own words."
+  expect refusal(theme => theme.lists[1].phrase = each("owns a pet", "_ or _"))
+    == "The wording for “Pets” needs one _ for the item, as in “owns the _”."
+}
