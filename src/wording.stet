@@ -1,0 +1,122 @@
+// Puts clues and hints into English. An editor gives just one form of each verb, so no sentence
+// here needs another: it's "isn't the one who owns", and never "doesn't own".
+import unicode
+import /share/grid { Item }
+import /share/theme { Theme }
+import ./logic/clues { Clue }
+import ./logic/hints { Hint }
+import ./logic/steps { Fact, Step, no, yes }
+
+pub fn clue_text(theme: Theme, clue: Clue) -> Text {
+  sentence(match clue {
+    :together(a, b) => statement(theme, yes(a, b))
+    :apart(a, b) => statement(theme, no(a, b))
+    :neither(item, a, b) if item.list == 0 =>
+      "{subject(theme, item)} neither {predicate(theme, [a])} nor {predicate(theme, [b])}"
+    :neither(item, a, b) =>
+      "neither {subject(theme, a)} nor {subject(theme, b)} {predicate(theme, [item])}"
+    :either(item, a, b) => either_text(theme, item, a, b)
+    :earlier(a, b, list) => "{subject(theme, a)} {theme.lists[list].comparison} {subject(theme, b)}"
+  })
+}
+
+// The generator puts `a` before `b`, so if only one of them is an owner, it's `a`.
+fn either_text(theme: Theme, item: Item, a: Item, b: Item) -> Text {
+  if a.list == 0 {
+    choice = "either {subject(theme, a)} or {subject(theme, b)} {predicate(theme, [item])}"
+    if b.list == 0 { choice } else { "{choice}, and those two aren't the same" }
+  } else if a.list == b.list {
+    "{subject(theme, item)} {predicate(theme, [a, b])}"
+  } else {
+    "{subject(theme, item)} either {predicate(theme, [a])} or {predicate(theme, [b])}, but not both"
+  }
+}
+
+// Tells players which way each ordered list runs, which they need to read a comparison.
+pub fn order_notes(theme: Theme) -> List<Text> {
+  var notes = List<Text>()
+  for position, list in theme.lists {
+    if list.comparison.is_empty() { continue }
+    first = subject(theme, Item { list: position, index: 0 })
+    order = list.items.join(", ")
+    notes.push("{list.name}, in order: {order}. So {first} {list.comparison} all the others.")
+  }
+
+  notes
+}
+
+pub fn hint_text(theme: Theme, clues: [Clue], hint: Hint) -> Text {
+  match hint {
+    :wrong_mark(cell, mark) => {
+      pair = "{theme.name_of(cell.first)} and {theme.name_of(cell.second)}"
+      "Your {if mark { "yes" } else { "no" }} for {pair} is wrong. Check what you built on it, too."
+    }
+    :deduction(step) => step_text(theme, clues, step)
+    :all_done => "Every mark is right, and there's nothing left to deduce. Submit your answer."
+  }
+}
+
+pub fn step_text(theme: Theme, clues: [Clue], step: Step) -> Text {
+  lead_in: Text = match step.reason {
+    :clue(index) => "Clue {index + 1} {what_it_does(clues[index])}"
+    :one_each => "Nothing is shared, so"
+    :last_left => "That leaves one choice:"
+    :linked => "So"
+  }
+
+  conclusion = "{lead_in} {statements(theme, step.found)}."
+  if step.given.is_empty() { return conclusion }
+  "You know that {statements(theme, step.given)}. {conclusion}"
+}
+
+table what_it_does(clue: Clue) -> Str {
+  :together(_, _) or :apart(_, _) or :neither(_, _, _) => "says that"
+  :either(_, _, _)                                     => "allows exactly one of two choices, so"
+  :earlier(_, _, _)                                    => "puts one of them ahead of another, so"
+}
+
+// Several noes in one row are said together, as in "Ann isn't the one who owns the cat or dog".
+fn statements(theme: Theme, facts: [Fact]) -> Text {
+  (item, list) = (facts[0].item, facts[0].other.list)
+  is_one_row = facts.all(fact => not fact.is_yes and fact.item == item and fact.other.list == list)
+  if facts.size == 1 or not is_one_row {
+    return facts.map(fact => statement(theme, fact)).join(", and ")
+  }
+
+  others = facts.map(fact => fact.other)
+  if list == 0 {
+    return "it isn't {any_of(theme, others)} who {predicate(theme, [item])}"
+  }
+
+  "{subject(theme, item)} isn't the one who {predicate(theme, others)}"
+}
+
+fn statement(theme: Theme, fact: Fact) -> Text {
+  cell = fact.cell()
+  denial = if fact.is_yes { "" } else { "isn't the one who " }
+  "{subject(theme, cell.first)} {denial}{predicate(theme, [cell.second])}"
+}
+
+fn subject(theme: Theme, item: Item) -> Text {
+  if item.list == 0 { theme.name_of(item) } else { "whoever {predicate(theme, [item])}" }
+}
+
+// Says that someone has one of these items, which are all from one list.
+fn predicate(theme: Theme, items: [Item]) -> Text {
+  theme.lists[items[0].list].phrase.replace("_", any_of(theme, items))
+}
+
+fn any_of(theme: Theme, items: [Item]) -> Text {
+  var names = items.map(item => theme.name_of(item))
+  last = names.pop() else panic("a sentence names at least one item")
+  if names.is_empty() { last } else { "{names.join(", ")} or {last}" }
+}
+
+fn sentence(words: Str) -> Text {
+  var text = ""
+  for letter in words.chars {
+    text.push_char(if text.is_empty() { unicode.title_char(letter) } else { letter })
+  }
+
+  if text.ends_with(".") { text } else { "{text}." }
+}
