@@ -2,9 +2,14 @@
 // synced to a log on disk before the reply is sent.
 import time { Date }
 import server/members
+import server/private_rows { Private }
 import server/saved_state
 import server/store
+import /share/difficulty { Difficulty }
+import /share/theme { Theme }
+import ./logic/riddle { Riddle }
 import ./roles { Role }
+import ./rules
 
 // A form shows the message that follows each `where`.
 pub type UserName = Text
@@ -13,10 +18,15 @@ pub type UserName = Text
 // A date that has a puzzle. `opens_at` is the midnight at which that date begins.
 pub data Slot { editor_id: Text, opens_at: Moment }
 
+// The seed is kept so that rewording a puzzle doesn't give it new clues.
+pub data Puzzle { theme: Theme, difficulty: Difficulty, seed: Int, riddle: Riddle }
+  where theme.shape() == riddle.shape
+
 pub type State {
   // By user id. Show these to others, and not email addresses.
   pub names: store.Table<Text, UserName> = store.Table(),
   pub calendar: store.Table<Date, Slot> = store.Table(),
+  pub puzzles: store.Table<Date, Private<Puzzle>> = store.Table(),  // Each is its editor's.
 }
 
 pub State is store.Tables
@@ -42,8 +52,7 @@ pub State is saved_state.Stored {
   // This runs after every change, whichever mutation, job or sign-up made it. If a rule is broken,
   // nothing is saved. To add a rule, copy one of these, and test it in state.tests.
   fn rules(before: State, after: State, edit tx: saved_state.Tx) {
-    // A new table won't compile until it's listed here. Give it a rule, or write `name: _`.
-    State { names, calendar } = after
+    State { names, calendar: _, puzzles: _ } = after  // A new table has to be listed here.
 
     only_own_name = names.all_changes(before.names, (member_id, _, _) => member_id == tx.user_id)
     tx.guard_rule(
@@ -51,7 +60,16 @@ pub State is saved_state.Stored {
       only_own_name or tx.role >= Role.editor.rank(),
     )
 
-    stays_open = calendar.all_old_rows(before.calendar, slot => tx.now < slot.opens_at)
-    tx.guard_rule("a puzzle never changes once it has opened", stays_open)
+    kept_own_puzzles = tx.keeps_rule(
+      "only editors set puzzles, and each changes only their own",
+      rules.editors_keep_to_their_own(before, after, tx.user_id, tx.role),
+    )
+    proved require kept_own_puzzles
+
+    kept_open_puzzles = tx.keeps_rule(
+      "a puzzle never changes once it has opened",
+      rules.open_puzzles_stay(before, after, tx.now),
+    )
+    proved require kept_open_puzzles
   }
 }

@@ -1,25 +1,53 @@
 // These tests break each rule in `State.rules` on purpose. The mutations never do, so nothing else
-// would notice if a rule were weakened or removed. The same works for a rule that you add.
+// would notice if a rule were weakened or removed.
+import ./desk { march }
+import ./logic/riddle { small_riddle }
+import ./proofreading { vet_theme }
 
-const today = Date { year: 1970, month: 1, day: 1 }
+fn set_puzzle(edit state: State, day: Int, editor_id: Str, seed: Int = 1) {
+  puzzle = Puzzle { theme: vet_theme, difficulty: :medium, seed, riddle: small_riddle() }
+  state.calendar.put(march(day), Slot { editor_id, opens_at: march(day).start_of_day() })
+  state.puzzles.put(march(day), Private(editor_id, puzzle))
+}
 
-// Returns whether the rules let `user_id` make this edit, starting from a State in which Ann has
-// set today's puzzle.
-fn is_allowed(user_id: Str, role: Int = 0, make_edit: fn(edit State)) -> Bool {
-  var before = State {}
-  before.calendar.insert(today, Slot { editor_id: "ann", opens_at: Moment.epoch() })
-  var after = copy before, tx = saved_state.fake_tx(user_id, Moment.epoch(), role)
+fn withdraw(edit state: State, day: Int) {
+  state.calendar.remove(march(day))
+  state.puzzles.remove(march(day))
+}
+
+// Ed has set the puzzles for March 1 and 2.
+fn sample_state() -> State {
+  var state = State {}
+  for day in [1, 2] { set_puzzle(edit state, day, "ed") }
+  state
+}
+
+// Whether the rules let someone make this edit as March 1 begins.
+fn is_allowed(user_id: Str, role: Role, make_edit: fn(edit State)) -> Bool {
+  before = sample_state()
+  var after = copy before, tx = saved_state.fake_tx(user_id, march(1).start_of_day(), role.rank())
   make_edit(edit after)
   saved_state.run_rules(before, after, edit tx)
-  tx.broken_rule is none  // It's an Error, whose text() is the rule's message, or else its name.
+  tx.broken_rule is none
 }
 
 test "only staff can set someone else's name" {
-  expect is_allowed("ann", current => current.names.put("ann", "Ann"))
-  expect not is_allowed("bo", current => current.names.put("ann", "Ann"))
-  expect is_allowed("bo", Role.editor.rank(), current => current.names.put("ann", "Ann"))
+  expect is_allowed("ann", :player, state => state.names.put("ann", "Ann"))
+  expect not is_allowed("bo", :player, state => state.names.put("ann", "Ann"))
+  expect is_allowed("bo", :editor, state => state.names.put("ann", "Ann"))
+}
+
+test "only editors set puzzles, and each changes only their own" {
+  expect is_allowed("eve", :editor, state => set_puzzle(edit state, 3, "eve"))
+  expect not is_allowed("ann", :player, state => set_puzzle(edit state, 3, "ann"))
+  expect not is_allowed("eve", :editor, state => set_puzzle(edit state, 3, "ed"))
+  expect not is_allowed("eve", :admin, state => set_puzzle(edit state, 2, each("ed", "eve"), 2))
+  expect not is_allowed("eve", :editor, state => withdraw(edit state, 2))
+  expect is_allowed("eve", :admin, state => withdraw(edit state, 2))
 }
 
 test "a puzzle never changes once it has opened" {
-  expect not is_allowed("ann", current => current.calendar.remove(today))
+  expect is_allowed("ed", :editor, state => set_puzzle(edit state, 2, "ed", seed: 2))
+  expect not is_allowed("ed", :admin, state => set_puzzle(edit state, 1, "ed", seed: 2))
+  expect not is_allowed("ed", :admin, state => withdraw(edit state, 1))
 }

@@ -1,0 +1,29 @@
+// The rules that every change to the saved data has to follow. `State.rules` applies them.
+import time { Date }
+import ./roles { Role }
+import ./state { State }
+
+// An admin may also withdraw someone else's puzzle.
+pub fn editors_keep_to_their_own(before: State, after: State, user_id: Str, role: Int) -> Bool {
+  all_changed_dates(before, after, date => {
+    was_own = (before.calendar.get(date)?.editor_id else user_id) == user_id
+    role >= Role.editor.rank() and match after.calendar.get(date) {
+      some(slot) =>
+        was_own and slot.editor_id == user_id and after.puzzles.get(date)?.owner == user_id
+      none => (was_own or role >= Role.admin.rank()) and not after.puzzles.has(date)
+    }
+  })
+}
+
+pub fn open_puzzles_stay(before: State, after: State, now: Moment) -> Bool {
+  all_changed_dates(before, after, date => not has_opened(before, date, now))
+}
+
+fn has_opened(state: State, date: Date, now: Moment) -> Bool {
+  state.calendar.get(date) is some(slot) and slot.opens_at <= now
+}
+
+fn all_changed_dates(before: State, after: State, rule: pure fn(Date) -> Bool) -> Bool {
+  after.calendar.all_changes(before.calendar, (date, _, _) => rule(date))
+    and after.puzzles.all_changes(before.puzzles, (date, _, _) => rule(date))
+}
