@@ -39,14 +39,18 @@ pub fn solve(steps: [Step]) -> Grid {
   }
 
   var grid = Grid {}
-  loop {
+
+  // A step is only ever taken once, so this is more passes than can be needed.
+  for _ in 0..steps.size {
     marks_before = grid.marks.size
     for step in steps {
       if can_take(step, grid) { take_step(step, edit grid) }
     }
 
-    if grid.marks.size == marks_before { return grid }
+    if grid.marks.size == marks_before { break }
   }
+
+  grid
 }
 
 pub fn take_step(step: Step, edit grid: Grid) {
