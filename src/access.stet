@@ -4,6 +4,7 @@ import calls
 import time { Date }
 import server/backend { Staff, Tx, User }
 import server/private_rows { Private }
+import ./roles { Role }
 import ./state { Puzzle, Slot, State }
 
 // Returns none if the row is someone else's.
@@ -36,4 +37,47 @@ pub fn open_dates(db: State, now: Moment) -> List<Date> {
   db.calendar.all().reversed().to_list().filter_map(((date, slot)) => {
     if slot.opens_at <= now { some(date) } else { none }
   })
+}
+
+// ## Editors
+
+pub type DeskAction = revise | withdraw
+
+// Returns why an editor may not do that to a puzzle, or none if they may. The desk asks this too,
+// so the page offers only what the server would allow.
+pub fn desk_refusal(
+  editor_id: Str,
+  role: Int,
+  now: Moment,
+  slot: Slot,
+  action: DeskAction,
+) -> Str? {
+  desk_rules(
+    action,
+    is_open: slot.opens_at <= now,
+    is_own: slot.editor_id == editor_id,
+    is_admin: role >= Role.admin.rank(),
+  )
+}
+
+table desk_rules(action: DeskAction, is_open: Bool, is_own: Bool, is_admin: Bool) -> Str? {
+  _         | true | _    | _    => "That puzzle has opened, so it can't be changed."
+  _         | _    | true | _    => none
+  :withdraw | _    | _    | true => none
+  _         | _    | _    | _    => "That's another editor's puzzle."
+}
+
+pub fn slot(db: State, tx: Tx, date: Date, action: DeskAction) -> Slot {
+  saved =
+    db.calendar.get(date) else fail calls.not_found("That puzzle has been moved or withdrawn.")
+  if desk_refusal(tx.user_id, tx.role, tx.now, saved, action) is some(reason) {
+    fail calls.forbidden(reason)
+  }
+
+  saved
+}
+
+pub fn own_puzzle(db: State, editor: Staff, date: Date) -> Puzzle? {
+  stored = try db.puzzles.get(date)
+  own(User.of_staff(editor), stored)
 }

@@ -27,6 +27,48 @@ pub data Preview {
   walkthrough: List<Text>,
 }
 
+// A taken date. Only its own editor is told the title.
+pub data Booking {
+  key date: Date,
+  editor: Text,
+  title: Text?,
+  is_open: Bool,
+  may_revise: Bool,
+  may_withdraw: Bool,
+}
+
+pub data Schedule { today: Date, first_free: Date, bookings: List<Booking> }
+
+export query upcoming(editor: Staff, db: State, now: Now, zone: ServerZone) -> Schedule {
+  today = zone.to_local(now).date
+  var first_free = today
+  while db.calendar.has(first_free) { first_free = first_free.plus_days(1) else break }
+  slots = db.calendar.all().from(today).to_list()
+  bookings = slots.map(((date, slot)) => booking(db, editor, now, date, slot))
+  Schedule { today, first_free, bookings }
+}
+
+fn booking(db: State, editor: Staff, now: Moment, date: Date, slot: Slot) -> Booking {
+  Booking {
+    date,
+    editor: account.name_of(db, slot.editor_id),
+    title: access.own_puzzle(db, editor, date)?.theme.title,
+    is_open: slot.opens_at <= now,
+    may_revise: access.desk_refusal(editor.id, editor.role, now, slot, :revise) is none,
+    may_withdraw: access.desk_refusal(editor.id, editor.role, now, slot, :withdraw) is none,
+  }
+}
+
+export query recipe_for(editor: Staff, db: State, date: Date) -> Recipe {
+  puzzle = access.own_puzzle(db, editor, date)
+    else fail calls.not_found("You have no puzzle on that date.")
+  Recipe(date, puzzle)
+}
+
+fn Recipe.new(date: Date, puzzle: Puzzle) -> Recipe {
+  Recipe { date, theme: puzzle.theme, difficulty: puzzle.difficulty, seed: puzzle.seed }
+}
+
 export query preview(_editor: Staff, recipe: Recipe) -> Preview {
   Puzzle { theme, riddle, .. } = puzzle_from(recipe)
   Preview {
@@ -47,6 +89,29 @@ export mutation schedule(
   recipe: Recipe,
 ) {
   book(edit db, tx, zone, recipe.date, puzzle_from(recipe))
+}
+
+// This can also move the puzzle to another date.
+export mutation revise(
+  editor: Staff,
+  edit db: State,
+  edit tx: Tx,
+  zone: ServerZone,
+  date: Date,
+  change: Edit<Recipe>,
+) -> Recipe {
+  _ = access.slot(db, tx, date, :revise)
+  recipe = change.over(recipe_for(editor, db, date))
+  puzzle = puzzle_from(recipe)
+  unbook(edit db, date)
+  book(edit db, tx, zone, recipe.date, puzzle)
+  Recipe(recipe.date, puzzle)
+}
+
+export mutation withdraw(editor: Staff, edit db: State, edit tx: Tx, seen: Seen<Booking>) {
+  date = seen.value.date
+  seen.check_unchanged(booking(db, editor, tx.now, date, access.slot(db, tx, date, :withdraw)))
+  unbook(edit db, date)
 }
 
 fn puzzle_from(recipe: Recipe) -> Puzzle {
@@ -72,4 +137,9 @@ fn book(edit db: State, tx: Tx, zone: ServerZone, date: Date, take puzzle: Puzzl
 
   db.calendar.put(date, Slot { editor_id: tx.user_id, opens_at: zone.start_of_day(date) })
   db.puzzles.put(date, Private(tx.user_id, puzzle))
+}
+
+fn unbook(edit db: State, date: Date) {
+  db.calendar.remove(date)
+  db.puzzles.remove(date)
 }

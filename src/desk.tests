@@ -1,6 +1,6 @@
 import tasks
 import server/scenarios { TestClient }
-import ./account { joined }
+import ./account { joined, signed_in }
 import ./main { play }
 import ./people { invited }
 import ./proofreading { vet_theme }
@@ -46,5 +46,56 @@ test "a player can't preview or schedule a puzzle" {
     ann = joined("ann")
     expect ann.send(Server.desk.preview(vet_recipe(2))) fails e and e.kind is :forbidden
     expect ann.send(Server.desk.schedule(vet_recipe(2))) fails e and e.kind is :forbidden
+  })
+}
+
+pub fn bookings(editor: TestClient) -> List<Booking> {
+  editor.send(Server.desk.upcoming()).bookings
+}
+
+fn move(editor: TestClient, from: Int, to: Int) {
+  _ = editor.send(Server.desk.revise(march(from), Edit.of(vet_recipe(from), vet_recipe(to))))
+}
+
+test "a puzzle can move to a free date, and stays put if the date is taken" {
+  play(() => {
+    ed = editor("ed")
+    for day in [1, 2, 3] { ed.send(Server.desk.schedule(vet_recipe(day))) }
+    expect move(ed, 2, 3) fails e and e.message.starts_with("That date already has a puzzle.")
+    expect ed.send(Server.desk.upcoming()).first_free == march(4)
+    move(ed, 2, 5)
+    expect bookings(ed).map(it => it.date) == [march(1), march(3), march(5)]
+    expect ed.send(Server.desk.upcoming()).first_free == march(2)
+  })
+}
+
+test "another editor sees only that a date is taken, and an admin can only withdraw" {
+  play(() => {
+    (ed, eve, admin) = (editor("ed"), editor("eve"), signed_in("admin"))
+    ed.send(Server.desk.schedule(vet_recipe(2)))
+    expect bookings(ed)[0].title == "At the vet"
+    for other in [copy eve, copy admin] {
+      expect bookings(other)[0] is Booking { title: none, may_revise: false, .. }
+      expect other.send(Server.desk.recipe_for(march(2))) fails e and e.kind is :not_found
+      expect move(other, 2, 3) fails e and e.message == "That's another editor's puzzle."
+    }
+
+    expect not bookings(eve)[0].may_withdraw and bookings(admin)[0].may_withdraw
+    expect eve.send(Server.desk.withdraw(Seen.of(bookings(eve)[0]))) fails e
+      and e.kind is :forbidden
+    admin.send(Server.desk.withdraw(Seen.of(bookings(admin)[0])))
+    expect move(ed, 2, 3) fails e and e.message == "That puzzle has been moved or withdrawn."
+  })
+}
+
+test "a desk that was left open overnight can't change a puzzle that has opened" {
+  play(() => {
+    ed = editor("ed")
+    ed.send(Server.desk.schedule(vet_recipe(2)))
+    seen = Seen.of(bookings(ed)[0])
+    scenarios.wait(15h)
+    too_late = "That puzzle has opened, so it can't be changed."
+    expect move(ed, 2, 3) fails e and e.message == too_late
+    expect ed.send(Server.desk.withdraw(seen)) fails e and e.message == too_late
   })
 }
