@@ -4,6 +4,7 @@ import calls
 import time { Date }
 import server/backend { Staff, Tx, User }
 import server/private_rows { Private }
+import ./attempt { Attempt }
 import ./roles { Role }
 import ./state { Puzzle, Slot, State }
 
@@ -30,6 +31,12 @@ pub fn open_puzzle(db: State, now: Moment, date: Date) -> Puzzle {
   }
 
   fail calls.not_found("No puzzle has opened for that date.")
+}
+
+// Returns none if they haven't begun that puzzle.
+pub fn own_attempt(db: State, user: User, date: Date) -> Attempt? {
+  stored = try db.attempts.get((date, user.id))
+  own(user, stored) else panic("an attempt is filed under its own player")
 }
 
 // The dates whose puzzles have opened, newest first.

@@ -2,18 +2,20 @@ import server/access_test { Customer }
 import server/scenarios { anonymous }
 import server/two_worlds
 import ./account { joined, signed_in }
-import ./desk { vet_recipe }
+import ./desk { march, vet_recipe }
 import ./main { play }
 import ./people { invited }
+import ./playing { pet_mark, set_puzzles }
 
 // This fails if a user can see or change what's another's, or use what's only for staff. It finds
 // each export by itself. What the app is meant to share is listed here.
 test "each route keeps users apart" with scenarios {
   set_time_limit(5m)
-  access_test.run(play, set_up_users, [
+  access_test.run(play_with_puzzle, set_up_users, [
     :shared("/_calls/account/join"),
     :shared("/_calls/reset/*"),
     :shared("/_calls/catalog/*"),
+    :shared_reply("/_calls/playing/sheet"),
   ])
 }
 
@@ -39,6 +41,13 @@ const only_for_admins = """
   /_calls/people/set_disabled
   """
 
+fn play_with_puzzle(scene: fn()) {
+  play(() => {
+    _ = set_puzzles([1])
+    scene()
+  })
+}
+
 // This is called for each of two users, on one server. If the test can't make an export work, it
 // prints a line to add here, and a release waits for that.
 fn set_up_users(name: Str) -> Customer {
@@ -49,6 +58,7 @@ fn set_up_users(name: Str) -> Customer {
   recipe = vet_recipe(if name == access_test.names[0] { 10 } else { 20 })
   _ = clerk.send(Server.desk.preview(recipe))
   clerk.send(Server.desk.schedule(recipe))
+  user.send(Server.playing.mark(march(1), pet_mark(0, true)))
   Customer {
     people: [user],
     staff: [copy admin, copy clerk],  // They may see every user's data.

@@ -17,7 +17,8 @@ import ./people
 import ./routes
 import ./state { database }
 
-// Only these functions can look inside a saved puzzle, and each claims whom it does that for.
+// Only these functions can look inside a saved puzzle or grid, and each claims whom it does that
+// for.
 claim never uses private_rows.read_as except [access.open_puzzle, access.own]
 
 fn main() {

@@ -19,6 +19,13 @@ pub fn open_puzzles_stay(before: State, after: State, now: Moment) -> Bool {
   all_changed_dates(before, after, date => not has_opened(before, date, now))
 }
 
+pub fn players_keep_to_their_own(before: State, after: State, user_id: Str, now: Moment) -> Bool {
+  after.attempts.all_changes(before.attempts, (key, _, attempt) => {
+    (date, player_id) = key
+    player_id == user_id and attempt?.owner == user_id and has_opened(before, date, now)
+  })
+}
+
 fn has_opened(state: State, date: Date, now: Moment) -> Bool {
   state.calendar.get(date) is some(slot) and slot.opens_at <= now
 }

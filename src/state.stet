@@ -7,6 +7,7 @@ import server/saved_state
 import server/store
 import /share/difficulty { Difficulty }
 import /share/theme { Theme }
+import ./attempt { Attempt }
 import ./logic/riddle { Riddle }
 import ./roles { Role }
 import ./rules
@@ -27,6 +28,9 @@ pub type State {
   pub names: store.Table<Text, UserName> = store.Table(),
   pub calendar: store.Table<Date, Slot> = store.Table(),
   pub puzzles: store.Table<Date, Private<Puzzle>> = store.Table(),  // Each is its editor's.
+
+  // By date and player.
+  pub attempts: store.Table<(Date, Text), Private<Attempt>> = store.Table(),
 }
 
 pub State is store.Tables
@@ -52,7 +56,8 @@ pub State is saved_state.Stored {
   // This runs after every change, whichever mutation, job or sign-up made it. If a rule is broken,
   // nothing is saved. To add a rule, copy one of these, and test it in state.tests.
   fn rules(before: State, after: State, edit tx: saved_state.Tx) {
-    State { names, calendar: _, puzzles: _ } = after  // A new table has to be listed here.
+    // A new table has to be listed here.
+    State { names, calendar: _, puzzles: _, attempts: _ } = after
 
     only_own_name = names.all_changes(before.names, (member_id, _, _) => member_id == tx.user_id)
     tx.guard_rule(
@@ -71,5 +76,11 @@ pub State is saved_state.Stored {
       rules.open_puzzles_stay(before, after, tx.now),
     )
     proved require kept_open_puzzles
+
+    kept_own_grids = tx.keeps_rule(
+      "a grid is changed only by its player, once its puzzle has opened",
+      rules.players_keep_to_their_own(before, after, tx.user_id, tx.now),
+    )
+    proved require kept_own_grids
   }
 }

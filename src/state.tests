@@ -51,3 +51,13 @@ test "a puzzle never changes once it has opened" {
   expect not is_allowed("ed", :admin, state => set_puzzle(edit state, 1, "ed", seed: 2))
   expect not is_allowed("ed", :admin, state => withdraw(edit state, 1))
 }
+
+fn put_attempt(edit state: State, player_id: Str, take attempt: Attempt, day: Int = 1) {
+  state.attempts.put((march(day), player_id), Private(player_id, attempt))
+}
+
+test "a grid is changed only by its player, once its puzzle has opened" {
+  expect is_allowed("cy", :player, state => put_attempt(edit state, "cy", Attempt {}))
+  expect not is_allowed("ed", :admin, state => put_attempt(edit state, "cy", Attempt {}))
+  expect not is_allowed("ed", :admin, state => put_attempt(edit state, "ed", Attempt {}, day: 2))
+}

@@ -1,0 +1,85 @@
+// What a player sees of a puzzle, and does to it.
+import calls
+import time { Date }
+import server/backend { Now, Tx, User }
+import server/private_rows { Private }
+import /share/difficulty { Difficulty }
+import /share/grid { Change, Grid, Shape }
+import /share/theme { Theme }
+import ./access
+import ./account
+import ./attempt { Attempt }
+import ./logic/riddle { Riddle }
+import ./state { Puzzle, State }
+import ./wording
+
+// A puzzle without its answer, or the seed that would give that away.
+pub data Sheet {
+  date: Date,
+  theme: Theme,
+  shape: Shape,
+  difficulty: Difficulty,
+  editor: Text,
+  is_own: Bool,
+  clues: List<Text>,
+  order_notes: List<Text>,
+}
+
+pub data Progress { grid: Grid, struck_clues: List<Int> }
+
+export query sheet(user: User, db: State, now: Now, date: Date) -> Sheet {
+  Puzzle { theme, difficulty, riddle, .. } = access.open_puzzle(db, now, date)
+  slot = db.calendar.get(date) else panic("an open puzzle is in the calendar")
+  Sheet {
+    date,
+    theme,
+    shape: riddle.shape,
+    difficulty,
+    editor: account.name_of(db, slot.editor_id),
+    is_own: slot.editor_id == user.id,
+    clues: riddle.clues.map(clue => wording.clue_text(theme, clue)),
+    order_notes: wording.order_notes(theme),
+  }
+}
+
+export query progress(user: User, db: State, now: Now, date: Date) -> Progress {
+  _ = access.open_puzzle(db, now, date)
+  attempt = access.own_attempt(db, user, date) else Attempt {}
+  Progress { grid: attempt.grid, struck_clues: attempt.struck_clues }
+}
+
+// This takes only the cells that changed, so that marks from two devices add up.
+export mutation mark(user: User, edit db: State, edit tx: Tx, date: Date, changes: List<Change>) {
+  var (riddle, attempt) = resume(db, user, tx.now, date)
+  if not changes.all(change => riddle.shape.has_cell(change.cell)) {
+    fail calls.invalid("That cell isn't in this puzzle's grid.")
+  }
+
+  attempt.grid.apply(changes)
+  save(edit db, user, date, attempt)
+}
+
+export mutation strike_clue(
+  user: User,
+  edit db: State,
+  edit tx: Tx,
+  date: Date,
+  clue: Int,
+  is_struck: Bool,
+) {
+  var (riddle, attempt) = resume(db, user, tx.now, date)
+  if not (0 <= clue < riddle.clues.size) { fail calls.invalid("This puzzle has no such clue.") }
+  attempt.struck_clues.retain(other => other != clue)
+  if is_struck { attempt.struck_clues.push(clue) }
+  save(edit db, user, date, attempt)
+}
+
+fn resume(db: State, user: User, now: Moment, date: Date) -> (Riddle, Attempt) {
+  puzzle = access.open_puzzle(db, now, date)
+  attempt = access.own_attempt(db, user, date) else Attempt {}
+  (puzzle.riddle, attempt)
+}
+
+fn save(edit db: State, user: User, date: Date, take attempt: Attempt) {
+  db.attempts.put((date, user.id), Private(user.id, attempt))
+}

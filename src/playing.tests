@@ -1,0 +1,95 @@
+import tasks
+import server/scenarios { TestClient, anonymous, kill, start, wait }
+import /share/grid { cell_at, grid_of }
+import ./account { joined, signed_in }
+import ./desk { editor, march, vet_recipe }
+import ./main { play, play_in }
+
+with scenarios
+
+// Has Ed set the vet's puzzle for each of these days.
+pub fn set_puzzles(days: [Int]) -> TestClient {
+  ed = editor("ed")
+  for day in days { ed.send(Server.desk.schedule(vet_recipe(day))) }
+  ed
+}
+
+// Marks whether Ann has one of the pets.
+pub fn pet_mark(pet: Int, mark: Bool?) -> List<Change> {
+  [Change { cell: cell_at(0, 1, pet), mark }]
+}
+
+pub fn progress_of(player: TestClient, day: Int = 1) -> Progress {
+  player.send(Server.playing.progress(march(day)))
+}
+
+test "players get the clues that the editor previewed" {
+  play(() => {
+    preview = set_puzzles([1]).send(Server.desk.preview(vet_recipe(1)))
+    expect joined("ann").send(Server.playing.sheet(march(1))).clues == preview.clues
+    expect anonymous().send(Server.playing.sheet(march(1))) fails e and e.kind is :signed_out
+  })
+}
+
+test "nobody can open or mark a puzzle until its date" {
+  play(() => {
+    everyone = [set_puzzles([2]), joined("ann"), signed_in("admin")]
+    wait(14h + 50m)
+    for person in everyone {
+      expect person.send(Server.playing.sheet(march(2))) fails e and e.kind is :not_found
+      expect person.send(Server.playing.mark(march(2), pet_mark(0, true))) fails e
+        and e.message == "No puzzle has opened for that date."
+    }
+
+    wait(10m)
+    for person in everyone { _ = person.send(Server.playing.sheet(march(2))) }
+  })
+}
+
+test "a date begins at midnight in the server's time zone" {
+  play_in("JST-9", () => {
+    ed = set_puzzles([2])
+    wait(5h + 50m)
+    expect ed.send(Server.playing.sheet(march(2))) fails e and e.kind is :not_found
+    wait(10m)
+    _ = ed.send(Server.playing.sheet(march(2)))
+    expect ed.send(Server.desk.schedule(vet_recipe(1))) fails e and e.message.contains("has passed")
+  })
+}
+
+test "each player's marks are their own, and outlast a crash" {
+  play(() => {
+    (_, ann, bo) = (set_puzzles([1]), joined("ann"), joined("bo"))
+    ann.send(Server.playing.mark(march(1), pet_mark(0, true) + pet_mark(1, false)))
+    ann.send(Server.playing.mark(march(1), pet_mark(0, none)))
+    ann.send(Server.playing.strike_clue(march(1), 1, true))
+    kill()
+    start([])
+    expect progress_of(ann).grid == grid_of([(cell_at(0, 1, 1), false)])
+    expect progress_of(ann).struck_clues == [1]
+    expect progress_of(bo).grid == Grid {}
+  })
+}
+
+test "marks that three devices send at once are all kept" {
+  play(() => {
+    (_, ann) = (set_puzzles([1]), joined("ann"))
+    simulate(only: [], () => {
+      _ = tasks.map_index(
+        3,
+        pet => ann.post_call(Server.playing.mark(march(1), pet_mark(pet, false))),
+      )
+      expect progress_of(ann).grid.marks.size == 3
+    })
+  })
+}
+
+test "a cell or a clue that the puzzle doesn't have is refused" {
+  play(() => {
+    ed = set_puzzles([1])
+    expect ed.send(Server.playing.mark(march(1), pet_mark(3, true))) fails e
+      and e.message == "That cell isn't in this puzzle's grid."
+    expect ed.send(Server.playing.strike_clue(march(1), each(-1, 99), true)) fails e
+      and e.message == "This puzzle has no such clue."
+  })
+}
