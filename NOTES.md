@@ -36,3 +36,7 @@ Scores:
 - My place in the record is final: a solved puzzle can't be played again.
 
 ## Other rules
+- A yes crosses out the rest of its row and column. Hints build on those noes too, and they go when
+  the yes does.
+- Every hint counts, including one that points out a wrong mark or says that the grid is done. Asking
+  again with the same marks is free.

@@ -1,8 +1,10 @@
+import calls { Seen }
 import server/access_test { Customer }
 import server/scenarios { anonymous }
 import server/two_worlds
+import /share/difficulty { Difficulty }
 import ./account { joined, signed_in }
-import ./desk { march, vet_recipe }
+import ./desk { Recipe, bookings, march, vet_recipe }
 import ./main { play }
 import ./people { invited }
 import ./playing { pet_mark, set_puzzles }
@@ -56,7 +58,12 @@ fn set_up_users(name: Str) -> Customer {
   ((clerk, _), (leaver, leaver_id)) =
     (invited("clerk-{name}", :editor), invited("left-{name}", :editor))
   recipe = vet_recipe(if name == access_test.names[0] { 10 } else { 20 })
-  _ = clerk.send(Server.desk.preview(recipe))
+  for difficulty in Difficulty.all {
+    _ = clerk.send(Server.desk.preview(Recipe { ..recipe, difficulty }))
+  }
+
+  clerk.send(Server.desk.schedule(recipe))
+  clerk.send(Server.desk.withdraw(Seen.of(bookings(clerk).last() else panic("not booked"))))
   clerk.send(Server.desk.schedule(recipe))
   user.send(Server.playing.mark(march(1), pet_mark(0, true)))
   Customer {

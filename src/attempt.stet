@@ -1,4 +1,38 @@
 // One player's work on one puzzle.
-import /share/grid { Grid }
+import /share/grid { Grid, Shape }
+import ./logic/hints { Hint, next_hint }
+import ./logic/riddle { Riddle }
+import ./logic/solver { is_marked }
 
-pub data Attempt { grid: Grid = Grid {}, struck_clues: List<Int> = [] }
+// A hint, and the marks that it was worked out from.
+pub data TakenHint { hint: Hint, grid: Grid }
+
+pub data Attempt {
+  grid: Grid = Grid {},
+  struck_clues: List<Int> = [],
+  hints: Int = 0,
+  last_hint: TakenHint? = none,
+}
+
+// Asking again about the same marks is free. Once they've changed it counts, even if the hint is
+// the same, since it then also shows that the new marks are right.
+pub fn Attempt.take_hint(edit self, riddle: Riddle) {
+  if @last_hint is some(taken) and taken.grid == @grid { return }
+  @last_hint = TakenHint { hint: next_hint(riddle, @grid), grid: @grid }
+  @hints += 1
+}
+
+// The last hint, until the player has acted on it. This mustn't look at the answer, or watching a
+// hint come and go would check marks for free.
+pub fn Attempt.standing_hint(self, shape: Shape) -> Hint? {
+  taken = try @last_hint
+  shown = @grid.crossed_out(shape)
+  stands = match taken.hint {
+    :wrong_mark(cell, mark) => @grid.mark(cell) == mark
+    :deduction(step) => step.given.all(fact => is_marked(fact, shown))
+      and not step.found.all(fact => is_marked(fact, shown))
+    :all_done => @grid == taken.grid
+  }
+
+  if stands { taken.hint } else { none }
+}

@@ -17,9 +17,9 @@ import ./people
 import ./routes
 import ./state { database }
 
-// Only these functions can look inside a saved puzzle or grid, and each claims whom it does that
-// for.
-claim never uses private_rows.read_as except [access.open_puzzle, access.own]
+// Apart from the rules, only two functions can look inside a saved puzzle or grid, and each has a
+// claim about when it does.
+claim never uses private_rows.read_as except [access.open_puzzle, access.own, state.State.rules]
 
 fn main() {
   system.private_file_modes()  // so that this machine's other users can't read what it saves

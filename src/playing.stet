@@ -4,11 +4,12 @@ import time { Date }
 import server/backend { Now, Tx, User }
 import server/private_rows { Private }
 import /share/difficulty { Difficulty }
-import /share/grid { Change, Grid, Shape }
+import /share/grid { Cell, Change, Grid, Shape }
 import /share/theme { Theme }
 import ./access
 import ./account
 import ./attempt { Attempt }
+import ./logic/hints { Hint }
 import ./logic/riddle { Riddle }
 import ./state { Puzzle, State }
 import ./wording
@@ -25,7 +26,16 @@ pub data Sheet {
   order_notes: List<Text>,
 }
 
-pub data Progress { grid: Grid, struck_clues: List<Int> }
+// `given` has the cells that the hint builds on, and `changes` would act on it.
+pub data Advice {
+  text: Text,
+  is_warning: Bool = false,
+  clue: Int? = none,
+  given: List<Cell> = [],
+  changes: List<Change> = [],
+}
+
+pub data Progress { grid: Grid, struck_clues: List<Int>, hints: Int, advice: Advice? }
 
 export query sheet(user: User, db: State, now: Now, date: Date) -> Sheet {
   Puzzle { theme, difficulty, riddle, .. } = access.open_puzzle(db, now, date)
@@ -43,9 +53,32 @@ export query sheet(user: User, db: State, now: Now, date: Date) -> Sheet {
 }
 
 export query progress(user: User, db: State, now: Now, date: Date) -> Progress {
-  _ = access.open_puzzle(db, now, date)
+  puzzle = access.open_puzzle(db, now, date)
   attempt = access.own_attempt(db, user, date) else Attempt {}
-  Progress { grid: attempt.grid, struck_clues: attempt.struck_clues }
+  Progress {
+    grid: attempt.grid,
+    struck_clues: attempt.struck_clues,
+    hints: attempt.hints,
+    advice: attempt.standing_hint(puzzle.riddle.shape).map(hint => advice_from(puzzle, hint)),
+  }
+}
+
+fn advice_from(puzzle: Puzzle, hint: Hint) -> Advice {
+  text = wording.hint_text(puzzle.theme, puzzle.riddle.clues, hint)
+  match hint {
+    :wrong_mark(cell, mark) => Advice {
+      text,
+      is_warning: true,
+      changes: [Change { cell, mark: not mark }],
+    }
+    :deduction(step) => Advice {
+      text,
+      clue: if step.reason is :clue(index) { index } else { none },
+      given: step.given.map(fact => fact.cell()),
+      changes: step.found.map(fact => Change { cell: fact.cell(), mark: fact.is_yes }),
+    }
+    :all_done => Advice { text }
+  }
 }
 
 // This takes only the cells that changed, so that marks from two devices add up.
@@ -71,6 +104,12 @@ export mutation strike_clue(
   if not (0 <= clue < riddle.clues.size) { fail calls.invalid("This puzzle has no such clue.") }
   attempt.struck_clues.retain(other => other != clue)
   if is_struck { attempt.struck_clues.push(clue) }
+  save(edit db, user, date, attempt)
+}
+
+export mutation take_hint(user: User, edit db: State, edit tx: Tx, date: Date) {
+  var (riddle, attempt) = resume(db, user, tx.now, date)
+  attempt.take_hint(riddle)
   save(edit db, user, date, attempt)
 }
 

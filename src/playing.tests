@@ -1,6 +1,7 @@
 import tasks
 import server/scenarios { TestClient, anonymous, kill, start, wait }
 import /share/grid { cell_at, grid_of }
+import /share/matching { Matching }
 import ./account { joined, signed_in }
 import ./desk { editor, march, vet_recipe }
 import ./main { play, play_in }
@@ -37,6 +38,7 @@ test "nobody can open or mark a puzzle until its date" {
     wait(14h + 50m)
     for person in everyone {
       expect person.send(Server.playing.sheet(march(2))) fails e and e.kind is :not_found
+      expect person.send(Server.playing.take_hint(march(2))) fails e and e.kind is :not_found
       expect person.send(Server.playing.mark(march(2), pet_mark(0, true))) fails e
         and e.message == "No puzzle has opened for that date."
     }
@@ -91,5 +93,34 @@ test "a cell or a clue that the puzzle doesn't have is refused" {
       and e.message == "That cell isn't in this puzzle's grid."
     expect ed.send(Server.playing.strike_clue(march(1), each(-1, 99), true)) fails e
       and e.message == "This puzzle has no such clue."
+  })
+}
+
+// The answer to the puzzles that `set_puzzles` sets.
+pub fn vet_answer(ed: TestClient) -> Matching { ed.send(Server.desk.preview(vet_recipe(1))).answer }
+
+pub fn anns_pet(ed: TestClient) -> Int {
+  vet_answer(ed).owners[1].find(0) else panic("she has one")
+}
+
+test "a hint starts from the saved marks, and points out a wrong one" {
+  play(() => {
+    (pet, ann) = (anns_pet(set_puzzles([1])), joined("ann"))
+    ann.send(Server.playing.mark(march(1), pet_mark(pet, false)))
+    ann.send(Server.playing.take_hint(march(1)))
+    expect progress_of(ann).advice is some(advice)
+      and advice.is_warning
+      and advice.changes == pet_mark(pet, true)
+    ann.send(Server.playing.mark(march(1), pet_mark(pet, none)))
+    expect progress_of(ann) is Progress { advice: none, hints: 1, .. }
+  })
+}
+
+test "a hint is counted once, even if the server crashes or its disk fails" {
+  play(() => {
+    (_, ann) = (set_puzzles([1]), joined("ann"))
+    _ = simulate(() => ann.post_call(Server.playing.take_hint(march(1))))
+    ann.send(Server.playing.take_hint(march(1)))
+    expect progress_of(ann) is Progress { advice: some(_), hints: 1, .. }
   })
 }

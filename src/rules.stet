@@ -1,5 +1,7 @@
 // The rules that every change to the saved data has to follow. `State.rules` applies them.
 import time { Date }
+import server/private_rows { Reader }
+import ./attempt { Attempt }
 import ./roles { Role }
 import ./state { State }
 
@@ -23,6 +25,22 @@ pub fn players_keep_to_their_own(before: State, after: State, user_id: Str, now:
   after.attempts.all_changes(before.attempts, (key, _, attempt) => {
     (date, player_id) = key
     player_id == user_id and attempt?.owner == user_id and has_opened(before, date, now)
+  })
+}
+
+pub fn counts_are_kept(was: Attempt, now: Attempt) -> Bool {
+  now.hints > was.hints or (now.hints == was.hints and now.last_hint == was.last_hint)
+}
+
+// Tests how each of a player's attempts has changed. One that's new is compared with a blank one.
+pub fn all_attempt_changes(
+  before: State,
+  after: State,
+  player: Reader,
+  rule: pure fn(Attempt, Attempt) -> Bool,
+) -> Bool {
+  after.attempts.all_changes(before.attempts, (_, was, now) => {
+    rule(was?.read(player) else Attempt {}, now?.read(player) else Attempt {})
   })
 }
 

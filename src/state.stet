@@ -82,5 +82,12 @@ pub State is saved_state.Stored {
       rules.players_keep_to_their_own(before, after, tx.user_id, tx.now),
     )
     proved require kept_own_grids
+
+    player = private_rows.read_as(tx.user_id)
+    kept_counts = tx.keeps_rule(
+      "every hint is counted, and stays counted",
+      rules.all_attempt_changes(before, after, player, rules.counts_are_kept),
+    )
+    proved require kept_counts
   }
 }

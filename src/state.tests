@@ -1,5 +1,7 @@
 // These tests break each rule in `State.rules` on purpose. The mutations never do, so nothing else
 // would notice if a rule were weakened or removed.
+import /share/grid { Grid }
+import ./attempt { TakenHint }
 import ./desk { march }
 import ./logic/riddle { small_riddle }
 import ./proofreading { vet_theme }
@@ -15,10 +17,11 @@ fn withdraw(edit state: State, day: Int) {
   state.puzzles.remove(march(day))
 }
 
-// Ed has set the puzzles for March 1 and 2.
+// Ed has set the puzzles for March 1 and 2, and Ann has taken two hints on the first.
 fn sample_state() -> State {
   var state = State {}
   for day in [1, 2] { set_puzzle(edit state, day, "ed") }
+  put_attempt(edit state, "ann", Attempt { hints: 2 })
   state
 }
 
@@ -60,4 +63,15 @@ test "a grid is changed only by its player, once its puzzle has opened" {
   expect is_allowed("cy", :player, state => put_attempt(edit state, "cy", Attempt {}))
   expect not is_allowed("ed", :admin, state => put_attempt(edit state, "cy", Attempt {}))
   expect not is_allowed("ed", :admin, state => put_attempt(edit state, "ed", Attempt {}, day: 2))
+}
+
+fn may_ann_save(attempt: Attempt) -> Bool {
+  is_allowed("ann", :player, state => put_attempt(edit state, "ann", attempt))
+}
+
+test "every hint is counted, and stays counted" {
+  last_hint = TakenHint { hint: :all_done, grid: Grid {} }
+  expect may_ann_save(Attempt { hints: 3, last_hint })
+  expect not may_ann_save(Attempt { hints: 2, last_hint })
+  expect not may_ann_save(Attempt { hints: 1 })
 }

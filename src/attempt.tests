@@ -1,0 +1,26 @@
+import /share/grid { Change }
+import ./logic/clues { ann, bo, cat, dog, small }
+import ./logic/riddle { small_riddle }
+import ./logic/steps { Fact, no, yes }
+
+fn mark(edit attempt: Attempt, fact: Fact) {
+  attempt.grid.apply([Change { cell: fact.cell(), mark: fact.is_yes }])
+}
+
+test "asking again is free only while the marks are the same" {
+  var attempt = Attempt {}
+  for _ in 0..2 { attempt.take_hint(small_riddle()) }
+  expect attempt.hints == 1
+  mark(edit attempt, no(bo, cat))
+  attempt.take_hint(small_riddle())
+  expect attempt.hints == 2
+}
+
+test "a hint stands until it's used, whether other marks are right or wrong" {
+  var attempt = Attempt {}
+  attempt.take_hint(small_riddle())
+  mark(edit attempt, each(yes(bo, cat), no(bo, cat)))
+  expect attempt.standing_hint(small) is not none
+  mark(edit attempt, yes(ann, dog))
+  expect attempt.standing_hint(small) is none
+}
