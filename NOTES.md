@@ -40,3 +40,6 @@ Scores:
   the yes does.
 - Every hint counts, including one that points out a wrong mark or says that the grid is done. Asking
   again with the same marks is free.
+- A wrong answer isn't told which part is wrong. The same one twice in a row counts once, and one that
+  doesn't use every item once isn't counted.
+- Past puzzles stay open. A solve after the puzzle's date is marked as late.

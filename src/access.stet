@@ -39,6 +39,21 @@ pub fn own_attempt(db: State, user: User, date: Date) -> Attempt? {
   own(user, stored) else panic("an attempt is filed under its own player")
 }
 
+// For whatever would give the answer away.
+pub fn solved_puzzle(db: State, user: User, now: Moment, date: Date) -> Puzzle {
+  puzzle = open_puzzle(db, now, date)
+  if own_attempt(db, user, date)?.is_solved != true {
+    fail calls.forbidden("Solve the puzzle first.")
+  }
+
+  puzzle
+}
+
+// A puzzle's editor has seen its answer, so they play only for practice.
+pub fn may_score(db: State, user: User, date: Date) -> Bool {
+  db.calendar.get(date)?.editor_id != user.id
+}
+
 // The dates whose puzzles have opened, newest first.
 pub fn open_dates(db: State, now: Moment) -> List<Date> {
   db.calendar.all().reversed().to_list().filter_map(((date, slot)) => {

@@ -7,7 +7,7 @@ import ./account { joined, signed_in }
 import ./desk { Recipe, bookings, march, vet_recipe }
 import ./main { play }
 import ./people { invited }
-import ./playing { pet_mark, set_puzzles }
+import ./playing { pet_mark, set_puzzles, vet_answer }
 
 // This fails if a user can see or change what's another's, or use what's only for staff. It finds
 // each export by itself. What the app is meant to share is listed here.
@@ -66,8 +66,10 @@ fn set_up_users(name: Str) -> Customer {
   clerk.send(Server.desk.withdraw(Seen.of(bookings(clerk).last() else panic("not booked"))))
   clerk.send(Server.desk.schedule(recipe))
   user.send(Server.playing.mark(march(1), pet_mark(0, true)))
+  solver = joined("solver-{name}")
+  solver.send(Server.playing.submit(march(1), vet_answer(clerk)))
   Customer {
-    people: [user],
+    people: [user, solver],
     staff: [copy admin, copy clerk],  // They may see every user's data.
     staff_only: ["/_calls/desk/*", "/_calls/people/*"],
     refused: [(signed_out, "/_calls/account/my_name"), (clerk, only_for_admins)],

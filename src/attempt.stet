@@ -1,5 +1,6 @@
 // One player's work on one puzzle.
 import /share/grid { Grid, Shape }
+import /share/matching { Matching }
 import ./logic/hints { Hint, next_hint }
 import ./logic/riddle { Riddle }
 import ./logic/solver { is_marked }
@@ -12,6 +13,9 @@ pub data Attempt {
   struck_clues: List<Int> = [],
   hints: Int = 0,
   last_hint: TakenHint? = none,
+  wrong_answers: Int = 0,
+  last_answer: Matching? = none,
+  is_solved: Bool = false,
 }
 
 // Asking again about the same marks is free. Once they've changed it counts, even if the hint is
@@ -20,6 +24,15 @@ pub fn Attempt.take_hint(edit self, riddle: Riddle) {
   if @last_hint is some(taken) and taken.grid == @grid { return }
   @last_hint = TakenHint { hint: next_hint(riddle, @grid), grid: @grid }
   @hints += 1
+}
+
+// Giving the same wrong answer twice in a row counts once.
+pub fn Attempt.submit(edit self, riddle: Riddle, answer: Matching) {
+  claim @is_solved == riddle.accepts(answer)
+
+  @is_solved = riddle.accepts(answer)
+  if not @is_solved and @last_answer != answer { @wrong_answers += 1 }
+  @last_answer = answer
 }
 
 // The last hint, until the player has acted on it. This mustn't look at the answer, or watching a

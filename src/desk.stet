@@ -10,7 +10,6 @@ import /share/theme { Theme }
 import ./access
 import ./account
 import ./logic/generator { Plan, invent }
-import ./logic/hints
 import ./proofreading { proofread }
 import ./state { Puzzle, Slot, State }
 import ./wording
@@ -76,8 +75,7 @@ export query preview(_editor: Staff, recipe: Recipe) -> Preview {
     clues: riddle.clues.map(clue => wording.clue_text(theme, clue)),
     order_notes: wording.order_notes(theme),
     answer: riddle.answer,
-    walkthrough: hints.walkthrough(riddle)
-      .map(step => wording.step_text(theme, riddle.clues, step)),
+    walkthrough: wording.walkthrough_text(theme, riddle),
   }
 }
 

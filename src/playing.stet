@@ -1,17 +1,18 @@
 // What a player sees of a puzzle, and does to it.
 import calls
 import time { Date }
-import server/backend { Now, Tx, User }
+import server/backend { Now, ServerZone, Tx, User }
 import server/private_rows { Private }
 import /share/difficulty { Difficulty }
 import /share/grid { Cell, Change, Grid, Shape }
+import /share/matching { Matching }
 import /share/theme { Theme }
 import ./access
 import ./account
 import ./attempt { Attempt }
 import ./logic/hints { Hint }
 import ./logic/riddle { Riddle }
-import ./state { Puzzle, State }
+import ./state { Puzzle, Solve, State }
 import ./wording
 
 // A puzzle without its answer, or the seed that would give that away.
@@ -35,7 +36,15 @@ pub data Advice {
   changes: List<Change> = [],
 }
 
-pub data Progress { grid: Grid, struck_clues: List<Int>, hints: Int, advice: Advice? }
+pub data Progress {
+  grid: Grid,
+  struck_clues: List<Int>,
+  hints: Int,
+  advice: Advice?,
+  wrong_answers: Int,
+  last_answer: Matching?,
+  is_solved: Bool,
+}
 
 export query sheet(user: User, db: State, now: Now, date: Date) -> Sheet {
   Puzzle { theme, difficulty, riddle, .. } = access.open_puzzle(db, now, date)
@@ -46,7 +55,7 @@ export query sheet(user: User, db: State, now: Now, date: Date) -> Sheet {
     shape: riddle.shape,
     difficulty,
     editor: account.name_of(db, slot.editor_id),
-    is_own: slot.editor_id == user.id,
+    is_own: not access.may_score(db, user, date),
     clues: riddle.clues.map(clue => wording.clue_text(theme, clue)),
     order_notes: wording.order_notes(theme),
   }
@@ -60,6 +69,9 @@ export query progress(user: User, db: State, now: Now, date: Date) -> Progress {
     struck_clues: attempt.struck_clues,
     hints: attempt.hints,
     advice: attempt.standing_hint(puzzle.riddle.shape).map(hint => advice_from(puzzle, hint)),
+    wrong_answers: attempt.wrong_answers,
+    last_answer: attempt.last_answer,
+    is_solved: attempt.is_solved,
   }
 }
 
@@ -113,9 +125,38 @@ export mutation take_hint(user: User, edit db: State, edit tx: Tx, date: Date) {
   save(edit db, user, date, attempt)
 }
 
+export mutation submit(
+  user: User,
+  edit db: State,
+  edit tx: Tx,
+  zone: ServerZone,
+  date: Date,
+  answer: Matching,
+) {
+  var (riddle, attempt) = resume(db, user, tx.now, date)
+  if not answer.is_one_to_one(riddle.shape) {
+    fail calls.invalid("An answer has to use every item exactly once.")
+  }
+
+  attempt.submit(riddle, answer)
+  if attempt.is_solved and access.may_score(db, user, date) {
+    Attempt { hints, wrong_answers, .. } = attempt
+    is_late = zone.to_local(tx.now).date > date
+    db.solves.insert((date, user.id), Solve { hints, wrong_answers, at: tx.now, is_late })
+  }
+
+  save(edit db, user, date, attempt)
+}
+
+export query walkthrough(user: User, db: State, now: Now, date: Date) -> List<Text> {
+  Puzzle { theme, riddle, .. } = access.solved_puzzle(db, user, now, date)
+  wording.walkthrough_text(theme, riddle)
+}
+
 fn resume(db: State, user: User, now: Moment, date: Date) -> (Riddle, Attempt) {
   puzzle = access.open_puzzle(db, now, date)
   attempt = access.own_attempt(db, user, date) else Attempt {}
+  if attempt.is_solved { fail calls.invalid("You've already solved this puzzle.") }
   (puzzle.riddle, attempt)
 }
 

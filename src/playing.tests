@@ -124,3 +124,37 @@ test "a hint is counted once, even if the server crashes or its disk fails" {
     expect progress_of(ann) is Progress { advice: some(_), hints: 1, .. }
   })
 }
+
+// The answer, with the owners of the cat and the dog swapped.
+pub fn near_miss(take answer: Matching) -> Matching {
+  answer.owners[1].swap(0, 1)
+  answer
+}
+
+test "a wrong answer counts once, and one that isn't complete doesn't count" {
+  play(() => {
+    (answer, ann) = (vet_answer(set_puzzles([1])), joined("ann"))
+    for _ in 0..2 { ann.send(Server.playing.submit(march(1), near_miss(answer))) }
+    expect ann.send(Server.playing.submit(march(1), Matching { owners: [[0, 0, 0]] })) fails e
+      and e.message == "An answer has to use every item exactly once."
+    expect progress_of(ann) is Progress { wrong_answers: 1, is_solved: false, .. }
+  })
+}
+
+test "the right answer ends the game, and unlocks the walkthrough" {
+  play(() => {
+    (answer, ann) = (vet_answer(set_puzzles([1])), joined("ann"))
+    expect ann.send(Server.playing.walkthrough(march(1))) fails e
+      and e.message == "Solve the puzzle first."
+    ann.send(Server.playing.submit(march(1), answer))
+    expect progress_of(ann).is_solved
+    expect not ann.send(Server.playing.walkthrough(march(1))).is_empty()
+    for call in [
+      Server.playing.take_hint(march(1)),
+      Server.playing.mark(march(1), pet_mark(0, true)),
+      Server.playing.submit(march(1), near_miss(answer)),
+    ] {
+      expect ann.send(call) fails e and e.message == "You've already solved this puzzle."
+    }
+  })
+}

@@ -3,7 +3,8 @@ import time { Date }
 import server/private_rows { Reader }
 import ./attempt { Attempt }
 import ./roles { Role }
-import ./state { State }
+import ./state { Solve, State }
+import ./logic/riddle { Riddle }
 
 // An admin may also withdraw someone else's puzzle.
 pub fn editors_keep_to_their_own(before: State, after: State, user_id: Str, role: Int) -> Bool {
@@ -29,7 +30,30 @@ pub fn players_keep_to_their_own(before: State, after: State, user_id: Str, now:
 }
 
 pub fn counts_are_kept(was: Attempt, now: Attempt) -> Bool {
-  now.hints > was.hints or (now.hints == was.hints and now.last_hint == was.last_hint)
+  has_new_hint = now.last_hint != was.last_hint
+  has_new_miss = now.last_answer != was.last_answer and not now.is_solved
+  is_counted(was.hints, now.hints, has_new_hint)
+    and is_counted(was.wrong_answers, now.wrong_answers, has_new_miss)
+}
+
+fn is_counted(was: Int, now: Int, has_happened: Bool) -> Bool {
+  if has_happened { now > was } else { now >= was }
+}
+
+pub fn is_earned(
+  state: State,
+  key: (Date, Text),
+  solve: Solve,
+  riddle: Riddle,
+  player: Reader,
+) -> Bool {
+  (date, player_id) = key
+  stored = state.attempts.get(key) else return false
+  attempt = stored.read(player) else return false
+  attempt.last_answer is some(answer)
+    and riddle.accepts(answer)
+    and (solve.hints, solve.wrong_answers) == (attempt.hints, attempt.wrong_answers)
+    and state.calendar.get(date)?.editor_id != player_id
 }
 
 // Tests how each of a player's attempts has changed. One that's new is compared with a blank one.

@@ -23,6 +23,9 @@ pub data Slot { editor_id: Text, opens_at: Moment }
 pub data Puzzle { theme: Theme, difficulty: Difficulty, seed: Int, riddle: Riddle }
   where theme.shape() == riddle.shape
 
+// A line on a puzzle's scoreboard. It's all that others learn of an Attempt.
+pub data Solve { hints: Int, wrong_answers: Int, at: Moment, is_late: Bool }
+
 pub type State {
   // By user id. Show these to others, and not email addresses.
   pub names: store.Table<Text, UserName> = store.Table(),
@@ -31,6 +34,7 @@ pub type State {
 
   // By date and player.
   pub attempts: store.Table<(Date, Text), Private<Attempt>> = store.Table(),
+  pub solves: store.Table<(Date, Text), Solve> = store.Table(),
 }
 
 pub State is store.Tables
@@ -56,8 +60,8 @@ pub State is saved_state.Stored {
   // This runs after every change, whichever mutation, job or sign-up made it. If a rule is broken,
   // nothing is saved. To add a rule, copy one of these, and test it in state.tests.
   fn rules(before: State, after: State, edit tx: saved_state.Tx) {
-    // A new table has to be listed here.
-    State { names, calendar: _, puzzles: _, attempts: _ } = after
+    // A new table won't compile until it's listed here.
+    State { names, calendar: _, puzzles, attempts: _, solves } = after
 
     only_own_name = names.all_changes(before.names, (member_id, _, _) => member_id == tx.user_id)
     tx.guard_rule(
@@ -85,9 +89,26 @@ pub State is saved_state.Stored {
 
     player = private_rows.read_as(tx.user_id)
     kept_counts = tx.keeps_rule(
-      "every hint is counted, and stays counted",
+      "every hint and wrong answer is counted, and stays counted",
       rules.all_attempt_changes(before, after, player, rules.counts_are_kept),
     )
     proved require kept_counts
+
+    kept_solved = tx.keeps_rule(
+      "a solved puzzle can't be played again",
+      rules.all_attempt_changes(before, after, player, (was, _) => not was.is_solved)
+        and solves.all_old_rows(before.solves, _ => false),
+    )
+    proved require kept_solved
+
+    scores_are_earned = solves.all_changes(before.solves, (key, _, solve) => {
+      stored = puzzles.get(key.0) else return false
+      puzzle = stored.read(private_rows.read_as(stored.owner)) else return false
+      solve is some(score) and rules.is_earned(after, key, score, puzzle.riddle, player)
+    })
+
+    kept_scores =
+      tx.keeps_rule("a score takes the right answer, and shows what it cost", scores_are_earned)
+    proved require kept_scores
   }
 }

@@ -5,6 +5,7 @@ import /share/grid { Item }
 import /share/theme { Theme }
 import ./logic/clues { Clue }
 import ./logic/hints { Hint }
+import ./logic/riddle { Riddle }
 import ./logic/steps { Fact, Step, no, yes }
 
 pub fn clue_text(theme: Theme, clue: Clue) -> Text {
@@ -56,7 +57,11 @@ pub fn hint_text(theme: Theme, clues: [Clue], hint: Hint) -> Text {
   }
 }
 
-pub fn step_text(theme: Theme, clues: [Clue], step: Step) -> Text {
+pub fn walkthrough_text(theme: Theme, riddle: Riddle) -> List<Text> {
+  hints.walkthrough(riddle).map(step => step_text(theme, riddle.clues, step))
+}
+
+fn step_text(theme: Theme, clues: [Clue], step: Step) -> Text {
   lead_in: Text = match step.reason {
     :clue(index) => "Clue {index + 1} {what_it_does(clues[index])}"
     :one_each => "Nothing is shared, so"
