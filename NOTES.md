@@ -43,3 +43,9 @@ Scores:
 - A wrong answer isn't told which part is wrong. The same one twice in a row counts once, and one that
   doesn't use every item once isn't counted.
 - Past puzzles stay open. A solve after the puzzle's date is marked as late.
+- A scoreboard ranks by hints plus wrong answers, and not by time. Ties share a place. It shows
+  nothing about anyone who hasn't solved the puzzle.
+- The standings cover the puzzles of the last 30 days, late solves included. They rank by puzzles
+  solved, and then by hints plus wrong answers.
+- A streak counts puzzles in a row that were solved on their date. It isn't broken by a day with no
+  puzzle, by a puzzle that you set, or by today's before the day is over.

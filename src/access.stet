@@ -50,8 +50,8 @@ pub fn solved_puzzle(db: State, user: User, now: Moment, date: Date) -> Puzzle {
 }
 
 // A puzzle's editor has seen its answer, so they play only for practice.
-pub fn may_score(db: State, user: User, date: Date) -> Bool {
-  db.calendar.get(date)?.editor_id != user.id
+pub fn may_score(db: State, player_id: Str, date: Date) -> Bool {
+  db.calendar.get(date)?.editor_id != player_id
 }
 
 // The dates whose puzzles have opened, newest first.

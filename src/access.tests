@@ -18,6 +18,7 @@ test "each route keeps users apart" with scenarios {
     :shared("/_calls/reset/*"),
     :shared("/_calls/catalog/*"),
     :shared_reply("/_calls/playing/sheet"),
+    :shared_reply("/_calls/scores/*"),
   ])
 }
 

@@ -55,7 +55,7 @@ export query sheet(user: User, db: State, now: Now, date: Date) -> Sheet {
     shape: riddle.shape,
     difficulty,
     editor: account.name_of(db, slot.editor_id),
-    is_own: not access.may_score(db, user, date),
+    is_own: not access.may_score(db, user.id, date),
     clues: riddle.clues.map(clue => wording.clue_text(theme, clue)),
     order_notes: wording.order_notes(theme),
   }
@@ -139,7 +139,7 @@ export mutation submit(
   }
 
   attempt.submit(riddle, answer)
-  if attempt.is_solved and access.may_score(db, user, date) {
+  if attempt.is_solved and access.may_score(db, user.id, date) {
     Attempt { hints, wrong_answers, .. } = attempt
     is_late = zone.to_local(tx.now).date > date
     db.solves.insert((date, user.id), Solve { hints, wrong_answers, at: tx.now, is_late })

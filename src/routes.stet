@@ -8,6 +8,7 @@ import ./desk
 import ./people
 import ./playing
 import ./reset
+import ./scores
 import ./state { database }
 
 // To keep one user from filling the server, add `calls_per_tenant` (`stet doc OVERLOAD`).
@@ -25,6 +26,7 @@ pub fn add(edit router: backend.Router) {
   people.add_routes(edit router)
   playing.add_routes(edit router)
   reset.add_routes(edit router)
+  scores.add_routes(edit router)
   backend.add_sign_out(edit router, database)
   router.background(() => account_mail.send_codes(database))
   router.background(() => account_mail.send_links(database))
