@@ -8,7 +8,8 @@ test "a newcomer is told that there's no puzzle yet, and can sign out" with scen
     tab = open_tab("/")
     join_by_form(tab, "ann")
     expect tab.is_visible("There's no puzzle today")
-    open_tab("/").click("Sign out")
+    tab.click("Your menu")
+    tab.click("Sign out")
     expect tab.is_visible("Sign in")
   })
 }

@@ -23,6 +23,7 @@ test "an admin invites someone as an editor, demotes them, and disables them"
     with scenarios, test_tabs {
   play(() => {
     (office, since) = (signed_in("admin").open_tab("/account"), checkpoint())
+    office.click("Your menu")
     office.click("People")
     office.type("Their name", "ann")
     office.type("Their email", "ann@example.com")

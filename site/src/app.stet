@@ -7,7 +7,7 @@ import ./account_screen
 import ./home_screen
 import ./people_screen
 import ./reset_screens
-import ./sign_in { SignInForm }
+import ./welcome { Welcome }
 
 // The page's settings, which an ordinary app leaves as they are.
 const config = site.Config {}
@@ -17,9 +17,11 @@ const config = site.Config {}
 view ErrorPage(error: CallError) at else in Layout {
   // If a session has just ended, the layout is already offering a sign-in.
   if error.kind is :signed_out and not Server.session_ended {
-    <SignInForm/>
+    <Welcome/>
   } else {
-    <h1>{error.message}</h1>
-    <a href="/">"Go to today's puzzle"</a>
+    <main class="flow narrow">
+      <h1>{error.message}</h1>
+      <p><a href="/">"Go to today's puzzle"</a></p>
+    </main>
   }
 }

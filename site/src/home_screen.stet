@@ -1,12 +1,13 @@
 // The first screen.
 import locale
 import ../../src/catalog
-import ./layout { Layout }
+import ./layout { Shell }
 
-view HomeScreen() at "/" in Layout {
+view HomeScreen() at "/" in Shell {
   live dates = await Server.catalog.list()
 
-  <button on.click={Server.sign_out("/")}>"Sign out"</button>
-  if @dates.is_empty() { <p class="empty">"There's no puzzle today"</p> }
-  for date in @dates key date.day_number() { <p>{locale.date(date)}</p> }
+  <main class="flow">
+    if @dates.is_empty() { <p class="empty">"There's no puzzle today"</p> }
+    for date in @dates key date.day_number() { <p>{locale.date(date)}</p> }
+  </main>
 }
