@@ -23,6 +23,12 @@ h2 { font-size: 1.2rem }
   text-transform: uppercase;
 }
 
+/* Each of a puzzle's lists has its own color, wherever it's shown. */
+.list-0 { --list-tint: var(--secondary); --list-ink: var(--foreground) }
+.list-1 { --list-tint: var(--tint-1); --list-ink: var(--ink-1) }
+.list-2 { --list-tint: var(--tint-3); --list-ink: var(--ink-3) }
+.list-3 { --list-tint: var(--tint-5); --list-ink: var(--ink-5) }
+
 .sign-in { width: 100%; max-width: 24rem; margin-inline: auto }
 .signed-out { visibility: hidden }
 .sign-in-again { width: 26rem; border: 0; background: none; box-shadow: none }

@@ -1,0 +1,20 @@
+.clues { margin: 0; padding: 0; list-style: none; border-top: 2px solid var(--foreground) }
+li { margin: 0; border-bottom: 1px solid var(--border) }
+
+label {
+  display: grid;
+  grid-template-columns: 1.5rem 1fr auto;
+  gap: .5rem;
+  align-items: baseline;
+  width: 100%;
+  padding: .6rem .4rem;
+  font-size: 1rem;
+  font-weight: 400;
+  line-height: 1.4;
+  cursor: pointer;
+}
+
+b { color: var(--primary-text); font-family: var(--font-heading) }
+input { align-self: center }
+.struck .clue { color: var(--muted-foreground); text-decoration: line-through }
+.notes { --gap: .3rem; font-size: .85rem }

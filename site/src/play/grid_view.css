@@ -1,0 +1,47 @@
+.scroller { overflow-x: auto; padding-bottom: 2px }
+
+table {
+  /* Cells shrink to fit a phone, but stay large enough to tap. Past that, the grid scrolls. */
+  --cell: clamp(1.7rem, min((100vw - 7.5rem) / var(--columns), 32rem / var(--columns)), 2.6rem);
+  --rule: 2px solid var(--foreground);
+  width: auto;
+  border: 0;
+  border-collapse: collapse;
+}
+
+tr, tr:hover { border: 0; background: none }
+th, td { height: auto; padding: 0; border: 0 }
+th { background: var(--list-tint); color: var(--list-ink); font-size: .85rem; font-weight: 500; white-space: nowrap }
+th.pointed { background: var(--list-ink); color: var(--list-tint) }
+th[scope=row] { position: sticky; left: 0; z-index: 1; padding-inline: .5rem; text-align: end; vertical-align: middle }
+th[scope=col] { padding-block: .5rem; text-align: center; vertical-align: bottom }
+th[scope=col] span { display: inline-block; writing-mode: vertical-rl; rotate: 180deg }
+.list-name { padding-top: .4rem; font-size: .7rem; font-weight: 700; letter-spacing: .08em; text-align: center; text-transform: uppercase }
+
+tbody td { border: 1px solid var(--border); background: var(--card) }
+.block-top td { border-top: var(--rule) }
+.block-bottom td { border-bottom: var(--rule) }
+tbody td.block-left { border-left: var(--rule) }
+tbody td.block-right { border-right: var(--rule) }
+
+.cell {
+  display: grid;
+  place-items: center;
+  width: 100%;
+  min-width: var(--cell);
+  height: var(--cell);
+  min-height: 0;
+  padding: 0;
+  border-radius: 0;
+  outline-offset: -3px;
+  touch-action: manipulation;
+}
+
+.cell :global(svg) { width: 58%; height: 58%; stroke-width: 2.5 }
+.mark-crossed_out { color: color-mix(in srgb, var(--muted-foreground) 50%, transparent) }
+.mark-yes { background: var(--primary); color: var(--primary-foreground); outline-color: currentColor }
+.mark-clashing { background: var(--destructive-fill); color: var(--destructive-foreground); outline-color: currentColor }
+
+@media (hover: hover) {
+  .cell:is(.mark-blank, .mark-no, .mark-crossed_out):enabled:hover { background: var(--selected) }
+}

@@ -1,0 +1,42 @@
+// The screen on which a puzzle is played.
+import locale
+import time { Date }
+import /src/playing { Sheet }
+import ../layout { Shell }
+import ./clue_list { ClueList }
+import ./grid_view { GridView }
+import ./pencil { pencil }
+
+view PuzzleScreen(date: Date) at "/puzzles/{date}" in Shell {
+  live sheet = await Server.playing.sheet(date)
+  live progress = await Server.playing.progress(date)
+  live marks = pencil(date, @progress.grid)
+
+  <title>{@sheet.theme.title}</title>
+  <main class="flow">
+    <Heading sheet={@sheet}/>
+    <div class="desk">
+      <div class="stack reading">
+        <ClueList sheet={@sheet} progress={@progress}/>
+      </div>
+      <div class="stack working">
+        <GridView sheet={@sheet} grid={@marks.grid} on.mark={@marks.make([value])}/>
+      </div>
+    </div>
+  </main>
+}
+
+view Heading(sheet: Sheet) {
+  <div class="stack heading">
+    <p class="kicker">
+      "{locale.date(sheet.date, :full)} · {sheet.difficulty.label} · Set by {sheet.editor}"
+    </p>
+    <h1>{sheet.theme.title}</h1>
+    if not sheet.theme.story.is_empty() { <p class="muted">{sheet.theme.story}</p> }
+    if sheet.is_own {
+      <p class="alert">
+        "You set this puzzle, so you can play it, but you'll stay off its scoreboard."
+      </p>
+    }
+  </div>
+}
