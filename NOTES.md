@@ -49,3 +49,4 @@ Scores:
   solved, and then by hints plus wrong answers.
 - A streak counts puzzles in a row that were solved on their date. It isn't broken by a day with no
   puzzle, by a puzzle that you set, or by today's before the day is over.
+- Undo reaches back only to when the puzzle's screen was opened.

@@ -100,3 +100,19 @@ test "tomorrow's address shows nothing of its puzzle" with test_tabs {
     expect tab.is_visible("No puzzle has opened for that date.")
   })
 }
+
+test "clearing the grid can be undone, and a mark redone" with test_tabs {
+  play(() => {
+    tab = open_vet_puzzle()
+    tab.click("Bo and cat: blank")
+    tab.press_in("Cy and nine: blank", "y")
+    tab.click("Clear")
+    expect tab.count(css(".mark-blank")) == 27
+    tab.click("Undo")
+    tab.press("ctrl+z")
+    expect tab.is_visible("Bo and cat: no") and tab.is_visible("Cy and nine: blank")
+    tab.click("Redo")
+    tab.reload()
+    expect tab.is_visible("Bo and cat: no") and tab.is_visible("Cy and nine: yes")
+  })
+}

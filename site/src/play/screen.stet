@@ -1,26 +1,41 @@
 // The screen on which a puzzle is played.
 import locale
 import time { Date }
+import widgets/shortcuts
 import /src/playing { Sheet }
 import ../layout { Shell }
 import ./clue_list { ClueList }
 import ./grid_view { GridView }
 import ./pencil { pencil }
+import ./tools { GridHelp, Toolbar }
 
 view PuzzleScreen(date: Date) at "/puzzles/{date}" in Shell {
   live sheet = await Server.playing.sheet(date)
   live progress = await Server.playing.progress(date)
   live marks = pencil(date, @progress.grid)
+  var listener = shortcuts.Listener()
 
   <title>{@sheet.theme.title}</title>
-  <main class="flow">
+  <main
+    class="flow"
+    on.keydown={
+      if @progress.is_solved { return }
+      match @listener.press(event, tools.commands) {
+        some(:undo) => @marks.undo()
+        some(:redo) => @marks.redo()
+        none => {}
+      }
+    }
+  >
     <Heading sheet={@sheet}/>
     <div class="desk">
       <div class="stack reading">
         <ClueList sheet={@sheet} progress={@progress}/>
       </div>
       <div class="stack working">
+        <Toolbar marks={@marks}/>
         <GridView sheet={@sheet} grid={@marks.grid} on.mark={@marks.make([value])}/>
+        <GridHelp/>
       </div>
     </div>
   </main>
