@@ -17,4 +17,5 @@ label {
 b { color: var(--primary-text); font-family: var(--font-heading) }
 input { align-self: center }
 .struck .clue { color: var(--muted-foreground); text-decoration: line-through }
+.cited { background: var(--warning-soft); box-shadow: inset 3px 0 var(--warning-mark) }
 .notes { --gap: .3rem; font-size: .85rem }

@@ -20,7 +20,7 @@ view ClueRow(sheet: Sheet, progress: Progress, index: Int) {
   )
   live is_struck = @unsaved?.args.is_struck else progress.struck_clues.has(index)
 
-  <li class.struck={@is_struck}>
+  <li class.struck={@is_struck} class.cited={progress.advice?.clue == index}>
     <label>
       <b>"{index + 1}"</b>
       <span class="clue">{sheet.clues[index]}</span>

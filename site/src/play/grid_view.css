@@ -42,6 +42,12 @@ tbody td.block-right { border-right: var(--rule) }
 .mark-yes { background: var(--primary); color: var(--primary-foreground); outline-color: currentColor }
 .mark-clashing { background: var(--destructive-fill); color: var(--destructive-foreground); outline-color: currentColor }
 
+/* A hint highlights the marks that it builds on, and rings the cells that it's about. */
+.given:not(.mark-yes) { background: color-mix(in srgb, var(--warning-mark) 28%, var(--card)); color: var(--foreground) }
+.given.mark-yes { background: var(--warning); color: var(--warning-soft) }
+.target { box-shadow: inset 0 0 0 3px var(--ring-color, var(--warning-mark)), inset 0 0 0 5px var(--card) }
+.has-mistake { --ring-color: var(--destructive) }
+
 @media (hover: hover) {
   .cell:is(.mark-blank, .mark-no, .mark-crossed_out):enabled:hover { background: var(--selected) }
 }

@@ -2,10 +2,10 @@
 import icons { Icon }
 import /share/grid { Cell, Change, Grid, Item }
 import /share/theme { Theme }
-import /src/playing { Sheet }
+import /src/playing { Advice, Sheet }
 import ./staircase { Staircase }
 
-pub view GridView(sheet: Sheet, grid: Grid, on.mark: Change) {
+pub view GridView(sheet: Sheet, grid: Grid, advice: Advice?, on.mark: Change) {
   live stairs = Staircase(sheet.shape)
   live shown = grid.crossed_out(sheet.shape)
   var cursor = (0, 0)  // The row and column of the one cell that the Tab key stops at.
@@ -19,6 +19,7 @@ pub view GridView(sheet: Sheet, grid: Grid, on.mark: Change) {
   <div class="scroller">
     <table
       aria-label="Grid"
+      class.has-mistake={advice?.is_warning == true}
       style.--columns="{@stairs.columns.size}"
       on.pointerleave={@pointed = none}
       on.keydown.up.prevent={move(-1, 0)}
@@ -44,6 +45,8 @@ pub view GridView(sheet: Sheet, grid: Grid, on.mark: Change) {
                   id="cell-{row}-{column}"
                   label="{sheet.theme.name_of(cell.first)} and {sheet.theme.name_of(cell.second)}"
                   look={look_of(cell, grid, @shown)}
+                  class.given={advice?.given.has(cell) == true}
+                  class.target={advice?.changes.any(change => change.cell == cell) == true}
                   tabindex={if @cursor == (row, column) { 0 } else { -1 }}
                   on.focus={(@cursor, @pointed) = ((row, column), cell)}
                   on.pointerenter={@pointed = cell}

@@ -6,6 +6,7 @@ import /src/playing { Sheet }
 import ../layout { Shell }
 import ./clue_list { ClueList }
 import ./grid_view { GridView }
+import ./hint_panel { HintPanel }
 import ./pencil { pencil }
 import ./tools { GridHelp, Toolbar }
 
@@ -34,7 +35,13 @@ view PuzzleScreen(date: Date) at "/puzzles/{date}" in Shell {
       </div>
       <div class="stack working">
         <Toolbar marks={@marks}/>
-        <GridView sheet={@sheet} grid={@marks.grid} on.mark={@marks.make([value])}/>
+        <GridView
+          sheet={@sheet}
+          grid={@marks.grid}
+          advice={@progress.advice}
+          on.mark={@marks.make([value])}
+        />
+        <HintPanel date={date} progress={@progress} on.apply={@marks.make(value)}/>
         <GridHelp/>
       </div>
     </div>
