@@ -4,10 +4,12 @@ import time { Date }
 import widgets/shortcuts
 import /src/playing { Sheet }
 import ../layout { Shell }
+import ./answer_form { AnswerForm }
 import ./clue_list { ClueList }
 import ./grid_view { GridView }
 import ./hint_panel { HintPanel }
 import ./pencil { pencil }
+import ./solved { Solved }
 import ./tools { GridHelp, Toolbar }
 
 view PuzzleScreen(date: Date) at "/puzzles/{date}" in Shell {
@@ -34,15 +36,25 @@ view PuzzleScreen(date: Date) at "/puzzles/{date}" in Shell {
         <ClueList sheet={@sheet} progress={@progress}/>
       </div>
       <div class="stack working">
-        <Toolbar marks={@marks}/>
-        <GridView
-          sheet={@sheet}
-          grid={@marks.grid}
-          advice={@progress.advice}
-          on.mark={@marks.make([value])}
-        />
-        <HintPanel date={date} progress={@progress} on.apply={@marks.make(value)}/>
-        <GridHelp/>
+        if @progress.is_solved {
+          <Solved sheet={@sheet} progress={@progress}/>
+        } else {
+          <Toolbar marks={@marks}/>
+          <GridView
+            sheet={@sheet}
+            grid={@marks.grid}
+            advice={@progress.advice}
+            on.mark={@marks.make([value])}
+          />
+          <HintPanel date={date} progress={@progress} on.apply={@marks.make(value)}/>
+          <GridHelp/>
+          <AnswerForm
+            sheet={@sheet}
+            progress={@progress}
+            grid={@marks.grid}
+            on.mark={@marks.make(value)}
+          />
+        }
       </div>
     </div>
   </main>

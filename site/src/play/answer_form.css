@@ -1,0 +1,11 @@
+.answer { margin-top: .75rem }
+
+.picks {
+  display: grid;
+  grid-template-columns: auto repeat(var(--lists), minmax(0, 1fr));
+  gap: .4rem .5rem;
+  align-items: center;
+}
+
+select { width: 100%; min-width: 0; color: var(--muted-foreground) }
+.picked { border-color: transparent; background-color: var(--list-tint); color: var(--list-ink) }

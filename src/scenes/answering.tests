@@ -1,0 +1,60 @@
+// Submitting an answer, through the page.
+import test_tabs { BrowserTab, css }
+import server/scenarios { wait }
+import ../main { play }
+import ./marking { open_vet_puzzle }
+
+with scenarios
+
+// The pets and the times are Ann's, Bo's and Cy's.
+fn choose(tab: BrowserTab, pets: [Str], times: [Str]) {
+  for index, owner in ["Ann", "Bo", "Cy"] {
+    tab.type("Pets for {owner}", pets[index])
+    tab.type("Times for {owner}", times[index])
+  }
+}
+
+test "the answer follows the grid, and choosing an item takes it from someone else" with test_tabs {
+  play(() => {
+    tab = open_vet_puzzle()
+    tab.press_in("Ann and fish: blank", "y")
+    expect tab.value("Pets for Ann") == "2" and tab.is_disabled("Submit answer")
+    tab.type("Pets for Bo", "fish")
+    expect tab.is_visible("Bo and fish: yes") and tab.value("Pets for Ann") == ""
+    tab.type("Pets for Bo", "Pets…")
+    expect tab.count(css(".mark-blank")) == 27
+  })
+}
+
+test "a player gives a wrong answer, and then the right one" with test_tabs {
+  play(() => {
+    tab = open_vet_puzzle()
+    choose(tab, ["cat", "dog", "fish"], ["ten", "nine", "eleven"])
+    tab.click("Submit answer")
+    expect tab.is_visible("Not quite. That answer breaks at least one clue.")
+    expect tab.is_visible("1 wrong answer so far") and tab.is_disabled("Submit answer")
+
+    choose(tab, ["cat", "dog", "fish"], ["ten", "eleven", "nine"])
+    tab.set_network(each(:ok, :lost_reply(1)))
+    tab.click("Submit answer")
+    wait(10s)
+    expect tab.is_visible("You got it with no hints, after 1 wrong answer.")
+    expect tab.texts(css(".solution li")) == ["Ann cat ten", "Bo dog eleven", "Cy fish nine"]
+    expect not tab.has_text(css("body"), "already solved")
+  })
+}
+
+test "hints alone take a player all the way" with test_tabs {
+  play(() => {
+    tab = open_vet_puzzle()
+    for _ in 0..10 {
+      tab.click("Next deduction")
+      tab.click("Mark it")
+    }
+
+    tab.click("Submit answer")
+    expect tab.is_visible("You got it on the first try, with 10 hints.")
+    tab.click("One way to solve it, in 10 steps")
+    expect tab.texts(css(".walkthrough li"))[0] == "Clue 2 says that Ann owns the cat."
+  })
+}
