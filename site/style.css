@@ -29,6 +29,8 @@ h2 { font-size: 1.2rem }
 .list-2 { --list-tint: var(--tint-3); --list-ink: var(--ink-3) }
 .list-3 { --list-tint: var(--tint-5); --list-ink: var(--ink-5) }
 
+.scores tr:has(.me) { --row-background: var(--selected) }
+
 .sign-in { width: 100%; max-width: 24rem; margin-inline: auto }
 .signed-out { visibility: hidden }
 .sign-in-again { width: 26rem; border: 0; background: none; box-shadow: none }

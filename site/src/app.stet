@@ -8,6 +8,7 @@ import ./home_screen
 import ./people_screen
 import ./play/screen
 import ./reset_screens
+import ./standings_screen
 import ./welcome { Welcome }
 
 // The page's settings, which an ordinary app leaves as they are.

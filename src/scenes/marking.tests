@@ -26,7 +26,8 @@ test "a puzzle shows its clues, and a cell for every pair" with test_tabs {
       "Whoever owns the cat comes at ten.",
     ]
     expect tab.texts(css("th[scope=row]")) == ["Ann", "Bo", "Cy", "nine", "ten", "eleven"]
-    expect tab.texts(css("th[scope=col]")) == ["cat", "dog", "fish", "nine", "ten", "eleven"]
+    expect tab.texts(css("[aria-label=Grid] th[scope=col]"))
+      == ["cat", "dog", "fish", "nine", "ten", "eleven"]
     expect tab.attribute(css("#cell-4-2"), "aria-label") == "fish and ten: blank"
     expect tab.count(css(".cell")) == 27
   })

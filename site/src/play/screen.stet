@@ -3,7 +3,9 @@ import locale
 import time { Date }
 import widgets/shortcuts
 import /src/playing { Sheet }
+import /src/scores
 import ../layout { Shell }
+import ../scoreboard { Scoreboard }
 import ./answer_form { AnswerForm }
 import ./clue_list { ClueList }
 import ./grid_view { GridView }
@@ -15,6 +17,7 @@ import ./tools { GridHelp, Toolbar }
 view PuzzleScreen(date: Date) at "/puzzles/{date}" in Shell {
   live sheet = await Server.playing.sheet(date)
   live progress = await Server.playing.progress(date)
+  live results = await Server.scores.for_puzzle(date)
   live marks = pencil(date, @progress.grid)
   var listener = shortcuts.Listener()
 
@@ -57,6 +60,7 @@ view PuzzleScreen(date: Date) at "/puzzles/{date}" in Shell {
         }
       </div>
     </div>
+    <section><Scoreboard scores={@results}/></section>
   </main>
 }
 

@@ -1,0 +1,41 @@
+// The scoreboards, as the page shows them.
+import test_tabs { BrowserTab, css }
+import server/scenarios { becomes_true, wait }
+import ../account { joined }
+import ../main { play }
+import ../playing { set_puzzles }
+import ../scores { solve }
+import ./marking { todays_puzzle }
+
+with scenarios
+
+// Each row's cells, without the initials in its avatar.
+pub fn score_rows(tab: BrowserTab) -> List<Text> {
+  cells = tab.texts(css(".scores td:not(:nth-child(2)), .player-name"))
+  cells.chunks(tab.count(css(".scores th"))).map(row => row.join(" "))
+}
+
+test "a scoreboard fills in as people solve the puzzle" with test_tabs {
+  play(() => {
+    (_, ann) = (set_puzzles([1]), joined("ann"))
+    tab = ann.open_tab(todays_puzzle)
+    expect tab.is_visible("Nobody has solved this one yet.")
+    solve(ann, 1, hints: 2, misses_once: true)
+    solve(joined("bo"), 1, hints: 1)
+    expect becomes_true(5s, () => tab.is_visible("bo"))
+    expect score_rows(tab) == ["1 bo 1 0", "2 ann (you) 2 1"]
+  })
+}
+
+test "the standings add up each player's puzzles" with test_tabs {
+  play(() => {
+    (_, ann, bo, cy) = (set_puzzles([1, 2]), joined("ann"), joined("bo"), joined("cy"))
+    solve(ann, 1, hints: 2, misses_once: true)
+    solve(cy, 1)
+    wait(24h)
+    solve(ann, 2, hints: 1)
+    for day in [1, 2] { solve(bo, day, hints: day) }
+    expect score_rows(cy.open_tab("/standings"))
+      == ["1 bo 2 3 0 1", "2 ann 2 3 1 2", "3 cy (you) 1 0 0 1"]
+  })
+}
