@@ -4,6 +4,7 @@ import calls { CallError }
 import site
 import ./layout { Layout }
 import ./account_screen
+import ./archive_screen
 import ./home_screen
 import ./people_screen
 import ./play/screen

@@ -44,6 +44,9 @@ pub view Shell(children: view()) in Layout {
         <a href="/" aria-current={if @section == "" { "page" }}>
           <Icon name={icons.sun}/>"Today"
         </a>
+        <a href="/puzzles" aria-current={if @section == "puzzles" { "page" }}>
+          <Icon name={icons.calendar_days}/>"Puzzles"
+        </a>
         <a href="/standings" aria-current={if @section == "standings" { "page" }}>
           <Icon name={icons.trophy}/>"Standings"
         </a>
