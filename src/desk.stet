@@ -1,5 +1,6 @@
 // The editors' desk, where puzzles are previewed, scheduled, revised and withdrawn.
 import calls { Edit, Seen }
+import fields
 import time { Date }
 import server/backend { Now, ServerZone, Staff, Tx }
 import server/private_rows { Private }
@@ -35,6 +36,8 @@ pub data Booking {
   may_revise: Bool,
   may_withdraw: Bool,
 }
+
+pub Booking is fields.Fields
 
 pub data Schedule { today: Date, first_free: Date, bookings: List<Booking> }
 

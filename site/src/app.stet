@@ -5,9 +5,10 @@ import site
 import ./layout { Layout }
 import ./account_screen
 import ./archive_screen
+import ./desk/desk_screen
 import ./home_screen
 import ./people_screen
-import ./play/screen
+import ./play/puzzle_screen
 import ./reset_screens
 import ./standings_screen
 import ./welcome { Welcome }

@@ -50,6 +50,11 @@ pub view Shell(children: view()) in Layout {
         <a href="/standings" aria-current={if @section == "standings" { "page" }}>
           <Icon name={icons.trophy}/>"Standings"
         </a>
+        if @is_editor {
+          <a href="/desk" aria-current={if @section == "desk" { "page" }}>
+            <Icon name={icons.pen_line}/>"Desk"
+          </a>
+        }
       </nav>
       <div class="row">
         <menus.Menu aria-label="Your menu" class="ghost">

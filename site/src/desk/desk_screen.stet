@@ -1,0 +1,77 @@
+// The editors' schedule.
+import calls
+import icons { Icon }
+import locale
+import extra/data_table { column }
+import widgets/dialog
+import /src/desk { Booking }
+import ../layout { Shell }
+
+view DeskScreen() at "/desk" in Shell {
+  live schedule = await Server.desk.upcoming()
+  live columns = [
+    column("date", "Date"),
+    column("title", "Puzzle"),
+    column("editor", "Set by"),
+    data_table.actions_column("Actions"),
+  ]
+  live table = data_table.table(@schedule.bookings, booking => "{booking.date}", @columns)
+
+  <title>"Editor's desk"</title>
+  <main class="flow">
+    <header>
+      <hgroup>
+        <h1>"Editor's desk"</h1>
+        if @schedule.first_free == @schedule.today {
+          <p>"Today has no puzzle yet."</p>
+        } else {
+          <p>"The next day without a puzzle is {locale.date(@schedule.first_free, :full)}."</p>
+        }
+      </hgroup>
+    </header>
+    <data_table.Table table={@table} label="Schedule" empty="Nothing is scheduled.">
+      view cell(booking, field) {
+        match field {
+          "date" => "{locale.date(booking.date, :short_weekday)}, {locale.date(booking.date)}"
+          "title" => <Title booking={booking}/>
+          "editor" => "{booking.editor}"
+          else => <Actions booking={booking}/>
+        }
+      }
+    </data_table.Table>
+    if @table.page_count > 1 { <data_table.Footer table={@table}/> }
+  </main>
+}
+
+view Title(booking: Booking) {
+  if booking.is_open {
+    <a href="/puzzles/{booking.date}">{booking.title else "Today's puzzle"}</a>
+    " "
+    <span class="badge success">"Open"</span>
+  } else if booking.title is some(title) {
+    {title}
+  } else {
+    <span class="muted"><Icon name={icons.lock}/>" Sealed until its date"</span>
+  }
+}
+
+view Actions(booking: Booking) {
+  live decision = calls.deciding_on(booking)
+  live day = locale.date(booking.date, :month_and_day)
+
+  if booking.may_withdraw {
+    <button
+      class="ghost small"
+      aria-label="Withdraw {@day}"
+      on.click={
+        question = "Withdraw the puzzle for {@day}?"
+        detail = "It will be deleted, and its date will be free again."
+        if await dialog.confirm(question, detail, accept: "Withdraw", is_destructive: true) {
+          await Server.desk.withdraw(@decision.seen)
+        }
+      }
+    >
+      "Withdraw"
+    </button>
+  }
+}
