@@ -50,3 +50,7 @@ Scores:
 - A streak counts puzzles in a row that were solved on their date. It isn't broken by a day with no
   puzzle, by a puzzle that you set, or by today's before the day is over.
 - Undo reaches back only to when the puzzle's screen was opened.
+- A puzzle has 2 to 4 lists, each with the same 3 to 5 items. No two items may share a name, even in
+  different lists. A name has up to 16 characters, a wording 40, a title 60 and a story 300.
+- A puzzle can be set for today, when it opens at once, but not for a day that has passed.
+- A puzzle has no clue that the app's deductions could do without.

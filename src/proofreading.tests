@@ -1,3 +1,5 @@
+import /share/starter_themes { starter_themes }
+
 // These are the words for the small puzzle in logic/clues.tests.
 pub const vet_theme = Theme {
   title: "At the vet",
@@ -52,3 +54,5 @@ test "words that would make a clue ambiguous are refused" {
   expect refusal(theme => theme.lists[1].phrase = each("owns a pet", "_ or _"))
     == "The wording for “Pets” needs one _ for the item, as in “owns the _”."
 }
+
+expect starter_themes.all(theme => proofread(theme) == theme)

@@ -5,6 +5,7 @@ import site
 import ./layout { Layout }
 import ./account_screen
 import ./archive_screen
+import ./desk/composer
 import ./desk/desk_screen
 import ./home_screen
 import ./people_screen

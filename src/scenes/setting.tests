@@ -2,7 +2,7 @@
 import test_tabs { css }
 import server/scenarios
 import ../account { joined }
-import ../desk { editor, vet_recipe }
+import ../desk { bookings, editor, march, vet_recipe }
 import ../main { play }
 import ../playing { set_puzzles }
 
@@ -26,4 +26,58 @@ test "the desk lists the taken dates, and lets an editor withdraw their own" wit
 
 test "a player isn't offered the desk" with test_tabs {
   play(() => { expect not joined("ann").open_tab("/").is_visible("Desk") })
+}
+
+test "an editor types lists, is told what's missing, and publishes today's puzzle" with test_tabs {
+  play(() => {
+    tab = editor("ed").open_tab("/desk")
+    tab.click("New puzzle")
+    tab.type("Title", "Hats")
+    tab.click("Remove list 3")
+    for (number, name, items) in [(1, "Guests", "Ann, Bo, Cy,"), (2, "Hats", "cap, fez,")] {
+      tab.type("Name of list {number}", name)
+      tab.type("Items of list {number}", items)
+    }
+
+    tab.click("Publish now")
+    tab.click("Publish")
+    expect tab.has_text(css(".form-error"), "“Hats” needs 3 items, the same as “Guests”.")
+
+    tab.type("Items of list 2", "beret,")
+    tab.click("Publish now")
+    tab.click("Publish")
+    expect tab.address() == "/desk"
+    expect joined("ann").open_tab("/").texts(css(".tag")) == ["3 Guests", "3 Hats"]
+  })
+}
+
+test "an editor whose date was taken meanwhile keeps their work, and picks another" with test_tabs {
+  play(() => {
+    (ed, eve) = (set_puzzles([1]), editor("eve"))
+    tab = eve.open_tab("/desk/new")
+    tab.click("Maple Street")
+    ed.send(Server.desk.schedule(vet_recipe(2)))
+    tab.click("Schedule")
+    expect tab.is_visible("That date already has a puzzle. Pick another.")
+
+    tab.type("Date", "2027-03-05")
+    tab.set_network(each(:ok, :lost_reply(1)))
+    tab.click("Schedule")
+    scenarios.wait(10s)
+    expect tab.address() == "/desk"
+    expect bookings(eve).map(it => it.title) == [none, none, some("Maple Street")]
+  })
+}
+
+test "an editor renames a puzzle and moves it to another date" with test_tabs {
+  play(() => {
+    ed = set_puzzles([2])
+    tab = ed.open_tab("/desk")
+    tab.click("Revise Mar 2")
+    tab.type("Title", "Back at the vet")
+    tab.type("Date", "2027-03-09")
+    tab.click("Save")
+    expect tab.address() == "/desk" and tab.is_visible("Back at the vet")
+    expect bookings(ed).map(it => it.date) == [march(9)]
+  })
 }

@@ -13,7 +13,7 @@ view DeskScreen() at "/desk" in Shell {
     column("date", "Date"),
     column("title", "Puzzle"),
     column("editor", "Set by"),
-    data_table.actions_column("Actions"),
+    data_table.actions_column("Actions", width: 190),
   ]
   live table = data_table.table(@schedule.bookings, booking => "{booking.date}", @columns)
 
@@ -28,6 +28,7 @@ view DeskScreen() at "/desk" in Shell {
           <p>"The next day without a puzzle is {locale.date(@schedule.first_free, :full)}."</p>
         }
       </hgroup>
+      <a class="button primary" href="/desk/new"><Icon name={icons.plus}/>"New puzzle"</a>
     </header>
     <data_table.Table table={@table} label="Schedule" empty="Nothing is scheduled.">
       view cell(booking, field) {
@@ -59,6 +60,11 @@ view Actions(booking: Booking) {
   live decision = calls.deciding_on(booking)
   live day = locale.date(booking.date, :month_and_day)
 
+  if booking.may_revise {
+    <a class="button ghost small" aria-label="Revise {@day}" href="/desk/puzzles/{booking.date}">
+      "Revise"
+    </a>
+  }
   if booking.may_withdraw {
     <button
       class="ghost small"

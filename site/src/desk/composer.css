@@ -1,0 +1,12 @@
+main { max-width: 76rem }
+
+form {
+  display: grid;
+  grid-template-columns: repeat(auto-fit, minmax(min(24rem, 100%), 1fr));
+  gap: 1.5rem 2.5rem;
+  align-items: start;
+  max-width: none;
+}
+
+footer { grid-column: 1 / -1 }
+.choices { --gap: .75rem; --column-width: 11rem }

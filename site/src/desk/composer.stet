@@ -1,0 +1,107 @@
+// The screens on which an editor sets a new puzzle, or revises one.
+import editing { Draft }
+import locale
+import router
+import time { Date }
+import widgets/dialog
+import widgets/toasts
+import /share/difficulty { Difficulty }
+import /share/starter_themes { starter_themes }
+import /share/theme { Theme }
+import /src/desk { Recipe }
+import ../layout { Shell }
+import ./theme_fields { ThemeFields, blank_list }
+
+view NewPuzzleScreen() at "/desk/new" in Shell {
+  live schedule = await Server.desk.upcoming()
+  var blank = Recipe {
+    date: @schedule.first_free,
+    theme: Theme { title: "", lists: List.filled(3, blank_list) },
+    difficulty: :medium,
+    seed: new_seed(),
+  }
+
+  var draft = Draft.of(@blank)
+
+  <title>"New puzzle"</title>
+  <main class="flow">
+    <h1>"New puzzle"</h1>
+    <div class="row">
+      <span class="muted">"Enter your own lists, or start from"</span>
+      for theme in starter_themes key theme.title {
+        <button class="small" on.click={@draft.theme.set(theme)}>{theme.title}</button>
+      }
+    </div>
+    <form
+      edits={edit @draft}
+      key={1}
+      on.submit={
+        if not await is_sure(@draft.date.value(), @schedule.today) { return }
+        await Server.desk.schedule(form)
+        finish("The puzzle is scheduled.")
+      }
+    >
+      <RecipeFields recipe={edit @draft} today={@schedule.today} save="Schedule"/>
+    </form>
+  </main>
+}
+
+view RevisePuzzleScreen(date: Date) at "/desk/puzzles/{date}" in Shell {
+  live schedule = await Server.desk.upcoming()
+  live saved = await Server.desk.recipe_for(date)
+  var draft = Draft.of(@saved)
+
+  <title>"Revise a puzzle"</title>
+  <main class="flow">
+    <h1>"Revise the puzzle for {locale.date(date, :month_and_day)}"</h1>
+    <form
+      edits={edit @draft}
+      key={date.day_number()}
+      on.submit={
+        if not await is_sure(@draft.date.value(), @schedule.today) { return }
+        await Server.desk.revise(date, form)
+        finish("Your changes are saved.")
+      }
+    >
+      <RecipeFields recipe={edit @draft} today={@schedule.today} save="Save"/>
+    </form>
+  </main>
+}
+
+view RecipeFields(edit recipe: Draft<Recipe>, today: Date, save: Str) {
+  <div class="stack fields">
+    <ThemeFields theme={edit @recipe.theme}/>
+    <div class="columns choices">
+      <label>
+        "Date"
+        <input type="date" value={edit @recipe.date} required/>
+      </label>
+      <label>
+        "Difficulty"
+        <select aria-label="Difficulty" value={edit @recipe.difficulty}>
+          for level in Difficulty.all { <option value={level.name}>{level.label}</option> }
+        </select>
+        <small>{@recipe.difficulty.value()?.description else ""}</small>
+      </label>
+    </div>
+  </div>
+  <footer>
+    <button type="button" on.click={router.push("/desk")}>"Cancel"</button>
+    <button class="primary">
+      if @recipe.date.value() == today { "Publish now" } else { {save} }
+    </button>
+  </footer>
+}
+
+fn new_seed() -> Int { Random.below(1 << 50) }
+
+fn is_sure(date: Date?, today: Date) -> Bool {
+  if date != today { return true }
+  detail = "Everyone can play it at once, and it can't be changed after that."
+  await dialog.confirm("Publish today's puzzle?", detail, accept: "Publish")
+}
+
+fn finish(news: Str) {
+  toasts.show(news, kind: :success)
+  router.push("/desk")
+}
