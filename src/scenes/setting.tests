@@ -81,3 +81,22 @@ test "an editor renames a puzzle and moves it to another date" with test_tabs {
     expect bookings(ed).map(it => it.date) == [march(9)]
   })
 }
+
+test "the preview follows the form, and players get the clues that it last showed" with test_tabs {
+  play(() => {
+    tab = editor("ed").open_tab("/desk/new")
+    scenarios.wait(1s)
+    expect tab.is_visible("Give the puzzle a title of up to 60 characters.")
+    tab.click("The Morning Rush")
+    scenarios.wait(1s)
+    first = tab.texts(css(".preview-clues li"))
+    tab.click("Different clues")
+    scenarios.wait(1s)
+    second = tab.texts(css(".preview-clues li"))
+    expect not first.is_empty() and second != first
+
+    tab.click("Publish now")
+    tab.click("Publish")
+    expect joined("ann").open_tab("/puzzles/2027-03-01").texts(css(".clue")) == second
+  })
+}

@@ -10,6 +10,7 @@ import /share/starter_themes { starter_themes }
 import /share/theme { Theme }
 import /src/desk { Recipe }
 import ../layout { Shell }
+import ./preview_pane { PreviewPane }
 import ./theme_fields { ThemeFields, blank_list }
 
 view NewPuzzleScreen() at "/desk/new" in Shell {
@@ -85,6 +86,7 @@ view RecipeFields(edit recipe: Draft<Recipe>, today: Date, save: Str) {
       </label>
     </div>
   </div>
+  <PreviewPane recipe={@recipe.value()} on.reshuffle={@recipe.seed.set(new_seed())}/>
   <footer>
     <button type="button" on.click={router.push("/desk")}>"Cancel"</button>
     <button class="primary">
