@@ -21,11 +21,9 @@ pub fn clue_text(theme: Theme, clue: Clue) -> Text {
   })
 }
 
-// The generator puts `a` before `b`, so if only one of them is an owner, it's `a`.
 fn either_text(theme: Theme, item: Item, a: Item, b: Item) -> Text {
-  if a.list == 0 {
-    choice = "either {subject(theme, a)} or {subject(theme, b)} {predicate(theme, [item])}"
-    if b.list == 0 { choice } else { "{choice}, and those two aren't the same" }
+  if a.list == 0 and b.list == 0 {
+    "either {subject(theme, a)} or {subject(theme, b)} {predicate(theme, [item])}"
   } else if a.list == b.list {
     "{subject(theme, item)} {predicate(theme, [a, b])}"
   } else {
@@ -106,9 +104,10 @@ fn subject(theme: Theme, item: Item) -> Text {
   if item.list == 0 { theme.name_of(item) } else { "whoever {predicate(theme, [item])}" }
 }
 
-// Says that someone has one of these items, which are all from one list.
+// Says that someone has, or is, one of these items, which are all from one list.
 fn predicate(theme: Theme, items: [Item]) -> Text {
-  theme.lists[items[0].list].phrase.replace("_", any_of(theme, items))
+  (list, names) = (items[0].list, any_of(theme, items))
+  if list == 0 { "is {names}" } else { theme.lists[list].phrase.replace("_", names) }
 }
 
 fn any_of(theme: Theme, items: [Item]) -> Text {

@@ -22,7 +22,7 @@ test "either-or clues rule out both being true" {
   expect said(:either(cy, dog, eleven))
     == "Cy either owns the dog or comes at eleven, but not both."
   expect said(:either(cat, cy, ten))
-    == "Either Cy or whoever comes at ten owns the cat, and those two aren't the same."
+    == "Whoever owns the cat either is Cy or comes at ten, but not both."
 }
 
 test "a comparison runs the same way as the note on its list" {

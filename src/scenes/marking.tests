@@ -22,7 +22,7 @@ test "a puzzle shows its clues, and a cell for every pair" with test_tabs {
     expect tab.texts(css(".clue")) == [
       "Neither whoever owns the fish nor whoever owns the cat comes at eleven.",
       "Ann owns the cat.",
-      "Either Bo or whoever owns the fish comes at eleven, and those two aren't the same.",
+      "Whoever comes at eleven either is Bo or owns the fish, but not both.",
       "Whoever owns the cat comes at ten.",
     ]
     expect tab.texts(css("th[scope=row]")) == ["Ann", "Bo", "Cy", "nine", "ten", "eleven"]
