@@ -4,7 +4,7 @@ import ./theme { Theme, ThemeList }
 pub const starter_themes: List<Theme> = [
   Theme {
     title: "Maple Street",
-    story: "Four neighbors have moved in on the same day, and the mail carrier has lost track of who lives where, and which doors have a pet behind them to watch for.",
+    story: "Four neighbors have moved in on the same day, and the mail carrier has lost track of who lives behind which door, and with what animal.",
     lists: [
       ThemeList { name: "Neighbors", items: ["Amara", "Ben", "Chloe", "Dev"] },
       ThemeList { name: "Pets", items: ["cat", "dog", "parrot", "tortoise"], phrase: "owns the _" },

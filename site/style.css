@@ -10,7 +10,8 @@
 }
 
 h1 { font-size: clamp(1.6rem, 1.2rem + 1.6vw, 2.25rem); overflow-wrap: anywhere }
-h2 { font-size: 1.2rem }
+h2, h3 { font-family: var(--font-heading) }
+h2 { font-size: 1.35rem }
 .brand { font-family: var(--font-heading) }
 .own-name { max-width: 10rem; overflow: hidden; text-overflow: ellipsis }
 
@@ -26,10 +27,14 @@ h2 { font-size: 1.2rem }
 /* Each of a puzzle's lists has its own color, wherever it's shown. */
 .list-0 { --list-tint: var(--secondary); --list-ink: var(--foreground) }
 .list-1 { --list-tint: var(--tint-1); --list-ink: var(--ink-1) }
-.list-2 { --list-tint: var(--tint-3); --list-ink: var(--ink-3) }
+.list-2 { --list-tint: var(--tint-2); --list-ink: var(--ink-2) }
 .list-3 { --list-tint: var(--tint-5); --list-ink: var(--ink-5) }
 
 .scores tr:has(.me) { --row-background: var(--selected) }
+
+@media (max-width: 40rem) {
+  .scores :is(th, td) { padding-inline: .25rem }
+}
 
 .sign-in { width: 100%; max-width: 24rem; margin-inline: auto }
 .signed-out { visibility: hidden }

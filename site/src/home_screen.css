@@ -4,6 +4,7 @@
   align-items: center;
   justify-content: space-between;
   padding: clamp(1.25rem, 4vw, 2.75rem);
+  margin-bottom: 2rem;
   overflow-wrap: anywhere;
 }
 

@@ -2,6 +2,6 @@
 .card { --gap: .35rem; color: inherit; text-decoration: none }
 .card:hover { border-color: var(--primary) }
 .card .badge { width: fit-content; margin-top: .5rem }
-h3 { font-size: 1.15rem; overflow-wrap: anywhere }
+h3 { font-size: 1.25rem; overflow-wrap: anywhere }
 .tags { --gap: .4rem }
 .tag { padding: .2rem .7rem; border-radius: 1rem; background: var(--list-tint); color: var(--list-ink); font-weight: 500 }

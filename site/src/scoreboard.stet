@@ -5,7 +5,7 @@ import /share/score_rows { Score }
 
 pub view Scoreboard(scores: List<Score>) {
   live columns = [
-    column("place", "Place", width: 84),
+    column("place", "#", width: 52),
     column("name", "Player"),
     column("hints", "Hints", numeric: true),
     column("wrong_answers", "Misses", numeric: true),

@@ -8,7 +8,7 @@ import ./scoreboard { Place, Player }
 view StandingsScreen() at "/standings" in Shell {
   live rows = await Server.scores.standings()
   live columns = [
-    column("place", "Place", width: 84),
+    column("place", "#", width: 52),
     column("name", "Player"),
     column("solved", "Solved", numeric: true),
     column("hints", "Hints", numeric: true),
@@ -29,6 +29,7 @@ view StandingsScreen() at "/standings" in Shell {
       table={@table}
       label="Standings"
       class="scores"
+      cards={false}
       empty="Nobody has solved a recent puzzle yet."
     >
       view cell(row, field) {

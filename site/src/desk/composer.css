@@ -6,6 +6,7 @@ form {
   gap: 1.5rem 2.5rem;
   align-items: start;
   max-width: none;
+  margin-top: 1.5rem;
 }
 
 footer { grid-column: 1 / -1 }

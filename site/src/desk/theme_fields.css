@@ -2,3 +2,4 @@
 .list-head { flex-wrap: nowrap }
 .list-head input { flex: 1; min-width: 0; font-weight: 600 }
 .wordings { --gap: .6rem; --column-width: 12rem }
+.list-head input::placeholder { font-weight: 400 }

@@ -2,20 +2,20 @@
 li { margin: 0; border-bottom: 1px solid var(--border) }
 
 label {
-  display: grid;
-  grid-template-columns: 1.5rem 1fr auto;
+  display: flex;
   gap: .5rem;
   align-items: baseline;
   width: 100%;
-  padding: .6rem .4rem;
+  padding: .55rem .6rem;
   font-size: 1rem;
   font-weight: 400;
   line-height: 1.4;
   cursor: pointer;
 }
 
-b { color: var(--primary-text); font-family: var(--font-heading) }
-input { align-self: center }
+.clue { flex: 1 }
+b { min-width: 1.25rem; color: var(--primary-text); font-family: var(--font-heading) }
+input { flex: none; align-self: center }
 .struck .clue { color: var(--muted-foreground); text-decoration: line-through }
 .cited { background: var(--warning-soft); box-shadow: inset 3px 0 var(--warning-mark) }
 .notes { --gap: .3rem; font-size: .85rem }

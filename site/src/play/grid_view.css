@@ -2,7 +2,7 @@
 
 table {
   /* Cells shrink to fit a phone, but stay large enough to tap. Past that, the grid scrolls. */
-  --cell: clamp(1.7rem, min((100vw - 7.5rem) / var(--columns), 32rem / var(--columns)), 2.6rem);
+  --cell: clamp(1.7rem, min((100vw - 7.5rem) / var(--columns), 32rem / var(--columns)), 2.9rem);
   --rule: 2px solid var(--foreground);
   width: auto;
   border: 0;
@@ -37,8 +37,8 @@ tbody td.block-right { border-right: var(--rule) }
   touch-action: manipulation;
 }
 
-.cell :global(svg) { width: 58%; height: 58%; stroke-width: 2.5 }
-.mark-crossed_out { color: color-mix(in srgb, var(--muted-foreground) 50%, transparent) }
+.cell :global(svg) { width: 1.35rem; height: 1.35rem; stroke-width: 2.5 }
+.mark-crossed_out { color: color-mix(in srgb, var(--muted-foreground) 65%, transparent) }
 .mark-yes { background: var(--primary); color: var(--primary-foreground); outline-color: currentColor }
 .mark-clashing { background: var(--destructive-fill); color: var(--destructive-foreground); outline-color: currentColor }
 

@@ -9,23 +9,28 @@ pub view HintPanel(date: Date, progress: Progress, on.apply: List<Change>) {
 
   <div
     class="stack panel"
+    tabindex="-1"
     class.has-advice={@advice is not none}
     class.is-warning={@advice?.is_warning == true}
   >
-    <p role="status" class="advice">{@advice?.text else ""}</p>
     <div class="row">
-      <button id="take-hint" on.click={await Server.playing.take_hint(date)}>
+      <h2>"Hint"</h2>
+      <span class="muted end">"{progress.hints.with_noun("hint", "hints")} taken"</span>
+    </div>
+    <div class="message">
+      <p role="status" class="advice">{@advice?.text else ""}</p>
+      if @advice is none {
+        <p class="muted">
+          "A hint starts from your own marks. If one of them is wrong, it tells you that first. Each hint shows on the scoreboard."
+        </p>
+      }
+    </div>
+    <div class="row">
+      <button on.click={await Server.playing.take_hint(date)}>
         <Icon name={icons.lightbulb}/>"Next deduction"
       </button>
-      <span class="muted tally">"{progress.hints.with_noun("hint", "hints")} taken"</span>
       if @advice is some(advice) and not advice.changes.is_empty() {
-        <button
-          class="end"
-          on.click={
-            on.apply(advice.changes)
-            Window.focus("take-hint")
-          }
-        >
+        <button on.click={on.apply(advice.changes)}>
           <Icon name={icons.pencil}/>
           if advice.is_warning { "Fix it" } else { "Mark it" }
         </button>

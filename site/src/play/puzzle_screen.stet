@@ -37,6 +37,9 @@ view PuzzleScreen(date: Date) at "/puzzles/{date}" in Shell {
     <div class="desk">
       <div class="stack reading">
         <ClueList sheet={@sheet} progress={@progress}/>
+        if not @progress.is_solved {
+          <HintPanel date={date} progress={@progress} on.apply={@marks.make(value)}/>
+        }
       </div>
       <div class="stack working">
         if @progress.is_solved {
@@ -49,7 +52,6 @@ view PuzzleScreen(date: Date) at "/puzzles/{date}" in Shell {
             advice={@progress.advice}
             on.mark={@marks.make([value])}
           />
-          <HintPanel date={date} progress={@progress} on.apply={@marks.make(value)}/>
           <GridHelp/>
           <AnswerForm
             sheet={@sheet}
