@@ -38,6 +38,7 @@ pub fn Attempt.submit(edit self, riddle: Riddle, answer: Matching) {
 // The last hint, until the player has acted on it. This mustn't look at the answer, or watching a
 // hint come and go would check marks for free.
 pub fn Attempt.standing_hint(self, shape: Shape) -> Hint? {
+  if @is_solved { return none }
   taken = try @last_hint
   shown = @grid.crossed_out(shape)
   stands = match taken.hint {

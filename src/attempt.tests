@@ -1,5 +1,5 @@
 import /share/grid { Change }
-import ./logic/clues { ann, bo, cat, dog, small }
+import ./logic/clues { ann, bo, cat, dog, small, small_answer }
 import ./logic/riddle { small_riddle }
 import ./logic/steps { Fact, no, yes }
 
@@ -22,5 +22,12 @@ test "a hint stands until it's used, whether other marks are right or wrong" {
   mark(edit attempt, each(yes(bo, cat), no(bo, cat)))
   expect attempt.standing_hint(small) is not none
   mark(edit attempt, yes(ann, dog))
+  expect attempt.standing_hint(small) is none
+}
+
+test "an unused hint goes once the puzzle is solved" {
+  var attempt = Attempt {}
+  attempt.take_hint(small_riddle())
+  attempt.submit(small_riddle(), small_answer)
   expect attempt.standing_hint(small) is none
 }

@@ -20,17 +20,21 @@ view ClueRow(sheet: Sheet, progress: Progress, index: Int) {
   )
   live is_struck = @unsaved?.args.is_struck else progress.struck_clues.has(index)
 
-  <li class.struck={@is_struck} class.cited={progress.advice?.clue == index}>
+  <li
+    class.struck={@is_struck and not progress.is_solved}
+    class.cited={progress.advice?.clue == index}
+  >
     <label>
       <b>"{index + 1}"</b>
       <span class="clue">{sheet.clues[index]}</span>
-      <input
-        type="checkbox"
-        aria-label="Done with clue {index + 1}"
-        checked={@is_struck}
-        disabled={progress.is_solved}
-        on.change={Server.playing.strike_clue(sheet.date, index, checked)}
-      />
+      if not progress.is_solved {
+        <input
+          type="checkbox"
+          aria-label="Done with clue {index + 1}"
+          checked={@is_struck}
+          on.change={Server.playing.strike_clue(sheet.date, index, checked)}
+        />
+      }
     </label>
   </li>
 }
