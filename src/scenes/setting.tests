@@ -100,3 +100,27 @@ test "the preview follows the form, and players get the clues that it last showe
     expect joined("ann").open_tab("/puzzles/2027-03-01").texts(css(".clue")) == second
   })
 }
+
+test "a ready-made theme doesn't replace an editor's own words without asking" with test_tabs {
+  play(() => {
+    tab = editor("ed").open_tab("/desk/new")
+    tab.type("Title", "Hats")
+    tab.click("Maple Street")
+    tab.press("escape")
+    expect tab.value("Title") == "Hats"
+    tab.click("Maple Street")
+    tab.click("Replace")
+    expect tab.value("Title") == "Maple Street"
+  })
+}
+
+test "removing a list keeps the ones after it" with test_tabs {
+  play(() => {
+    tab = editor("ed").open_tab("/desk/new")
+    tab.click("The Harbor Regatta")
+    tab.click("Remove list 2")
+    tab.click("Publish now")
+    tab.click("Publish")
+    expect joined("ann").open_tab("/").texts(css(".tag")) == ["5 Skippers", "5 Flags", "5 Places"]
+  })
+}

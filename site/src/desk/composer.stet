@@ -24,13 +24,26 @@ view NewPuzzleScreen() at "/desk/new" in Shell {
 
   var draft = Draft.of(@blank)
 
+  action start_from(theme: Theme) {
+    skip if running
+
+    typed = @draft.theme.value() else @blank.theme
+    has_own_words = typed != @blank.theme and not starter_themes.has(typed)
+    if has_own_words
+        and not await dialog.confirm("Replace what you've entered?", accept: "Replace") {
+      return
+    }
+
+    @draft.theme.set(theme)
+  }
+
   <title>"New puzzle"</title>
   <main class="flow">
     <h1>"New puzzle"</h1>
     <div class="row">
       <span class="muted">"Enter your own lists, or start from"</span>
       for theme in starter_themes key theme.title {
-        <button class="small" on.click={@draft.theme.set(theme)}>{theme.title}</button>
+        <button class="small" on.click={start_from(theme)}>{theme.title}</button>
       }
     </div>
     <form
