@@ -1,13 +1,15 @@
-import calls { Seen }
+import calls { Edit, Seen }
 import server/access_test { Customer }
-import server/scenarios { anonymous }
+import server/scenarios { TestClient, anonymous }
 import server/two_worlds
 import /share/difficulty { Difficulty }
+import /share/matching { Matching }
+import /share/starter_themes { starter_themes }
 import ./account { joined, signed_in }
-import ./desk { Recipe, bookings, march, vet_recipe }
+import ./desk { Recipe, bookings, editor, march, vet_recipe }
 import ./main { play }
 import ./people { invited }
-import ./playing { pet_mark, set_puzzles, vet_answer }
+import ./playing { near_miss, pet_mark, set_puzzles, vet_answer }
 
 // This fails if a user can see or change what's another's, or use what's only for staff. It finds
 // each export by itself. What the app is meant to share is listed here.
@@ -23,8 +25,7 @@ test "each route keeps users apart" with scenarios {
 }
 
 // The test above lets a `:shared` route send anything. This one plays a scene twice, changing only
-// a secret, and fails if any route then sends an outsider something different. Copy it for each
-// thing that your app hides, such as a private title or a bid.
+// a secret, and fails if any route then sends an outsider something different.
 test "only staff can tell what a member's email address is" with scenarios {
   set_time_limit(5m)
   two_worlds.run(play, worlds => {
@@ -36,6 +37,60 @@ test "only staff can tell what a member's email address is" with scenarios {
       () => admin.post_call(Server.people.invite("Ann", "amy@example.com", :player)),
     )
   })
+}
+
+test "nobody can tell that Ann has marks, hints or wrong answers" with scenarios {
+  set_time_limit(5m)
+  two_worlds.run(play, worlds => {
+    (ed, ann) = (set_puzzles([1]), joined("ann"))
+    (answer, outsiders) = (vet_answer(ed), [joined("bo"), ed, signed_in("admin")])
+    _ = worlds.secretly(owner: ann, outsiders: outsiders, () => {
+      ann.send(Server.playing.mark(march(1), pet_mark(1, true)))
+      ann.send(Server.playing.take_hint(march(1)))
+      ann.post_call(Server.playing.submit(march(1), near_miss(answer)))
+    })
+
+    for outsider in outsiders {
+      outsider.send(Server.playing.take_hint(march(1)))
+      outsider.send(Server.playing.strike_clue(march(1), 0, true))
+      _ = outsider.send(Server.playing.progress(march(1)))
+      outsider.send(Server.playing.submit(march(1), answer))
+    }
+  })
+}
+
+test "a player can't tell whether tomorrow has a puzzle" with scenarios {
+  set_time_limit(5m)
+  two_worlds.run(play, worlds => {
+    (ed, ann) = (set_puzzles([1]), joined("ann"))
+    scheduling = Server.desk.schedule(vet_recipe(2))
+    _ = worlds.secretly(owner: ed, outsiders: [ann, anonymous()], () => ed.post_call(scheduling))
+    pry_into_tomorrow(ann, vet_answer(ed))
+  })
+}
+
+test "another editor or an admin can't tell what tomorrow's puzzle is" with scenarios {
+  set_time_limit(5m)
+  two_worlds.run(play, worlds => {
+    (ed, outsiders) = (set_puzzles([1]), [editor("eve"), signed_in("admin")])
+    other = Recipe { date: march(2), theme: starter_themes[0], difficulty: :gentle, seed: 2 }
+    _ = worlds.secretly_either(
+      owner: ed,
+      outsiders: outsiders,
+      () => ed.post_call(Server.desk.schedule(vet_recipe(2))),
+      () => ed.post_call(Server.desk.schedule(other)),
+    )
+
+    for outsider in outsiders { pry_into_tomorrow(outsider, vet_answer(ed)) }
+  })
+}
+
+fn pry_into_tomorrow(outsider: TestClient, guess: Matching) {
+  _ = outsider.post_call(Server.playing.sheet(march(2)))
+  _ = outsider.post_call(Server.playing.mark(march(2), pet_mark(3, true)))
+  _ = outsider.post_call(Server.playing.submit(march(2), guess))
+  _ = outsider.post_call(Server.desk.schedule(vet_recipe(2)))
+  _ = outsider.post_call(Server.desk.revise(march(2), Edit.of(vet_recipe(2), vet_recipe(3))))
 }
 
 // List what a lower role may use after `except`, so that a route that's added later is refused too.
