@@ -39,3 +39,15 @@ test "the standings add up each player's puzzles" with test_tabs {
       == ["1 bo 2 3 0 1", "2 ann 2 3 1 2", "3 cy (you) 1 0 0 1"]
   })
 }
+
+test "a player's new name shows on the scoreboards" with test_tabs {
+  play(() => {
+    (_, ann) = (set_puzzles([1]), joined("ann"))
+    solve(ann, 1)
+    tab = ann.open_tab("/account")
+    tab.type("Name on the scoreboards", "Sleuth")
+    tab.click("Change name")
+    tab.visit(todays_puzzle)
+    expect score_rows(tab) == ["1 Sleuth (you) 0 0"]
+  })
+}
