@@ -1,0 +1,78 @@
+#!/usr/bin/env python3
+"""Has the built server set the largest puzzle, plays that by hints alone, and restarts it."""
+import contextlib
+import json
+import os
+import subprocess
+import time
+import urllib.request
+
+ADMIN = {"email": "admin@example.com", "password": "a-long-enough-password"}
+browser = urllib.request.build_opener(urllib.request.ProxyHandler({}))
+headers = {"content-type": "application/json"}
+
+
+def call(export, **arguments):
+    url = f"{os.environ['URL']}/_calls/{export}"
+    request = urllib.request.Request(url, json.dumps(arguments).encode(), headers)
+    with browser.open(request, timeout=30) as reply:
+        if cookies := reply.headers.get_all("set-cookie"):
+            headers["cookie"] = "; ".join(cookie.split(";")[0] for cookie in cookies)
+        return json.loads(reply.read() or "null")
+
+
+@contextlib.contextmanager
+def server():
+    settings = {"ADMIN_EMAIL": ADMIN["email"], "ADMIN_PASSWORD": ADMIN["password"]}
+    process = subprocess.Popen([os.environ["PROGRAM"]], env=os.environ | settings)
+    try:
+        for _ in range(300):
+            with contextlib.suppress(OSError):
+                browser.open(f"{os.environ['URL']}/healthz", timeout=5).close()
+                break
+            time.sleep(0.1)
+        yield
+    finally:
+        process.terminate()
+        process.wait()
+
+
+def largest_theme():
+    lists = [
+        {
+            "name": letter * 16,
+            "items": [f"{letter}{number}".ljust(16, "é") for number in range(5)],
+            "phrase": "has _ ".ljust(40, letter),
+            "comparison": "is before ".ljust(40, letter),
+        }
+        for letter in "abcd"
+    ]
+    return {"title": "t" * 60, "story": "s" * 300, "lists": lists}
+
+
+def follow_hints(date):
+    """Returns the player's progress once a hint says that the grid is done."""
+    for _ in range(151):
+        call("playing/take_hint", date=date)
+        progress = call("playing/progress", date=date)
+        changes = progress["advice"].get("changes")
+        if not changes:
+            return progress
+        call("playing/mark", date=date, changes=changes)
+    raise AssertionError("150 cells took more than 150 hints")
+
+
+with server():
+    call("account/sign_in", **ADMIN)
+    today = call("desk/upcoming")["today"]
+    recipe = {"date": today, "theme": largest_theme(), "difficulty": "tricky", "seed": 1}
+    preview = call("desk/preview", recipe=recipe)
+    call("desk/schedule", recipe=recipe)
+    hints = follow_hints(today)["hints"]
+    assert hints == len(preview["walkthrough"]) + 1, hints
+
+with server():
+    call("playing/submit", date=today, answer=preview["answer"])
+    scores = call("scores/for_puzzle", date=today)
+    assert call("playing/progress", date=today)["is_solved"]
+    assert scores == [], "a puzzle's own editor stays off its scoreboard"
