@@ -60,8 +60,13 @@ view TodaysPuzzle(card: Card) {
 }
 
 view NoPuzzle() {
+  live is_editor = Server.account.is_staff()
+
   <h1>"There's no puzzle today"</h1>
   <p class="muted story">"The next one will appear here as soon as its day begins."</p>
+  if @is_editor == true {
+    <div class="start"><a class="button primary" href="/desk/new">"Set today's puzzle"</a></div>
+  }
 }
 
 view Record(standing: Standing, players: Int) {

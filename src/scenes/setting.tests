@@ -116,7 +116,8 @@ test "a ready-made theme doesn't replace an editor's own words without asking" w
 
 test "removing a list keeps the ones after it" with test_tabs {
   play(() => {
-    tab = editor("ed").open_tab("/desk/new")
+    tab = editor("ed").open_tab("/")
+    tab.click("Set today's puzzle")
     tab.click("The Harbor Regatta")
     tab.click("Remove list 2")
     tab.click("Publish now")
