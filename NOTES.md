@@ -54,3 +54,4 @@ Scores:
   different lists. A name has up to 16 characters, a wording 40, a title 60 and a story 300.
 - A puzzle can be set for today, when it opens at once, but not for a day that has passed.
 - A puzzle has no clue that the app's deductions could do without.
+- An editor's unsaved puzzle stays on their device until they save it, cancel or sign out.

@@ -14,8 +14,8 @@ import ./reset_screens
 import ./standings_screen
 import ./welcome { Welcome }
 
-// The page's settings, which an ordinary app leaves as they are.
-const config = site.Config {}
+// A draft of a puzzle is a secret, so it isn't left on a shared device.
+const config = site.Config { erase_unsent_at_sign_out: true }
 
 // This takes a screen's place if there's no such address, or if a query that the screen awaits is
 // refused.

@@ -1,5 +1,6 @@
 // What the screens share.
 import avatar { Avatar }
+import drafts
 import icons { Icon }
 import router
 import widgets/dialog
@@ -70,6 +71,7 @@ pub view Shell(children: view()) in Layout {
     </header>
     children()
   </div>
+  <drafts.UnsavedDrafts/>
 }
 
 // An input and its label. If what's typed is refused, Stet puts the reason after the label, inside

@@ -125,3 +125,16 @@ test "removing a list keeps the ones after it" with test_tabs {
     expect joined("ann").open_tab("/").texts(css(".tag")) == ["5 Skippers", "5 Flags", "5 Places"]
   })
 }
+
+test "a half-made puzzle outlasts a reload, but not Cancel" with test_tabs {
+  play(() => {
+    tab = editor("ed").open_tab("/desk/new")
+    tab.click("Maple Street")
+    tab.type("Title", "Elm Street")
+    tab.reload()
+    expect tab.value("Title") == "Elm Street" and tab.count(css(".chip")) == 12
+    tab.click("Cancel")
+    tab.click("New puzzle")
+    expect tab.value("Title") == ""
+  })
+}

@@ -9,5 +9,6 @@ form {
   margin-top: 1.5rem;
 }
 
-footer { grid-column: 1 / -1 }
+footer, .autosave, form :global(.form-error) { grid-column: 1 / -1 }
+.autosave:empty { display: none }
 .choices { --gap: .75rem; --column-width: 11rem }

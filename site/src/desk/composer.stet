@@ -1,4 +1,5 @@
 // The screens on which an editor sets a new puzzle, or revises one.
+import drafts
 import editing { Draft }
 import locale
 import router
@@ -52,10 +53,26 @@ view NewPuzzleScreen() at "/desk/new" in Shell {
       on.submit={
         if not await is_sure(@draft.date.value(), @schedule.today) { return }
         await Server.desk.schedule(form)
+        form.reset()
         finish("The puzzle is scheduled.")
       }
     >
-      <RecipeFields recipe={edit @draft} today={@schedule.today} save="Schedule"/>
+      <div class="autosave"><drafts.Autosave name="new puzzle"/></div>
+      <RecipeFields recipe={edit @draft}/>
+      <footer>
+        <button
+          type="button"
+          on.click={
+            form.reset()
+            router.push("/desk")
+          }
+        >
+          "Cancel"
+        </button>
+        <button class="primary">
+          if @draft.date.value() == @schedule.today { "Publish now" } else { "Schedule" }
+        </button>
+      </footer>
     </form>
   </main>
 }
@@ -77,12 +94,27 @@ view RevisePuzzleScreen(date: Date) at "/desk/puzzles/{date}" in Shell {
         finish("Your changes are saved.")
       }
     >
-      <RecipeFields recipe={edit @draft} today={@schedule.today} save="Save"/>
+      <div class="autosave"><drafts.Autosave name="revised puzzle"/></div>
+      <RecipeFields recipe={edit @draft}/>
+      <footer>
+        <button
+          type="button"
+          on.click={
+            form.reset()
+            router.push("/desk")
+          }
+        >
+          "Cancel"
+        </button>
+        <button class="primary">
+          if @draft.date.value() == @schedule.today { "Publish now" } else { "Save" }
+        </button>
+      </footer>
     </form>
   </main>
 }
 
-view RecipeFields(edit recipe: Draft<Recipe>, today: Date, save: Str) {
+view RecipeFields(edit recipe: Draft<Recipe>) {
   <div class="stack fields">
     <ThemeFields theme={edit @recipe.theme}/>
     <div class="columns choices">
@@ -100,12 +132,6 @@ view RecipeFields(edit recipe: Draft<Recipe>, today: Date, save: Str) {
     </div>
   </div>
   <PreviewPane recipe={@recipe.value()} on.reshuffle={@recipe.seed.set(new_seed())}/>
-  <footer>
-    <button type="button" on.click={router.push("/desk")}>"Cancel"</button>
-    <button class="primary">
-      if @recipe.date.value() == today { "Publish now" } else { {save} }
-    </button>
-  </footer>
 }
 
 fn new_seed() -> Int { Random.below(1 << 50) }
