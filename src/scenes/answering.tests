@@ -14,15 +14,26 @@ fn choose(tab: BrowserTab, pets: [Str], times: [Str]) {
   }
 }
 
-test "the answer follows the grid, and choosing an item takes it from someone else" with test_tabs {
+test "the answer follows the grid, and choosing an item marks the grid" with test_tabs {
   play(() => {
     tab = open_vet_puzzle()
     tab.press_in("Ann and fish: blank", "y")
     expect tab.value("Pets for Ann") == "2" and tab.is_disabled("Submit answer")
-    tab.type("Pets for Bo", "fish")
-    expect tab.is_visible("Bo and fish: yes") and tab.value("Pets for Ann") == ""
-    tab.type("Pets for Bo", "Pets…")
+    tab.type("Pets for Ann", "dog")
+    expect tab.is_visible("Ann and dog: yes") and tab.count(css(".mark-yes")) == 1
+    tab.type("Pets for Ann", "Pets…")
     expect tab.count(css(".mark-blank")) == 27
+  })
+}
+
+test "passing over someone else's item shows the clash, and doesn't take it from them"
+    with test_tabs {
+  play(() => {
+    tab = open_vet_puzzle()
+    choose(tab, ["cat", "cat", "fish"], ["ten", "eleven", "nine"])
+    expect tab.count(css("select.shared")) == 2 and tab.is_disabled("Submit answer")
+    tab.type("Pets for Bo", "dog")
+    expect tab.is_visible("Ann and cat: yes") and not tab.is_disabled("Submit answer")
   })
 }
 

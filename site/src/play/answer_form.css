@@ -9,3 +9,4 @@
 
 select { width: 100%; min-width: 0; color: var(--muted-foreground) }
 .picked { border-color: transparent; background-color: var(--list-tint); color: var(--list-ink) }
+.shared { border-color: var(--destructive); background-color: var(--destructive-soft); color: var(--destructive) }

@@ -1,5 +1,5 @@
 // The player's answer. It follows the grid, and choosing here marks the grid.
-import /share/grid { Change, Grid, Item, ItemIndex, ListIndex }
+import /share/grid { Cell, Change, Grid, Item, ItemIndex, ListIndex }
 import /src/playing { Progress, Sheet }
 import ./picks
 
@@ -32,7 +32,7 @@ pub view AnswerForm(sheet: Sheet, progress: Progress, grid: Grid, on.mark: List<
         if progress.wrong_answers > 0 {
           "{progress.wrong_answers.with_noun("wrong answer", "wrong answers")} so far"
         } else if @answer is none {
-          "Give everyone one of each first."
+          "First give each item exactly one owner."
         } else {
           "A wrong answer costs as much as a hint."
         }
@@ -44,11 +44,14 @@ pub view AnswerForm(sheet: Sheet, progress: Progress, grid: Grid, on.mark: List<
 view Pick(sheet: Sheet, grid: Grid, owner: Item, list: ListIndex, on.mark: List<Change>) {
   live choices = sheet.theme.lists[list]
   live picked: ItemIndex? = picks.pick(grid, sheet.shape, owner, list)
+  live is_shared =
+    @picked is some(index) and grid.has_rival_yes(Cell.of(owner, Item { list, index }))
 
   <select
     aria-label="{@choices.name} for {sheet.theme.name_of(owner)}"
     class="list-{list}"
     class.picked={@picked is not none}
+    class.shared={@is_shared}
     value={@picked}
     on.change={on.mark(picks.picking(grid, owner, list, value))}
   >

@@ -8,17 +8,16 @@ pub fn pick(grid: Grid, shape: Shape, item: Item, list: ListIndex) -> ItemIndex?
   if yeses is [only] { only.index } else { none }
 }
 
-// The changes that give an owner an item, or nothing from that list. They take it from anyone else.
+// The changes that give an owner an item, or nothing from that list. Other owners keep their yeses,
+// since the arrow keys choose every option that they pass on the way.
 pub fn picking(grid: Grid, owner: Item, list: ListIndex, choice: ItemIndex?) -> List<Change> {
-  chosen = choice.map(index => Item { list, index })
   var changes = grid.marks.filter_map((cell, is_yes) => {
-    is_in_block = cell.first.list == 0 and cell.second.list == list
-    is_replaced = is_yes and is_in_block and (cell.first == owner or chosen == cell.second)
+    is_replaced = is_yes and cell.first == owner and cell.second.list == list
     if is_replaced { some(Change { cell, mark: none }) } else { none }
   })
 
-  if chosen is some(item) {
-    changes.push(Change { cell: Cell.of(owner, item), mark: true })
+  if choice is some(index) {
+    changes.push(Change { cell: Cell.of(owner, Item { list, index }), mark: true })
   }
 
   changes
