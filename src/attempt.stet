@@ -21,6 +21,10 @@ pub data Attempt {
 // Asking again about the same marks is free. Once they've changed it counts, even if the hint is
 // the same, since it then also shows that the new marks are right.
 pub fn Attempt.take_hint(edit self, riddle: Riddle) {
+  claim @last_hint is some(taken)
+    and taken.grid == old @grid
+    and (identical(self, old self) or taken.hint == next_hint(riddle, old @grid))
+
   if @last_hint is some(taken) and taken.grid == @grid { return }
   @last_hint = TakenHint { hint: next_hint(riddle, @grid), grid: @grid }
   @hints += 1

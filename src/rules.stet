@@ -2,9 +2,9 @@
 import time { Date }
 import server/private_rows { Reader }
 import ./attempt { Attempt }
+import ./logic/riddle { Riddle }
 import ./roles { Role }
 import ./state { Solve, State }
-import ./logic/riddle { Riddle }
 
 // An admin may also withdraw someone else's puzzle.
 pub fn editors_keep_to_their_own(before: State, after: State, user_id: Str, role: Int) -> Bool {
@@ -40,6 +40,7 @@ fn is_counted(was: Int, now: Int, has_happened: Bool) -> Bool {
   if has_happened { now > was } else { now >= was }
 }
 
+// A score matches a finished attempt with the right answer, by someone other than the editor.
 pub fn is_earned(
   state: State,
   key: (Date, Text),
@@ -50,7 +51,8 @@ pub fn is_earned(
   (date, player_id) = key
   stored = state.attempts.get(key) else return false
   attempt = stored.read(player) else return false
-  attempt.last_answer is some(answer)
+  attempt.is_solved
+    and attempt.last_answer is some(answer)
     and riddle.accepts(answer)
     and (solve.hints, solve.wrong_answers) == (attempt.hints, attempt.wrong_answers)
     and state.calendar.get(date)?.editor_id != player_id

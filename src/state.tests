@@ -108,5 +108,12 @@ test "a score takes the right answer, and shows what it cost" {
     :player,
     state => score(edit state, "ann", small_answer, shown_hints: 0),
   )
+  expect not is_allowed("ann", :player, state => {
+    score(edit state, "ann", small_answer)
+    unfinished = Attempt { hints: 2, wrong_answers: 1, last_answer: small_answer }
+    put_attempt(edit state, "ann", unfinished)
+    _ = state.solves.update((march(1), "ann"), solve => { solve.wrong_answers = 1 })
+  })
+
   expect not is_allowed("ed", :editor, state => score(edit state, "ed", small_answer))
 }
