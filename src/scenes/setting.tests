@@ -138,3 +138,17 @@ test "a half-made puzzle outlasts a reload, but not Cancel" with test_tabs {
     expect tab.value("Title") == ""
   })
 }
+
+test "using a theme again gives a different puzzle" with test_tabs {
+  play(() => {
+    ed = set_puzzles([1])
+    for _ in 0..2 {
+      tab = ed.open_tab("/desk/new")
+      tab.click("Maple Street")
+      tab.click("Schedule")
+    }
+
+    seeds = [2, 3].map(day => ed.send(Server.desk.recipe_for(march(day))).seed)
+    expect seeds[0] != seeds[1]
+  })
+}

@@ -20,9 +20,11 @@ view NewPuzzleScreen() at "/desk/new" in Shell {
     date: @schedule.first_free,
     theme: Theme { title: "", lists: List.filled(3, blank_list) },
     difficulty: :medium,
+    // allow(needs-browser): A form that was drawn without a fresh seed would repeat an old answer.
     seed: new_seed(),
   }
 
+  // allow(unchecked-edit): This form only adds a puzzle, and a date that's taken is refused.
   var draft = Draft.of(@blank)
 
   action start_from(theme: Theme) {
