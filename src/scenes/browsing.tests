@@ -31,6 +31,7 @@ test "the first screen has today's puzzle, the player's record, and their earlie
     solve(ann, 4, hints: 1)
     ann.send(Server.playing.mark(march(2), pet_mark(0, true)))
 
+    expect bo.open_tab("/").texts(css(".stats dd")) == ["1", "3", "0", "1 of 2"]
     tab = ann.open_tab("/")
     expect tab.is_visible("Thursday, March 4, 2027") and tab.is_visible("Solved with 1 hint")
     expect tab.texts(css(".stats dd")) == ["1", "2", "4", "2 of 2"]

@@ -30,6 +30,7 @@ test "a puzzle shows its clues, and a cell for every pair" with test_tabs {
       == ["cat", "dog", "fish", "nine", "ten", "eleven"]
     expect tab.attribute(css("#cell-4-2"), "aria-label") == "fish and ten: blank"
     expect tab.count(css(".cell")) == 27
+    expect tab.has_text(css(".notes"), "Times, in order: nine, ten, eleven.")
   })
 }
 
@@ -115,5 +116,23 @@ test "clearing the grid can be undone, and a mark redone" with test_tabs {
     tab.click("Redo")
     tab.reload()
     expect tab.is_visible("Bo and cat: no") and tab.is_visible("Cy and nine: yes")
+  })
+}
+
+test "a double click makes a yes, and a new mark ends what could be redone" with test_tabs {
+  play(() => {
+    tab = open_vet_puzzle()
+    tab.click("Bo and cat: blank")
+    tab.click("Undo")
+    tab.double_click(css("#cell-0-0"))
+    expect tab.is_visible("Ann and cat: yes") and tab.is_disabled("Redo")
+  })
+}
+
+test "only its editor is told that a puzzle won't count" with test_tabs {
+  play(() => {
+    warning = "you'll stay off its scoreboard"
+    expect set_puzzles([1]).open_tab(todays_puzzle).has_text(css("main"), warning)
+    expect not joined("ann").open_tab(todays_puzzle).has_text(css("main"), warning)
   })
 }

@@ -51,3 +51,13 @@ test "a player's new name shows on the scoreboards" with test_tabs {
     expect score_rows(tab) == ["1 Sleuth (you) 0 0"]
   })
 }
+
+test "a solve after the puzzle's date is marked as late" with test_tabs {
+  play(() => {
+    (_, ann, bo) = (set_puzzles([1]), joined("ann"), joined("bo"))
+    solve(ann, 1)
+    wait(15h)
+    solve(bo, 1)
+    expect ann.open_tab(todays_puzzle).texts(css("td:has(.badge) .player-name")) == ["bo"]
+  })
+}
