@@ -33,7 +33,7 @@ Grids and hints:
 Scores:
 - I only get on a scoreboard by giving the right answer, and never for a puzzle that I set.
 - It shows every hint and wrong answer that I took. Clearing my grid doesn't take any back.
-- My place in the record is final: a solved puzzle can't be played again.
+- My score is final: a solved puzzle can't be played again.
 
 ## Other rules
 - A yes crosses out the rest of its row and column. Hints build on those noes too, and they go when
