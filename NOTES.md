@@ -1,28 +1,23 @@
 # Notes
 
 ## Open questions
-- **Whose midnight starts a puzzle's date?** The spec doesn't say. It's the server's time zone, the
-  same for everyone. A puzzle keeps the opening time that it was saved with if that zone changes.
-- **Is an editor a player too?** Here they are. So an editor sees only their own puzzles early, and
-  may play those, but stays off their scoreboards.
-- **May an open puzzle be corrected or taken down?** Here it may not, since people's marks and scores
-  rest on it. That also means that a typing mistake stays.
-- **What does a wrong answer cost?** The spec only counts hints. If wrong answers were free, guessing
-  would beat asking, so each one weighs as much as a hint.
+There are none.
 
 ## Rules that always hold
 Who may do what:
 - A **visitor** can only join, sign in and reset a password.
 - A **player** can play any puzzle whose date has come, and see the scoreboards.
 - An **editor** can also set puzzles, change or withdraw their own until they open, see which dates
-  are taken and by whom, and invite or disable players.
+  are taken and by whom, and invite or disable players. Editors may play, but stay off their own
+  puzzle's scoreboard, and can't see each other's puzzles early.
 - An **admin** can also give out roles, and withdraw anyone's unopened puzzle without seeing it.
 
 Puzzles:
 - Every puzzle has exactly one answer.
 - That answer can be reached one deduction at a time, without guessing.
 - Nobody but its editor sees a puzzle before its date, and nobody at all can play it.
-- A date has at most one puzzle, and a puzzle never changes once it has opened.
+- A date has at most one puzzle.
+- An open puzzle can't be changed or taken down, even for a typing mistake.
 
 Grids and hints:
 - Nobody else sees or changes my grid, not even an admin.
@@ -36,10 +31,13 @@ Scores:
 - My score is final: a solved puzzle can't be played again.
 
 ## Other rules
+- A day begins at the server's midnight, for everyone. A puzzle keeps the opening time that it was
+  saved with if the server's time zone changes.
 - A yes crosses out the rest of its row and column. Hints build on those noes too, and they go when
   the yes does.
 - Every hint counts, including one that points out a wrong mark or says that the grid is done. Asking
   again with the same marks is free.
+- A wrong answer weighs as much as a hint.
 - A wrong answer isn't told which part is wrong. The same one twice in a row counts once, and one that
   doesn't use every item once isn't counted.
 - Past puzzles stay open. A solve after the puzzle's date is marked as late.
