@@ -1,5 +1,6 @@
 import tasks
 import server/scenarios { TestClient }
+import /share/starter_themes { starter_themes }
 import ./account { joined, signed_in }
 import ./main { play }
 import ./people { invited }
@@ -15,6 +16,8 @@ pub fn editor(name: Str) -> TestClient { invited(name, :editor).0 }
 pub fn vet_recipe(day: Int, seed: Int = 1) -> Recipe {
   Recipe { date: march(day), theme: vet_theme, difficulty: :medium, seed }
 }
+
+pub fn regatta_recipe(day: Int) -> Recipe { Recipe { ..vet_recipe(day), theme: starter_themes[2] } }
 
 test "a date that has passed is refused" {
   play(() => {
