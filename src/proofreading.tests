@@ -15,6 +15,18 @@ pub const vet_theme = Theme {
   ],
 }
 
+// The largest theme that an editor can enter, with every text filled out to its limit by `letter`.
+pub fn largest_theme(letter: Str) -> Theme {
+  lists = List.filled_by(max_lists, list => ThemeList {
+    name: "{list}" + letter.repeat(max_name - 1),
+    items: List.filled_by(max_items, index => "{list}{index}" + letter.repeat(max_name - 2)),
+    phrase: letter.repeat(max_phrase - 2) + " _",
+    comparison: "{list}" + letter.repeat(max_phrase - 1),
+  })
+
+  proofread(Theme { title: letter.repeat(max_title), story: letter.repeat(max_story), lists })
+}
+
 fn refusal(spoil: fn(edit Theme)) -> Text {
   var theme = copy vet_theme
   spoil(edit theme)

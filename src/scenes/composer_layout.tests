@@ -1,19 +1,19 @@
 // An editor can always reach and press the button that saves a puzzle.
-import test_tabs { css }
+import test_tabs { BrowserTab, css }
 import server/scenarios { wait }
+import /share/starter_themes { starter_themes }
 import ../account { joined }
-import ../desk { editor, regatta_recipe }
+import ../desk { Recipe, editor, regatta_recipe }
 import ../main { play }
 import ../playing { set_puzzles }
+import ../proofreading { largest_theme }
 import ./marking { todays_puzzle }
 import ./sight { Viewport }
 
 with scenarios, test_tabs
 
-fn unfold_preview(window: Viewport) {
-  for title in ["The answer", "One way to solve it"] {
-    window.tab.click(css("summary", showing: title))
-  }
+fn unfold_preview(tab: BrowserTab) {
+  for title in ["The answer", "One way to solve it"] { tab.click(css("summary", showing: title)) }
 }
 
 test "an editor publishes The Harbor Regatta with the pointer" {
@@ -22,7 +22,7 @@ test "an editor publishes The Harbor Regatta with the pointer" {
     window = Viewport(tab, each((390, 800), (1280, 800), (1366, 650), (1920, 950)))
     tab.click("The Harbor Regatta")
     wait(1s)
-    if each(false, true) { unfold_preview(window) }
+    if each(false, true) { unfold_preview(tab) }
     window.scroll_to_bottom()
     window.press("Publish now")
     tab.click("Publish")
@@ -56,5 +56,63 @@ test "an editor reads that a date is taken, and cancels with the pointer" {
     window.see(css(".form-error", text: "That date already has a puzzle. Pick another."))
     window.press("Cancel")
     expect tab.address() == "/desk"
+  })
+}
+
+// From a small phone up, including both sides of the widths at which the layout changes.
+const windows = [
+  (320, 568), (390, 800), (844, 390), (895, 700), (896, 500), (1280, 800), (2560, 1440),
+]
+
+// Scrolls down the page, and expects both edges of each line to come clear of the bars on the way.
+fn expect_readable_preview(window: Viewport) {
+  lines = css(".preview :is(button, p, li, summary)")
+  page_height = window.tab.bounding_box(css("html")).height
+  window.scroll_by(-page_height)
+  var tops = Set<Int>(), bottoms = Set<Int>(), scrolled = 0.0
+  (bar, stride) = (60.0, window.height - 130.0)
+  while scrolled < page_height {
+    for index, box in window.tab.bounding_boxes(lines) {
+      if bar <= box.y <= window.height - bar { tops.add(index) }
+      if bar <= box.y + box.height <= window.height - bar { bottoms.add(index) }
+    }
+
+    window.scroll_by(stride)
+    scrolled += stride
+  }
+
+  expect tops.size == window.tab.texts(lines).size and bottoms.size == tops.size
+}
+
+test "in any window and with any preview, the buttons and a refusal are uncovered" {
+  set_time_limit(5m)
+  play(() => {
+    ed = set_puzzles([2])
+    theme = each(starter_themes[0], starter_themes[2], largest_theme("W"))
+    ed.send(Server.desk.schedule(Recipe { ..regatta_recipe(3), theme }))
+    tab = ed.open_tab("/desk/puzzles/2027-03-03")
+    tab.type("Date", "2027-03-02")
+    wait(1s)
+    if each(false, true) { unfold_preview(tab) }
+    for size in windows {
+      window = Viewport(tab, size)
+      window.scroll_to_bottom()
+      window.press("Save")
+      wait(1s)
+      for target in [css(".form-error"), "Cancel", "Save"] { window.see(target) }
+      expect not tab.overflows_horizontally(css("html, .preview, .preview li"))
+      expect not tab.bounding_box(css(".preview")).overlaps(tab.bounding_box(css(".fields")))
+    }
+  })
+}
+
+test "every line of the preview can be scrolled to" {
+  set_time_limit(5m)
+  play(() => {
+    tab = editor("ed").open_tab("/desk/new")
+    tab.click("The Harbor Regatta")
+    wait(1s)
+    if each(false, true) { unfold_preview(tab) }
+    for size in windows { expect_readable_preview(Viewport(tab, size)) }
   })
 }
