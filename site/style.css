@@ -9,6 +9,9 @@
   --background: light-dark(#fdfbf6, #171513);
 }
 
+/* Whatever is scrolled into view stops clear of the top bar, and of a phone's bottom bar. */
+html { scroll-padding-block: 3.75rem }
+
 h1 { font-size: clamp(1.6rem, 1.2rem + 1.6vw, 2.25rem); overflow-wrap: anywhere }
 h2, h3 { font-family: var(--font-heading) }
 h2 { font-size: 1.35rem }

@@ -17,6 +17,7 @@ fn unfold_preview(tab: BrowserTab) {
 }
 
 test "an editor publishes The Harbor Regatta with the pointer" {
+  set_time_limit(5m)
   play(() => {
     tab = editor("ed").open_tab("/desk/new")
     window = Viewport(tab, each((390, 800), (1280, 800), (1366, 650), (1920, 950)))

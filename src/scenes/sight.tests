@@ -16,8 +16,10 @@ pub fn Viewport.scroll_to_bottom(self) { @scroll_by(@tab.bounding_box(css("html"
 
 // A page scrolls by whole pixels, so a box may stick out by a fraction of one.
 fn Viewport.holds(self, box: BoundingBox) -> Bool {
-  box.x > -1.0 and box.x + box.width < @width + 1.0
-    and box.y > -1.0 and box.y + box.height < @height + 1.0
+  box.x > -1.0
+    and box.x + box.width < @width + 1.0
+    and box.y > -1.0
+    and box.y + box.height < @height + 1.0
 }
 
 // Fails unless all of the target is in the window, with nothing over it.

@@ -117,23 +117,25 @@ view RevisePuzzleScreen(date: Date) at "/desk/puzzles/{date}" in Shell {
 }
 
 view RecipeFields(edit recipe: Draft<Recipe>) {
-  <div class="stack fields">
-    <ThemeFields theme={edit @recipe.theme}/>
-    <div class="columns choices">
-      <label>
-        "Date"
-        <input type="date" value={edit @recipe.date} required/>
-      </label>
-      <label>
-        "Difficulty"
-        <select aria-label="Difficulty" value={edit @recipe.difficulty}>
-          for level in Difficulty.all { <option value={level.name}>{level.label}</option> }
-        </select>
-        <small>{@recipe.difficulty.value()?.description else ""}</small>
-      </label>
+  <div class="recipe">
+    <div class="stack fields">
+      <ThemeFields theme={edit @recipe.theme}/>
+      <div class="columns choices">
+        <label>
+          "Date"
+          <input type="date" value={edit @recipe.date} required/>
+        </label>
+        <label>
+          "Difficulty"
+          <select aria-label="Difficulty" value={edit @recipe.difficulty}>
+            for level in Difficulty.all { <option value={level.name}>{level.label}</option> }
+          </select>
+          <small>{@recipe.difficulty.value()?.description else ""}</small>
+        </label>
+      </div>
     </div>
+    <PreviewPane recipe={@recipe.value()} on.reshuffle={@recipe.seed.set(new_seed())}/>
   </div>
-  <PreviewPane recipe={@recipe.value()} on.reshuffle={@recipe.seed.set(new_seed())}/>
 }
 
 fn new_seed() -> Int { Random.below(1 << 50) }
