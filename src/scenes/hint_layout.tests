@@ -1,9 +1,13 @@
 // A player never has to hunt for what a hint points at.
 import test_tabs { BrowserTab, css }
 import server/scenarios { wait }
+import /share/starter_themes { starter_themes }
+import /share/theme { Theme }
 import ../account { joined }
-import ../desk { Recipe, editor, regatta_recipe }
+import ../desk { Recipe, editor, march, regatta_recipe }
 import ../main { play }
+import ../playing { progress_of }
+import ../proofreading { largest_theme }
 import ./marking { todays_puzzle }
 import ./sight { Viewport }
 
@@ -85,5 +89,70 @@ test "on a phone, one press shows a hint's cell, and neither marks nor costs any
     tab.reload()
     expect tab.is_visible("Rosa and fifth: yes") and tab.count(css(".mark-yes, .mark-no")) == 1
     expect tab.is_visible("1 hint taken")
+  })
+}
+
+// Opens a puzzle whose grid is marked up to the point where the next hint is its longest.
+fn open_before_longest_hint(theme: Theme) -> BrowserTab {
+  (ed, ann) = (editor("ed"), joined("ann"))
+  recipe = Recipe { date: march(1), theme, difficulty: :tricky, seed: 1 }
+  ed.send(Server.desk.schedule(recipe))
+  steps = ed.send(Server.desk.preview(recipe)).walkthrough
+  for step in steps {
+    if steps.all(other => other.size <= step.size) { break }
+    ann.send(Server.playing.take_hint(march(1)))
+    advice = progress_of(ann).advice else panic("a hint was just taken")
+    ann.send(Server.playing.mark(march(1), advice.changes))
+  }
+
+  ann.open_tab(todays_puzzle)
+}
+
+// If the whole grid fits beside the longest hint, then so do any hint's cells and their names.
+test "from 1280 by 800 up, any puzzle's whole grid is in the window with its hint" {
+  set_time_limit(10m)
+  play(() => {
+    tab = open_before_longest_hint(
+      each(starter_themes[0], starter_themes[2], largest_theme("n"), largest_theme("W"))
+    )
+    for size in [(1280, 800), (1280, 1400), (1920, 800), (2560, 1440)] {
+      window = Viewport(tab, size)
+      for distance in [-9000.0, 9000.0] {
+        window.scroll_by(distance)
+        wait(1s)
+        tab.click("Next deduction")
+        window.see(css("[aria-label=Grid]"))
+        window.see(css(".panel"))
+        expect not tab.overflows_horizontally(css("html, .scroller, .panel"))
+      }
+    }
+  })
+}
+
+test "in a smaller window, one press shows a hint's cell in any corner of the grid" {
+  set_time_limit(10m)
+  play(() => {
+    tab = open_puzzle(Recipe {
+      ..regatta_recipe(1),
+      theme: each(starter_themes[2], largest_theme("W")),
+    })
+
+    // Each of these is a no in the answer. The grid stays scrolled sideways from the one before.
+    for (row, column) in [(0, 14), (14, 0), (4, 14), (0, 0)] {
+      [cell, row_name, _] = cell_and_names(row, column) else panic("a cell has two names")
+      tab.press_in(cell, "y")
+      for size in [(320, 568), (844, 390), (1024, 768), (1366, 650), (390, 800)] {
+        window = Viewport(tab, size)
+        tab.click("Next deduction")
+        wait(1s)
+        tab.click("Show me")
+        for target in [cell, row_name] { window.see(target) }
+        expect tab.is_focused(cell) and not tab.overflows_horizontally(css("html"))
+      }
+
+      tab.click("Fix it")
+    }
+
+    expect tab.is_visible("4 hints taken")
   })
 }
