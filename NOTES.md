@@ -37,6 +37,10 @@ Scores:
   saved with if the server's time zone changes.
 - A yes crosses out the rest of its row and column. Hints build on those noes too, and they go when
   the yes does.
+- In a window of 1280 by 800 or larger, asking for a hint brings its words, its buttons, the cells that
+  it highlights and their row and column names into view together.
+- In any window, "Show me" goes from a hint to the first cell that it would change. That marks nothing
+  and costs nothing.
 - Every hint counts, including one that points out a wrong mark or says that the grid is done. Asking
   again with the same marks is free.
 - A wrong answer weighs as much as a hint.

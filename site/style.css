@@ -10,7 +10,11 @@
 }
 
 /* Whatever is scrolled into view stops clear of the top bar, and of a phone's bottom bar. */
-html { scroll-padding-block: 3.75rem }
+html { scroll-padding-top: 3.75rem }
+
+@media (max-width: 48rem) {
+  html { scroll-padding-bottom: 3.75rem }
+}
 
 h1 { font-size: clamp(1.6rem, 1.2rem + 1.6vw, 2.25rem); overflow-wrap: anywhere }
 h2, h3 { font-family: var(--font-heading) }

@@ -79,16 +79,33 @@ test "on a phone, one press shows a hint's cell, and neither marks nor costs any
   play(() => {
     tab = open_puzzle(regatta_recipe(1))
     window = Viewport(tab, (390, 800))
-    tab.press_in("Rosa and fifth: blank", "y")
+    tab.press_in("Rosa and fifth: blank", "n")
     tab.reload()
     tab.click("Next deduction")
-    expect tab.bounding_box("Rosa and fifth: yes").x > window.width
+    expect tab.bounding_box("Rosa and fifth: no").x > window.width
     wait(1s)
     window.press("Show me")
-    window.see("Rosa and fifth: yes")
+    window.see("Rosa and fifth: no")
     tab.reload()
-    expect tab.is_visible("Rosa and fifth: yes") and tab.count(css(".mark-yes, .mark-no")) == 1
+    expect tab.is_visible("Rosa and fifth: no") and tab.count(css(".mark-yes, .mark-no")) == 1
     expect tab.is_visible("1 hint taken")
+  })
+}
+
+test "Show me passes over a cell that the player has marked since" {
+  play(() => {
+    tab = open_puzzle(regatta_recipe(1))
+    tab.click("Next deduction")
+    while tab.count(css(".cell.target")) < 2 {
+      tab.click("Mark it")
+      tab.click("Next deduction")
+    }
+
+    for _ in 0..2 {
+      tab.click("Show me")
+      expect tab.count(css(".target.mark-blank:focus")) == 1
+      tab.press("n")
+    }
   })
 }
 
@@ -138,7 +155,7 @@ test "in a smaller window, one press shows a hint's cell in any corner of the gr
     })
 
     // Each of these is a no in the answer. The grid stays scrolled sideways from the one before.
-    for (row, column) in [(0, 14), (14, 0), (4, 14), (0, 0)] {
+    for (row, column) in [(0, 14), (14, 0), (3, 14), (0, 0)] {
       [cell, row_name, _] = cell_and_names(row, column) else panic("a cell has two names")
       tab.press_in(cell, "y")
       for size in [(320, 568), (844, 390), (1024, 768), (1366, 650), (390, 800)] {

@@ -27,10 +27,9 @@ pub fn Viewport.see(self, target: Str) {
   box = @tab.bounding_box(target)
   expect @holds(box)
 
-  // `point_at` fails if something else is there. This tries each side, and ends in the middle.
-  (middle_x, middle_y) = (box.width / 2.0, box.height / 2.0)
-  for x in [2.0, box.width - 2.0] { @tab.point_at(target, x, middle_y) }
-  for y in [2.0, box.height - 2.0, middle_y] { @tab.point_at(target, middle_x, y) }
+  // `point_at` fails if something else is there. Two opposite corners try all four sides.
+  @tab.point_at(target, 3.0, 3.0)
+  @tab.point_at(target, box.width - 3.0, box.height - 3.0)
   expect @tab.bounding_box(target) == box  // Pointing at it took no scrolling.
 }
 

@@ -2,9 +2,10 @@
 
 .picks {
   display: grid;
-  grid-template-columns: auto repeat(var(--lists), minmax(0, 1fr));
+  grid-template-columns: fit-content(9rem) repeat(var(--lists), minmax(0, 1fr));
   gap: .4rem .5rem;
   align-items: center;
+  overflow-wrap: anywhere;
 }
 
 select { width: 100%; min-width: 0; color: var(--muted-foreground) }

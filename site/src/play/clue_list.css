@@ -14,6 +14,7 @@ label {
 }
 
 .clue { flex: 1 }
+.clue, .notes { overflow-wrap: anywhere }
 b { min-width: 1.25rem; color: var(--primary-text); font-family: var(--font-heading) }
 input { flex: none; align-self: center }
 .struck .clue { color: var(--muted-foreground); text-decoration: line-through }

@@ -1,8 +1,15 @@
-.scroller { overflow-x: auto; padding-bottom: 2px }
+/* The limits on a name's length and a cell's size keep the largest grid within a window 800px high. */
+.scroller {
+  --name-length: 9rem;
+  overflow-x: auto;
+  padding-bottom: 2px;
+  scroll-margin-bottom: .5rem;
+  scroll-padding-left: calc(var(--name-length) + 1rem);  /* so that a cell stops clear of the row names */
+}
 
 table {
   /* Cells shrink to fit a phone, but stay large enough to tap. Past that, the grid scrolls. */
-  --cell: clamp(1.7rem, min((100vw - 7.5rem) / var(--columns), 32rem / var(--columns)), 2.9rem);
+  --cell: clamp(1.7rem, min((100vw - 7.5rem) / var(--columns), 30rem / var(--columns)), 2.9rem);
   --rule: 2px solid var(--foreground);
   width: auto;
   border: 0;
@@ -12,10 +19,11 @@ table {
 tr, tr:hover { border: 0; background: none }
 th, td { height: auto; padding: 0; border: 0 }
 th { background: var(--list-tint); color: var(--list-ink); font-size: .85rem; font-weight: 500; white-space: nowrap }
+th span { display: inline-block; inline-size: max-content; max-inline-size: var(--name-length); line-height: 1; white-space: normal; overflow-wrap: anywhere; vertical-align: middle }
 th.pointed { background: var(--list-ink); color: var(--list-tint) }
 th[scope=row] { position: sticky; left: 0; z-index: 1; padding-inline: .5rem; text-align: end; vertical-align: middle }
 th[scope=col] { padding-block: .5rem; text-align: center; vertical-align: bottom }
-th[scope=col] span { display: inline-block; writing-mode: vertical-rl; rotate: 180deg }
+th[scope=col] span { writing-mode: vertical-rl; rotate: 180deg }
 .list-name { padding-top: .4rem; font-size: .7rem; font-weight: 700; letter-spacing: .08em; text-align: center; text-transform: uppercase }
 
 tbody td { border: 1px solid var(--border); background: var(--card) }
@@ -34,6 +42,7 @@ tbody td.block-right { border-right: var(--rule) }
   padding: 0;
   border-radius: 0;
   outline-offset: -3px;
+  scroll-margin: 2px var(--cell);
   touch-action: manipulation;
 }
 

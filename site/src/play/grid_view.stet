@@ -1,6 +1,6 @@
 // The grid. A click goes from blank to no to yes, and the keys work as the help line says.
 import icons { Icon }
-import /share/grid { Cell, Change, Grid, Item }
+import /share/grid { Cell, Change, Grid, Item, Shape }
 import /share/theme { Theme }
 import /src/playing { Advice, Sheet }
 import ./staircase { Staircase }
@@ -16,7 +16,7 @@ pub view GridView(sheet: Sheet, grid: Grid, advice: Advice?, on.mark: Change) {
     if @stairs.cell_at(row, column) is not none { Window.focus("cell-{row}-{column}") }
   }
 
-  <div class="scroller">
+  <div id="grid" class="scroller">
     <table
       aria-label="Grid"
       class.has-mistake={advice?.is_warning == true}
@@ -59,6 +59,16 @@ pub view GridView(sheet: Sheet, grid: Grid, advice: Advice?, on.mark: Change) {
       </tbody>
     </table>
   </div>
+}
+
+pub fn show_grid() { Window.scroll_into_view("grid") }
+
+// The grid goes first, so that the column's name shows too if there's room.
+pub fn go_to_cell(shape: Shape, cell: Cell) {
+  (row, column) = Staircase(shape).place_of(cell) else panic("the cell is in this grid")
+  show_grid()
+  Window.scroll_into_view("cell-{row}-{column}")
+  Window.focus("cell-{row}-{column}")
 }
 
 view ColumnHeads(theme: Theme, columns: [Item], pointed: Cell?) {

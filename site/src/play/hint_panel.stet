@@ -1,13 +1,24 @@
 // Asking for a hint, and acting on it.
 import icons { Icon }
-import time { Date }
 import /share/grid { Change }
-import /src/playing { Progress }
+import /src/playing { Progress, Sheet }
+import ./grid_view
 
-pub view HintPanel(date: Date, progress: Progress, on.apply: List<Change>) {
+// The windows in which puzzle_screen.css puts the hint level with the grid.
+const wide_window = "(min-width: 1200px)"
+
+pub view HintPanel(sheet: Sheet, progress: Progress, on.apply: List<Change>) {
   live advice = progress.advice
+  live unmade = (@advice?.changes else []).filter(it => progress.grid.mark(it.cell) != it.mark)
+
+  fn take_hint() {
+    await Server.playing.take_hint(sheet.date)
+    if Window.matches_media(wide_window) { grid_view.show_grid() }
+    Window.scroll_into_view("hint")
+  }
 
   <div
+    id="hint"
     class="stack panel"
     tabindex="-1"
     class.has-advice={@advice is not none}
@@ -15,6 +26,11 @@ pub view HintPanel(date: Date, progress: Progress, on.apply: List<Change>) {
   >
     <div class="row">
       <h2>"Hint"</h2>
+      if @unmade.first() is some(first) {
+        <button class="small" on.click={grid_view.go_to_cell(sheet.shape, first.cell)}>
+          <Icon name={icons.locate_fixed}/>"Show me"
+        </button>
+      }
       <span class="muted end">"{progress.hints.with_noun("hint", "hints")} taken"</span>
     </div>
     <div class="message">
@@ -26,7 +42,7 @@ pub view HintPanel(date: Date, progress: Progress, on.apply: List<Change>) {
       }
     </div>
     <div class="row">
-      <button on.click={await Server.playing.take_hint(date)}>
+      <button on.click={await take_hint()}>
         <Icon name={icons.lightbulb}/>"Next deduction"
       </button>
       if @advice is some(advice) and not advice.changes.is_empty() {

@@ -38,7 +38,7 @@ view PuzzleScreen(date: Date) at "/puzzles/{date}" in Shell {
       <div class="stack reading">
         <ClueList sheet={@sheet} progress={@progress}/>
         if not @progress.is_solved {
-          <HintPanel date={date} progress={@progress} on.apply={@marks.make(value)}/>
+          <HintPanel sheet={@sheet} progress={@progress} on.apply={@marks.make(value)}/>
         }
       </div>
       <div class="stack working">

@@ -16,6 +16,24 @@ pub fn Staircase.cell_at(self, row: Int, column: Int) -> Cell? {
   if side.list == 0 or top.list < side.list { Cell.of(side, top) } else { none }
 }
 
+// The row and column in which a cell is drawn.
+pub fn Staircase.place_of(self, cell: Cell) -> (Int, Int)? {
+  (side, top) = if cell.first.list == 0 {
+    (cell.first, cell.second)
+  } else {
+    (cell.second, cell.first)
+  }
+
+  (try @rows.find(side), try @columns.find(top))
+}
+
+test "every cell is found where it's drawn" (shape: Shape) {
+  stairs = Staircase(shape)
+  for cell in shape.cells() {
+    expect stairs.place_of(cell) is some((row, column)) and stairs.cell_at(row, column) == cell
+  }
+}
+
 test "every cell is drawn exactly once" (shape: Shape) {
   stairs = Staircase(shape)
   var drawn = List<Cell>()
