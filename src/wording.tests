@@ -1,3 +1,5 @@
+import /share/starter_themes { starter_themes }
+import /share/theme { ThemeList }
 import ./logic/clues { ann, bo, cat, cy, dog, eleven, fish, nine, small_clues, ten }
 import ./logic/steps { Reason }
 import ./proofreading { vet_theme }
@@ -40,6 +42,37 @@ test "a step names the marks that it builds on, and then what follows" {
   expect explained(:clue(1), [no(fish, nine)], [no(ann, nine), no(ann, ten)]).ends_with(
     "Clue 2 puts one of them ahead of another, so Ann isn't the one who comes at nine or ten."
   )
+}
+
+// The hint for a step from this clue, in a puzzle where the clue has this number.
+fn hint_from(theme: Theme, number: Int, clue: Clue, given: List<Fact>, found: List<Fact>) -> Text {
+  step = Step { reason: :clue(number - 1), given, found }
+  hint_text(theme, List.filled(number, clue), :deduction(step))
+}
+
+test "a hint says why the two sides of an either-or belong to different people" {
+  (quinn, orange) = (Item { list: 0, index: 3 }, Item { list: 2, index: 2 })
+  second = Item { list: 3, index: 1 }
+  expect hint_from(starter_themes[2], 6, :either(quinn, orange, second), [], [no(orange, second)])
+    == "Clue 6 says that Quinn either flies the orange flag or finishes second, but not both. Exactly one of those two is true of Quinn, so they can't both belong to one person. So whoever flies the orange flag isn't the one who finishes second."
+}
+
+test "a hint gives a comparison in its editor's words" {
+  var street = copy starter_themes[0]
+  street.lists[2] = ThemeList {
+    name: "Houses",
+    items: ["1", "2", "3", "4"],
+    phrase: "lives at number _",
+    comparison: "lives left of",
+  }
+
+  (dev, tortoise) = (Item { list: 0, index: 3 }, Item { list: 1, index: 3 })
+  (one, two) = (Item { list: 2, index: 0 }, Item { list: 2, index: 1 })
+  clue = Clue.earlier(tortoise, dev, 2)
+  expect hint_from(street, 4, clue, [no(tortoise, one)], [no(dev, one), no(dev, two)])
+    == "You know that whoever owns the tortoise isn't the one who lives at number 1. Clue 4 says that whoever owns the tortoise lives left of Dev. So Dev isn't the one who lives at number 1 or 2."
+  expect hint_from(street, 4, clue, [], [no(tortoise, dev)])
+    == "Clue 4 says that whoever owns the tortoise lives left of Dev. Nobody lives left of themselves, so those two can't be one person. So Dev isn't the one who owns the tortoise."
 }
 
 test "a wrong mark is named by its row and column" {
