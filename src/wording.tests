@@ -1,7 +1,8 @@
 import /share/starter_themes { starter_themes }
 import /share/theme { ThemeList }
 import ./logic/clues { ann, bo, cat, cy, dog, eleven, fish, nine, small_clues, ten }
-import ./logic/steps { Reason }
+import ./logic/generator { Plan, invent }
+import ./logic/steps { Reason, all_steps }
 import ./proofreading { vet_theme }
 
 fn said(clue: Clue) -> Text { clue_text(vet_theme, clue) }
@@ -73,6 +74,37 @@ test "a hint gives a comparison in its editor's words" {
     == "You know that whoever owns the tortoise isn't the one who lives at number 1. Clue 4 says that whoever owns the tortoise lives left of Dev. So Dev isn't the one who lives at number 1 or 2."
   expect hint_from(street, 4, clue, [], [no(tortoise, dev)])
     == "Clue 4 says that whoever owns the tortoise lives left of Dev. Nobody lives left of themselves, so those two can't be one person. So Dev isn't the one who owns the tortoise."
+}
+
+test "any hint from an either-or or a comparison can be followed without its clue" (seed: Int) {
+  theme = starter_themes[1]
+  shape = theme.shape() else panic("a starter theme makes a grid")
+  riddle = invent(Plan { shape, ordered: [2], difficulty: :tricky }, seed)
+  for step in all_steps(shape, riddle.clues) {
+    :clue(index) = step.reason else continue
+    clue = riddle.clues[index]
+    (a, b) = match clue {
+      :either(_, one, other) | :earlier(one, other, _) => (one, other)
+      else => continue
+    }
+
+    // It gives the marks, then the clue as it's printed, and then what follows.
+    text = hint_text(theme, riddle.clues, :deduction(step)).lower_ascii()
+    quote = "Clue {index + 1} says that {clue_text(theme, clue)}".lower_ascii()
+    (marks, rest) = text.cut_text(quote)
+    expect names_all(theme, marks, step.given)
+    expect rest is some(conclusion) and names_all(theme, conclusion, step.found)
+
+    // It says why the clue's two sides are different people, just when that's what it concludes.
+    parts_them = step.found.any(fact => fact.cell() == no(a, b).cell())
+    expect text.contains("one person") == parts_them
+  }
+}
+
+fn names_all(theme: Theme, text: Str, facts: [Fact]) -> Bool {
+  facts.all(
+    fact => [fact.item, fact.other].all(item => text.contains(theme.name_of(item).lower_ascii()))
+  )
 }
 
 test "a wrong mark is named by its row and column" {
