@@ -23,6 +23,7 @@ Puzzles:
 
 Grids and hints:
 - Nobody else sees or changes my grid, not even an admin.
+- A hint says only what's true.
 - If any of my marks is wrong, a hint points out a wrong mark, and does nothing else.
 - Otherwise a hint tells me something true and new, which follows from the clues and my own marks.
   There is always such a hint until my grid is full.
@@ -37,6 +38,9 @@ Scores:
   saved with if the server's time zone changes.
 - A yes crosses out the rest of its row and column. Hints build on those noes too, and they go when
   the yes does.
+- A hint from an either-or clue or a comparison gives the marks that it builds on, and the clue's
+  number and own words. If it concludes that two things belong to different people, it says why. The
+  steps under "One way to solve it" read the same way.
 - In a window of 1280 by 800 or larger, asking for a hint brings its words, its buttons, the cells that
   it highlights and their row and column names into view together.
 - In any window, "Show me" goes from a hint to the first cell that it would change. That marks nothing

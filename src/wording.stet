@@ -8,8 +8,10 @@ import ./logic/hints { Hint }
 import ./logic/riddle { Riddle }
 import ./logic/steps { Fact, Step, no, yes }
 
-pub fn clue_text(theme: Theme, clue: Clue) -> Text {
-  sentence(match clue {
+pub fn clue_text(theme: Theme, clue: Clue) -> Text { sentence(clue_words(theme, clue)) }
+
+fn clue_words(theme: Theme, clue: Clue) -> Text {
+  match clue {
     :together(a, b) => statement(theme, yes(a, b))
     :apart(a, b) => statement(theme, no(a, b))
     :neither(item, a, b) if item.list == 0 =>
@@ -18,7 +20,7 @@ pub fn clue_text(theme: Theme, clue: Clue) -> Text {
       "neither {subject(theme, a)} nor {subject(theme, b)} {predicate(theme, [item])}"
     :either(item, a, b) => either_text(theme, item, a, b)
     :earlier(a, b, list) => "{subject(theme, a)} {theme.lists[list].comparison} {subject(theme, b)}"
-  })
+  }
 }
 
 fn either_text(theme: Theme, item: Item, a: Item, b: Item) -> Text {
@@ -61,21 +63,28 @@ pub fn walkthrough_text(theme: Theme, riddle: Riddle) -> List<Text> {
 
 fn step_text(theme: Theme, clues: [Clue], step: Step) -> Text {
   lead_in: Text = match step.reason {
-    :clue(index) => "Clue {index + 1} {what_it_does(clues[index])}"
+    :clue(index) => clue_lead_in(theme, index + 1, clues[index], step.found)
     :one_each => "Nothing is shared, so"
     :last_left => "That leaves one choice:"
     :linked => "So"
   }
 
-  conclusion = "{lead_in} {statements(theme, step.found)}."
+  conclusion = sentence("{lead_in} {statements(theme, step.found)}")
   if step.given.is_empty() { return conclusion }
-  "You know that {statements(theme, step.given)}. {conclusion}"
+  known = sentence("You know that {statements(theme, step.given)}")
+  "{known} {conclusion}"
 }
 
-table what_it_does(clue: Clue) -> Str {
-  :together(_, _) or :apart(_, _) or :neither(_, _, _) => "says that"
-  :either(_, _, _)                                     => "allows exactly one of two choices, so"
-  :earlier(_, _, _)                                    => "puts one of them ahead of another, so"
+// A plain clue says outright what's found. Any other is quoted, so that nobody has to look it up.
+fn clue_lead_in(theme: Theme, number: Int, clue: Clue, found: [Fact]) -> Text {
+  opening: Text = "Clue {number} says that"
+  quote = sentence("{opening} {clue_words(theme, clue)}")
+  match clue {
+    :together(_, _) | :apart(_, _) | :neither(_, _, _) => opening
+    :either(item, a, b) if found.has(no(a, b)) => "{quote} Exactly one of those two is true of {subject(theme, item)}, so they can't both belong to one person. So"
+    :earlier(a, b, list) if found.has(no(a, b)) => "{quote} Nobody {theme.lists[list].comparison} themselves, so those two can't be one person. So"
+    :either(_, _, _) | :earlier(_, _, _) => "{quote} So"
+  }
 }
 
 // Several noes in one row are said together, as in "Ann isn't the one who owns the cat or dog".

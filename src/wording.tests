@@ -41,7 +41,7 @@ test "a step names the marks that it builds on, and then what follows" {
   expect explained(:linked, [yes(ann, dog), yes(dog, ten)], [yes(ann, ten)])
     == "You know that Ann owns the dog, and whoever owns the dog comes at ten. So Ann comes at ten."
   expect explained(:clue(1), [no(fish, nine)], [no(ann, nine), no(ann, ten)]).ends_with(
-    "Clue 2 puts one of them ahead of another, so Ann isn't the one who comes at nine or ten."
+    "Clue 2 says that whoever owns the fish comes before Ann. So Ann isn't the one who comes at nine or ten."
   )
 }
 
@@ -74,6 +74,13 @@ test "a hint gives a comparison in its editor's words" {
     == "You know that whoever owns the tortoise isn't the one who lives at number 1. Clue 4 says that whoever owns the tortoise lives left of Dev. So Dev isn't the one who lives at number 1 or 2."
   expect hint_from(street, 4, clue, [], [no(tortoise, dev)])
     == "Clue 4 says that whoever owns the tortoise lives left of Dev. Nobody lives left of themselves, so those two can't be one person. So Dev isn't the one who owns the tortoise."
+}
+
+test "a wording that ends in a full stop doesn't get a second in a hint" {
+  var theme = copy vet_theme
+  theme.lists[2].phrase = "comes at _ a.m."
+  expect hint_from(theme, 1, :either(ann, nine, ten), [no(ann, nine)], [yes(ann, ten)])
+    == "You know that Ann isn't the one who comes at nine a.m. Clue 1 says that Ann comes at nine or ten a.m. So Ann comes at ten a.m."
 }
 
 test "any hint from an either-or or a comparison can be followed without its clue" (seed: Int) {

@@ -50,14 +50,15 @@ def largest_theme():
     return {"title": "t" * 60, "story": "s" * 300, "lists": lists}
 
 
-def follow_hints(date):
+def follow_hints(date, walkthrough):
     """Returns the player's progress once a hint says that the grid is done."""
-    for _ in range(151):
+    for step in range(151):
         call("playing/take_hint", date=date)
         progress = call("playing/progress", date=date)
         changes = progress["advice"].get("changes")
         if not changes:
             return progress
+        assert progress["advice"]["text"] == walkthrough[step], "a hint reads as its step does"
         call("playing/mark", date=date, changes=changes)
     raise AssertionError("150 cells took more than 150 hints")
 
@@ -68,7 +69,7 @@ with server():
     recipe = {"date": today, "theme": largest_theme(), "difficulty": "tricky", "seed": 1}
     preview = call("desk/preview", recipe=recipe)
     call("desk/schedule", recipe=recipe)
-    hints = follow_hints(today)["hints"]
+    hints = follow_hints(today, preview["walkthrough"])["hints"]
     assert hints == len(preview["walkthrough"]) + 1, hints
 
 with server():

@@ -13,7 +13,7 @@ test "a hint shows its clue, the mark that it builds on, and the cell that follo
     tab.click("fish and eleven: blank")
     tab.click("Next deduction")
     expect tab.texts(css(".advice")) == [
-      "You know that whoever owns the fish isn't the one who comes at eleven. Clue 3 allows exactly one of two choices, so Bo comes at eleven.",
+      "You know that whoever owns the fish isn't the one who comes at eleven. Clue 3 says that whoever comes at eleven either is Bo or owns the fish, but not both. So Bo comes at eleven.",
     ]
     expect tab.texts(css(".cited b")) == ["3"]
     expect tab.attribute(css(".cell.given"), "aria-label") == "fish and eleven: no"
