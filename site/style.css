@@ -10,7 +10,7 @@
 }
 
 /* Whatever is scrolled into view stops clear of the top bar, and of a phone's bottom bar. */
-html { scroll-padding-top: 3.75rem }
+html { scroll-padding-block: 3.75rem .5rem }
 
 @media (max-width: 48rem) {
   html { scroll-padding-bottom: 3.75rem }

@@ -3,7 +3,6 @@
   --name-length: 9rem;
   overflow-x: auto;
   padding-bottom: 2px;
-  scroll-margin-bottom: .5rem;
   scroll-padding-left: calc(var(--name-length) + 1rem);  /* so that a cell stops clear of the row names */
 }
 
