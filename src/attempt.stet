@@ -21,9 +21,15 @@ pub data Attempt {
 // Asking again about the same marks is free. Once they've changed it counts, even if the hint is
 // the same, since it then also shows that the new marks are right.
 pub fn Attempt.take_hint(edit self, riddle: Riddle) {
-  claim @last_hint is some(taken)
-    and taken.grid == old @grid
-    and (identical(self, old self) or taken.hint == next_hint(riddle, old @grid))
+  spec is_repeat = (old @last_hint)?.grid == old @grid
+  claim if is_repeat { identical(self, old self) }
+  claim if not is_repeat {
+    @last_hint?.hint == next_hint(riddle, old @grid) and @hints == old @hints + 1
+  }
+
+  // Nobody is left with a hint for other marks, and asking changes nothing else.
+  claim @last_hint?.grid == old @grid
+  claim identical(self, Attempt { ..old self, last_hint: @last_hint, hints: @hints })
 
   if @last_hint is some(taken) and taken.grid == @grid { return }
   @last_hint = TakenHint { hint: next_hint(riddle, @grid), grid: @grid }
@@ -32,7 +38,17 @@ pub fn Attempt.take_hint(edit self, riddle: Riddle) {
 
 // Giving the same wrong answer twice in a row counts once.
 pub fn Attempt.submit(edit self, riddle: Riddle, answer: Matching) {
-  claim @is_solved == riddle.accepts(answer)
+  spec is_new_miss = not riddle.accepts(answer) and old @last_answer != answer
+  claim @is_solved == riddle.accepts(answer) and @last_answer == answer
+  claim @wrong_answers == old @wrong_answers + (if is_new_miss { 1 } else { 0 })
+
+  // An answer costs no hint, and loses no marks.
+  claim identical(self, Attempt {
+    ..old self,
+    is_solved: @is_solved,
+    last_answer: @last_answer,
+    wrong_answers: @wrong_answers,
+  })
 
   @is_solved = riddle.accepts(answer)
   if not @is_solved and @last_answer != answer { @wrong_answers += 1 }

@@ -16,6 +16,16 @@ test "asking again is free only while the marks are the same" {
   expect attempt.hints == 2
 }
 
+test "marks that are rubbed out and made again, in another order, are the same marks" {
+  var attempt = Attempt {}
+  for fact in [no(bo, cat), yes(ann, dog)] { mark(edit attempt, fact) }
+  attempt.take_hint(small_riddle())
+  attempt.grid = Grid {}
+  for fact in [yes(ann, dog), no(bo, cat)] { mark(edit attempt, fact) }
+  attempt.take_hint(small_riddle())
+  expect attempt.hints == 1
+}
+
 test "a hint stands until it's used, whether other marks are right or wrong" {
   var attempt = Attempt {}
   attempt.take_hint(small_riddle())
