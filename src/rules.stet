@@ -29,15 +29,23 @@ pub fn players_keep_to_their_own(before: State, after: State, user_id: Str, now:
   })
 }
 
-pub fn counts_are_kept(was: Attempt, now: Attempt) -> Bool {
-  has_new_hint = now.last_hint != was.last_hint
-  has_new_miss = now.last_answer != was.last_answer and not now.is_solved
-  is_counted(was.hints, now.hints, has_new_hint)
-    and is_counted(was.wrong_answers, now.wrong_answers, has_new_miss)
+// A new hint is for the marks as they were saved, which the last hint wasn't. A hint that's been
+// paid for is never just dropped, or asking again would cost another.
+pub fn hints_are_counted(was: Attempt, now: Attempt) -> Bool {
+  if now.last_hint == was.last_hint { return now.hints == was.hints }
+  now.hints == was.hints + 1 and now.last_hint?.grid == was.grid and was.last_hint?.grid != was.grid
 }
 
-fn is_counted(was: Int, now: Int, has_happened: Bool) -> Bool {
-  if has_happened { now > was } else { now >= was }
+// A new answer is judged by the clues, and nothing else ends a game or counts as a wrong answer.
+pub fn answers_are_counted(was: Attempt, now: Attempt, riddle: Riddle) -> Bool {
+  if now.last_answer == was.last_answer and not now.is_solved {
+    return now.wrong_answers == was.wrong_answers
+  }
+
+  answer = now.last_answer else return false
+  answer.is_one_to_one(riddle.shape)
+    and now.is_solved == riddle.accepts(answer)
+    and now.wrong_answers == was.wrong_answers + (if now.is_solved { 0 } else { 1 })
 }
 
 // A score matches a finished attempt with the right answer, by someone other than the editor.
@@ -63,10 +71,10 @@ pub fn all_attempt_changes(
   before: State,
   after: State,
   player: Reader,
-  rule: pure fn(Attempt, Attempt) -> Bool,
+  rule: pure fn(Date, Attempt, Attempt) -> Bool,
 ) -> Bool {
-  after.attempts.all_changes(before.attempts, (_, was, now) => {
-    rule(was?.read(player) else Attempt {}, now?.read(player) else Attempt {})
+  after.attempts.all_changes(before.attempts, (key, was, now) => {
+    rule(key.0, was?.read(player) else Attempt {}, now?.read(player) else Attempt {})
   })
 }
 

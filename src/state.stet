@@ -61,7 +61,7 @@ pub State is saved_state.Stored {
   // nothing is saved.
   fn rules(before: State, after: State, edit tx: saved_state.Tx) {
     // A new table won't compile until it's listed here.
-    State { names, calendar: _, puzzles, attempts: _, solves } = after
+    State { names, calendar: _, puzzles: _, attempts: _, solves } = after
 
     only_own_name = names.all_changes(before.names, (member_id, _, _) => member_id == tx.user_id)
     tx.guard_rule(
@@ -88,27 +88,47 @@ pub State is saved_state.Stored {
     proved require kept_own_grids
 
     player = private_rows.read_as(tx.user_id)
-    kept_counts = tx.keeps_rule(
-      "every hint and wrong answer is counted, and stays counted",
-      rules.all_attempt_changes(before, after, player, rules.counts_are_kept),
+    kept_hints = tx.keeps_rule(
+      "each hint for new marks counts once, and nothing else changes that count",
+      rules.all_attempt_changes(
+        before,
+        after,
+        player,
+        (_, was, now) => rules.hints_are_counted(was, now),
+      ),
     )
-    proved require kept_counts
+    proved require kept_hints
+
+    answers_are_counted = rules.all_attempt_changes(before, after, player, (date, was, now) => {
+      riddle_on(after, date) is some(riddle) and rules.answers_are_counted(was, now, riddle)
+    })
+
+    kept_answers = tx.keeps_rule(
+      "each new wrong answer counts once, and nothing else changes that count",
+      answers_are_counted,
+    )
+    proved require kept_answers
 
     kept_solved = tx.keeps_rule(
       "a solved puzzle can't be played again",
-      rules.all_attempt_changes(before, after, player, (was, _) => not was.is_solved)
+      rules.all_attempt_changes(before, after, player, (_, was, _) => not was.is_solved)
         and solves.all_old_rows(before.solves, _ => false),
     )
     proved require kept_solved
 
     scores_are_earned = solves.all_changes(before.solves, (key, _, solve) => {
-      stored = puzzles.get(key.0) else return false
-      puzzle = stored.read(private_rows.read_as(stored.owner)) else return false
-      solve is some(score) and rules.is_earned(after, key, score, puzzle.riddle, player)
+      riddle = riddle_on(after, key.0) else return false
+      solve is some(score) and rules.is_earned(after, key, score, riddle, player)
     })
 
     kept_scores =
       tx.keeps_rule("a score takes the right answer, and shows what it cost", scores_are_earned)
     proved require kept_scores
   }
+}
+
+// This opens any puzzle, so the claim in main.stet lets only the rules call it.
+fn riddle_on(state: State, date: Date) -> Riddle? {
+  stored = try state.puzzles.get(date)
+  stored.read(private_rows.read_as(stored.owner))?.riddle
 }

@@ -1,11 +1,12 @@
 // These tests break each rule in `State.rules` on purpose. The mutations never do, so nothing else
 // would notice if a rule were weakened or removed.
-import /share/grid { Grid }
+import /share/grid { Grid, cell_at, grid_of }
 import /share/matching { Matching }
 import ./attempt { TakenHint }
 import ./desk { march }
 import ./logic/clues { small_answer }
 import ./logic/riddle { small_riddle }
+import ./playing { near_miss }
 import ./proofreading { vet_theme }
 
 const wrong_answer = Matching { owners: [[0, 1, 2], [0, 1, 2], [0, 1, 2]] }
@@ -21,12 +22,24 @@ fn withdraw(edit state: State, day: Int) {
   state.puzzles.remove(march(day))
 }
 
-// Ed has set the puzzles for March 1 and 2. Ann has taken two hints on the first, and Bo has solved
-// it.
+// Di has made no mark since her hint.
+fn dis_attempt() -> Attempt {
+  Attempt { hints: 2, last_hint: TakenHint { hint: :all_done, grid: Grid {} } }
+}
+
+// Ann has made one, and has given a wrong answer.
+fn anns_attempt() -> Attempt {
+  grid = grid_of([(cell_at(0, 1, 0), true)])
+  Attempt { ..dis_attempt(), grid, wrong_answers: 1, last_answer: wrong_answer }
+}
+
+// Ed has set the puzzles for March 1 and 2. Ann and Di have each taken two hints on the first, and
+// Bo has solved it.
 fn sample_state() -> State {
   var state = State {}
   for day in [1, 2] { set_puzzle(edit state, day, "ed") }
-  put_attempt(edit state, "ann", Attempt { hints: 2 })
+  put_attempt(edit state, "ann", anns_attempt())
+  put_attempt(edit state, "di", dis_attempt())
   score(edit state, "bo", small_answer)
   state
 }
@@ -71,48 +84,104 @@ test "a grid is changed only by its player, once its puzzle has opened" {
   expect not is_allowed("ed", :admin, state => put_attempt(edit state, "ed", Attempt {}, day: 2))
 }
 
-fn may_ann_save(attempt: Attempt) -> Bool {
+fn may_ann(make_edit: fn(edit Attempt)) -> Bool {
+  var attempt = anns_attempt()
+  make_edit(edit attempt)
   is_allowed("ann", :player, state => put_attempt(edit state, "ann", attempt))
 }
 
-test "every hint and wrong answer is counted, and stays counted" {
-  last_hint = TakenHint { hint: :all_done, grid: Grid {} }
-  expect may_ann_save(Attempt { hints: 3, last_hint })
-  expect not may_ann_save(Attempt { hints: 2, last_hint })
-  expect not may_ann_save(Attempt { hints: 1 })
-  expect may_ann_save(Attempt { hints: 2, last_answer: wrong_answer, wrong_answers: 1 })
-  expect not may_ann_save(Attempt { hints: 2, last_answer: wrong_answer })
+fn give_hint(edit attempt: Attempt, grid: Grid, cost: Int) {
+  attempt.last_hint = TakenHint { hint: :wrong_mark(cell_at(0, 1, 0), true), grid }
+  attempt.hints += cost
+}
+
+test "each hint for new marks counts once" {
+  cost = each(-1, 0, 1, 2)
+  expect may_ann(attempt => give_hint(edit attempt, anns_attempt().grid, cost)) == (cost == 1)
+}
+
+test "the count of hints doesn't change without a new hint" {
+  cost = each(-1, 0, 1)
+  is_saved = may_ann(attempt => {
+    attempt.grid = Grid {}
+    attempt.hints += cost
+  })
+
+  expect is_saved == (cost == 0)
+}
+
+test "a hint is for the saved marks, and is never dropped" {
+  other_marks = grid_of([(cell_at(2, 1, 2), false)])
+  expect not may_ann(attempt => give_hint(edit attempt, other_marks, each(0, 1)))
+  expect not may_ann(attempt => {
+    attempt.last_hint = none
+    attempt.hints += each(0, 1)
+  })
+}
+
+test "the same marks don't get a second hint" {
+  var again = dis_attempt()
+  give_hint(edit again, Grid {}, each(0, 1))
+  expect not is_allowed("di", :player, state => put_attempt(edit state, "di", again))
+}
+
+fn may_ann_answer(answer: Matching?, cost: Int) -> Bool {
+  may_ann(attempt => {
+    attempt.last_answer = answer
+    attempt.wrong_answers += cost
+  })
+}
+
+test "each new wrong answer counts once, and nothing else changes that count" {
+  cost = each(-1, 0, 1, 2)
+  expect may_ann_answer(near_miss(small_answer), cost) == (cost == 1)
+  expect may_ann_answer(wrong_answer, cost) == (cost == 0)
+  expect not may_ann_answer(small_answer, cost)
+  expect not may_ann_answer(Matching { owners: [[0, 0, 0]] }, cost)
+  expect not may_ann_answer(none, cost)
+}
+
+test "only the right answer ends a game, even for its editor, and it's free" {
+  (last_answer, wrong_answers) = (each(some(small_answer), some(wrong_answer), none), each(0, 1))
+  solved = Attempt { last_answer, wrong_answers, is_solved: true }
+  expect is_allowed("ed", :editor, state => put_attempt(edit state, "ed", solved))
+    == (last_answer == small_answer and wrong_answers == 0)
+}
+
+fn solved_attempt(answer: Matching) -> Attempt {
+  Attempt { ..dis_attempt(), last_answer: answer, is_solved: true }
 }
 
 // Saves an attempt that took two hints, and its line on the scoreboard.
 fn score(edit state: State, player_id: Str, answer: Matching, shown_hints: Int = 2) {
-  put_attempt(edit state, player_id, Attempt { hints: 2, last_answer: answer, is_solved: true })
+  put_attempt(edit state, player_id, solved_attempt(answer))
   solve = Solve { hints: shown_hints, wrong_answers: 0, at: Moment.epoch(), is_late: false }
   state.solves.put((march(1), player_id), solve)
 }
 
 test "a solved puzzle can't be played again" {
-  expect not is_allowed("bo", :player, state => put_attempt(edit state, "bo", Attempt {
-    hints: 2,
-    last_answer: small_answer,
-  }))
+  again = each(
+    Attempt { ..solved_attempt(small_answer), is_solved: false },
+    Attempt { ..solved_attempt(small_answer), struck_clues: [0] },
+  )
 
+  expect not is_allowed("bo", :player, state => put_attempt(edit state, "bo", again))
   expect not is_allowed("bo", :admin, state => state.solves.remove((march(1), "bo")))
 }
 
 test "a score takes the right answer, and shows what it cost" {
-  expect is_allowed("ann", :player, state => score(edit state, "ann", small_answer))
-  expect not is_allowed("ann", :player, state => score(edit state, "ann", wrong_answer))
+  expect is_allowed("di", :player, state => score(edit state, "di", small_answer))
+  expect not is_allowed("di", :player, state => score(edit state, "di", wrong_answer))
   expect not is_allowed(
-    "ann",
+    "di",
     :player,
-    state => score(edit state, "ann", small_answer, shown_hints: 0),
+    state => score(edit state, "di", small_answer, shown_hints: 0),
   )
-  expect not is_allowed("ann", :player, state => {
-    score(edit state, "ann", small_answer)
+  expect not is_allowed("di", :player, state => {
+    score(edit state, "di", small_answer)
     unfinished = Attempt { hints: 2, wrong_answers: 1, last_answer: small_answer }
-    put_attempt(edit state, "ann", unfinished)
-    _ = state.solves.update((march(1), "ann"), solve => { solve.wrong_answers = 1 })
+    put_attempt(edit state, "di", unfinished)
+    _ = state.solves.update((march(1), "di"), solve => { solve.wrong_answers = 1 })
   })
 
   expect not is_allowed("ed", :editor, state => score(edit state, "ed", small_answer))
