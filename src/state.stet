@@ -124,6 +124,15 @@ pub State is saved_state.Stored {
     kept_scores =
       tx.keeps_rule("a score takes the right answer, and shows what it cost", scores_are_earned)
     proved require kept_scores
+
+    solvers_are_scored = rules.all_attempt_changes(before, after, player, (date, _, now) => {
+      is_editor = after.calendar.get(date)?.editor_id == tx.user_id
+      not now.is_solved or is_editor or solves.get((date, tx.user_id))?.at == tx.now
+    })
+
+    kept_solvers =
+      tx.keeps_rule("whoever solves another's puzzle gets a score at once", solvers_are_scored)
+    proved require kept_solvers
   }
 }
 

@@ -155,7 +155,13 @@ fn solved_attempt(answer: Matching) -> Attempt {
 // Saves an attempt that took two hints, and its line on the scoreboard.
 fn score(edit state: State, player_id: Str, answer: Matching, shown_hints: Int = 2) {
   put_attempt(edit state, player_id, solved_attempt(answer))
-  solve = Solve { hints: shown_hints, wrong_answers: 0, at: Moment.epoch(), is_late: false }
+  solve = Solve {
+    hints: shown_hints,
+    wrong_answers: 0,
+    at: march(1).start_of_day(),
+    is_late: false,
+  }
+
   state.solves.put((march(1), player_id), solve)
 }
 
@@ -185,4 +191,16 @@ test "a score takes the right answer, and shows what it cost" {
   })
 
   expect not is_allowed("ed", :editor, state => score(edit state, "ed", small_answer))
+}
+
+test "whoever solves another's puzzle gets a score at once" {
+  expect not is_allowed(
+    "di",
+    :player,
+    state => put_attempt(edit state, "di", solved_attempt(small_answer)),
+  )
+  expect not is_allowed("di", :player, state => {
+    score(edit state, "di", small_answer)
+    _ = state.solves.update((march(1), "di"), solve => { solve.at = Moment.epoch() })
+  })
 }
