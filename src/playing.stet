@@ -10,7 +10,7 @@ import /share/theme { Theme }
 import ./access
 import ./account
 import ./attempt { Attempt }
-import ./logic/hints { Hint }
+import ./logic/hints { Hint, next_hint }
 import ./logic/riddle { Riddle }
 import ./state { Puzzle, Solve, State }
 import ./wording
@@ -62,6 +62,12 @@ export query sheet(user: User, db: State, now: Now, date: Date) -> Sheet {
 }
 
 export query progress(user: User, db: State, now: Now, date: Date) -> Progress {
+  claim if succeeds {
+    saved = attempt_of(db, user, date)
+    (result.grid, result.hints, result.wrong_answers)
+      == (saved.grid, saved.hints, saved.wrong_answers)
+  }
+
   puzzle = access.open_puzzle(db, now, date)
   attempt = access.own_attempt(db, user, date) else Attempt {}
   Progress {
@@ -95,6 +101,11 @@ fn advice_from(puzzle: Puzzle, hint: Hint) -> Advice {
 
 // This takes only the cells that changed, so that marks from two devices add up.
 export mutation mark(user: User, edit db: State, edit tx: Tx, date: Date, changes: List<Change>) {
+  claim succeeds
+    == (can_play(old db, user, tx.now, date)
+      and riddle_on(old db, date) is some(asked)
+      and every change in changes { asked.shape.has_cell(change.cell) })
+
   var (riddle, attempt) = resume(db, user, tx.now, date)
   if not changes.all(change => riddle.shape.has_cell(change.cell)) {
     fail calls.invalid("That cell isn't in this puzzle's grid.")
@@ -120,6 +131,20 @@ export mutation strike_clue(
 }
 
 export mutation take_hint(user: User, edit db: State, edit tx: Tx, date: Date) {
+  claim succeeds == can_play(old db, user, tx.now, date)
+
+  // The hint that's saved is for this player's marks and this date's puzzle.
+  claim if succeeds {
+    (was, now) = (attempt_of(old db, user, date), attempt_of(db, user, date))
+    riddle_on(db, date) is some(asked)
+      and now.grid == was.grid
+      and if was.last_hint?.grid == was.grid {
+        now == was
+      } else {
+        now.last_hint?.hint == next_hint(asked, was.grid)
+      }
+  }
+
   var (riddle, attempt) = resume(db, user, tx.now, date)
   attempt.take_hint(riddle)
   save(edit db, user, date, attempt)
@@ -133,6 +158,15 @@ export mutation submit(
   date: Date,
   answer: Matching,
 ) {
+  claim succeeds
+    == (can_play(old db, user, tx.now, date)
+      and riddle_on(old db, date) is some(asked)
+      and answer.is_one_to_one(asked.shape))
+  claim if succeeds {
+    riddle_on(db, date) is some(asked)
+      and attempt_of(db, user, date).is_solved == asked.accepts(answer)
+  }
+
   var (riddle, attempt) = resume(db, user, tx.now, date)
   if not answer.is_one_to_one(riddle.shape) {
     fail calls.invalid("An answer has to use every item exactly once.")
@@ -162,4 +196,23 @@ fn resume(db: State, user: User, now: Moment, date: Date) -> (Riddle, Attempt) {
 
 fn save(edit db: State, user: User, date: Date, take attempt: Attempt) {
   db.attempts.put((date, user.id), Private(user.id, attempt))
+}
+
+// ## For the claims
+// These read the tables for themselves, so that a slip in access.stet can't change a claim too.
+
+spec fn can_play(db: State, user: User, now: Moment, date: Date) -> Bool {
+  db.puzzles.has(date)
+    and db.calendar.row(date) is some(slot)
+    and slot.opens_at <= now
+    and not attempt_of(db, user, date).is_solved
+}
+
+spec fn attempt_of(db: State, user: User, date: Date) -> Attempt {
+  db.attempts.row((date, user.id))?.read(private_rows.read_as(user.id)) else Attempt {}
+}
+
+spec fn riddle_on(db: State, date: Date) -> Riddle? {
+  stored = try db.puzzles.row(date)
+  stored.read(private_rows.read_as(stored.owner))?.riddle
 }
