@@ -86,12 +86,24 @@ pub fn Cell.is_rival_of(self, other: Cell) -> Bool {
 pub fn Grid.mark(self, cell: Cell) -> Bool? { @marks.get(cell) }
 
 pub fn Grid.apply(edit self, changes: [Change]) {
+  claim @is_after(changes, old self)
+
   for change in changes {
     match change.mark {
       some(mark) => @marks[change.cell] = mark
       none => _ = @marks.swap_remove(change.cell)
     }
   }
+}
+
+// Each cell is as its last change left it, or else as it was.
+pub spec fn Grid.is_after(self, changes: [Change], earlier: Grid) -> Bool {
+  every cell: Cell { @mark(cell) == mark_after(changes, cell, earlier.mark(cell)) }
+}
+
+spec fn mark_after(changes: [Change], cell: Cell, earlier: Bool?) -> Bool? {
+  last = changes.last() else return earlier
+  if last.cell == cell { last.mark } else { mark_after(changes[..changes.size - 1], cell, earlier) }
 }
 
 // The changes that would bring the grid back to how it is now, once `changes` had been applied.
@@ -109,6 +121,12 @@ pub fn Grid.crossed_out(self, shape: Shape) -> Grid {
   // Right marks never cross out a true match.
   claim every answer: Matching {
     if answer.is_one_to_one(shape) and agrees(self, answer) { agrees(result, answer) }
+  }
+
+  // It keeps the player's marks, and adds a no just where one of their yeses rules a cell out.
+  claim every cell: Cell {
+    is_crossed = shape.has_cell(cell) and not @marks.has(cell) and @has_rival_yes(cell)
+    result.mark(cell) == if is_crossed { some(false) } else { @mark(cell) }
   }
 
   var shown = copy self

@@ -105,6 +105,9 @@ export mutation mark(user: User, edit db: State, edit tx: Tx, date: Date, change
     == (can_play(old db, user, tx.now, date)
       and riddle_on(old db, date) is some(asked)
       and every change in changes { asked.shape.has_cell(change.cell) })
+  claim if succeeds {
+    attempt_of(db, user, date).grid.is_after(changes, attempt_of(old db, user, date).grid)
+  }
 
   var (riddle, attempt) = resume(db, user, tx.now, date)
   if not changes.all(change => riddle.shape.has_cell(change.cell)) {
