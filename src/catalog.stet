@@ -29,8 +29,12 @@ export query list(user: User, db: State, now: Now, zone: ServerZone, before: Dat
   }
 }
 
+// This panics where it might fail, since privacy.stet's proof can't follow a `map` that fails.
 fn card(db: State, user: User, now: Moment, date: Date) -> Card {
-  Puzzle { theme, difficulty, .. } = access.open_puzzle(db, now, date)
+  Puzzle { theme, difficulty, .. } = access.open_puzzle(db, now, date) catch _ {
+    panic("only open puzzles are listed")
+  }
+
   status = status_of(access.own_attempt(db, user, date))
   Card { date, theme, difficulty, solvers: db.solves.count_under(date), status }
 }

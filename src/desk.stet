@@ -4,6 +4,7 @@ import fields
 import time { Date }
 import server/backend { Now, ServerZone, Staff, Tx }
 import server/private_rows { Private }
+import server/store
 import /share/difficulty { Difficulty }
 import /share/grid { ListIndex }
 import /share/matching { Matching }
@@ -43,11 +44,15 @@ pub data Schedule { today: Date, first_free: Date, bookings: List<Booking> }
 
 export query upcoming(editor: Staff, db: State, now: Now, zone: ServerZone) -> Schedule {
   today = zone.to_local(now).date
-  var first_free = today
-  while db.calendar.has(first_free) { first_free = first_free.plus_days(1) else break }
   slots = db.calendar.all().from(today).to_list()
   bookings = slots.map(((date, slot)) => booking(db, editor, now, date, slot))
-  Schedule { today, first_free, bookings }
+  Schedule { today, first_free: first_free_date(db.calendar, today), bookings }
+}
+
+fn first_free_date(calendar: store.Table<Date, Slot>, today: Date) -> Date {
+  var date = today
+  while calendar.has(date) { date = date.plus_days(1) else break }
+  date
 }
 
 fn booking(db: State, editor: Staff, now: Moment, date: Date, slot: Slot) -> Booking {
