@@ -120,7 +120,7 @@ export mutation withdraw(editor: Staff, edit db: State, edit tx: Tx, seen: Seen<
   unbook(edit db, date)
 }
 
-fn puzzle_from(recipe: Recipe) -> Puzzle {
+pub fn puzzle_from(recipe: Recipe) -> Puzzle {
   Recipe { difficulty, seed, .. } = recipe
   theme = proofread(recipe.theme)
   shape = theme.shape() else panic("a proofread theme makes a grid")

@@ -15,15 +15,20 @@ fn arrangements(shape: Shape) -> List<List<ItemIndex>> {
   partial
 }
 
-// This finds the answers by trying every matching, and so shares nothing with the solver.
-fn answers_by_search(riddle: Riddle) -> List<Matching> {
-  ways = arrangements(riddle.shape)
+pub fn all_matchings(shape: Shape) -> List<Matching> {
+  ways = arrangements(shape)
   var matchings: List<Matching> = [Matching { owners: [ways[0]] }]
-  for _ in 1..riddle.shape.lists {
+  for _ in 1..shape.lists {
     matchings =
       matchings.flat_map(start => ways.map(way => Matching { owners: start.owners + [way] }))
   }
 
+  matchings
+}
+
+// This finds the answers by trying every matching, and so shares nothing with the solver.
+fn answers_by_search(riddle: Riddle) -> List<Matching> {
+  matchings = all_matchings(riddle.shape)
   matchings.filter(matching => riddle.clues.all(clue => clue.is_true_of(riddle.shape, matching)))
 }
 
