@@ -81,7 +81,7 @@ export query progress(user: User, db: State, now: Now, date: Date) -> Progress {
   }
 }
 
-fn advice_from(puzzle: Puzzle, hint: Hint) -> Advice {
+pub fn advice_from(puzzle: Puzzle, hint: Hint) -> Advice {
   text = wording.hint_text(puzzle.theme, puzzle.riddle.clues, hint)
   match hint {
     :wrong_mark(cell, mark) => Advice {

@@ -58,6 +58,10 @@ fn Reader.order_in(self, note: Str) -> Order {
 
 pub fn Reader.item(self, name: Str) -> Item? { @names.get(name) }
 
+pub fn Reader.order_by(self, comparison: Str) -> List<Item>? {
+  @orders.first_where(order => order.comparison == comparison)?.items
+}
+
 // Returns none unless the sentence can be read in exactly one way. Its capital and its full stop
 // may or may not be part of an editor's words.
 pub fn Reader.sentence(self, text: Str) -> Meaning? {
@@ -99,7 +103,7 @@ fn Reader.clause(self, words: Str) -> List<Meaning> {
   for both in @said_of_two("either # or # #", words) { readings.push(:any_of(both)) }
   for (names, what) in halves("it isn't # who #", words) {
     for owners in @choices(0, names) {
-      readings.push(:none_of(owners.flat_map(person => @having(person, what))))
+      for items in @things(what) { readings.push(:none_of(owners.map(person => has_any(person, items)))) }
     }
   }
 
@@ -139,8 +143,10 @@ fn Reader.having_two(self, person: Item, pattern: Str, words: Str) -> List<List<
 }
 
 fn Reader.having(self, person: Item, words: Str) -> List<Meaning> {
-  @things(words).map(items => Meaning.any_of(items.map(item => Meaning.same(person, item))))
+  @things(words).map(items => has_any(person, items))
 }
+
+fn has_any(person: Item, items: [Item]) -> Meaning { :any_of(items.map(item => Meaning.same(person, item))) }
 
 // Reads "Ann" or "whoever owns the cat".
 pub fn Reader.people(self, words: Str) -> List<Item> {
