@@ -4,6 +4,7 @@ import calls
 import unicode
 import /share/grid { max_items, max_lists, min_items, min_lists }
 import /share/theme { Theme, ThemeList }
+import ./wording
 
 const max_title = 60
 const max_story = 300
@@ -31,6 +32,7 @@ pub fn proofread(typed: Theme) -> Theme {
   check_distinct(theme.lists.map(list => list.name), "Each list needs its own name.")
   check_distinct(theme.lists.flat_map(list => list.items), "Each item needs its own name.")
   check_distinct(theme.lists.map(list => list.comparison), "Compare each list in its own words.")
+  check_one_meaning(theme)
   theme
 }
 
@@ -88,6 +90,17 @@ fn check_distinct(names: [Text], advice: Str) {
   for name in names {
     if not name.is_empty() and not seen.add(unicode.name_key(name)) {
       fail calls.invalid("“{name}” is there twice. {advice}")
+    }
+  }
+}
+
+// Different names can still make the same words, as an item named "cat or dog" does.
+fn check_one_meaning(theme: Theme) {
+  shape = theme.shape() else panic("the lists have been checked")
+  var seen = Set<Text>()
+  for words in wording.clue_predicates(theme, shape) {
+    if not seen.add(unicode.name_key(words)) {
+      fail calls.invalid("“{words}” could mean two things. Change an item or a wording.")
     }
   }
 }

@@ -68,3 +68,31 @@ test "words that would make a clue ambiguous are refused" {
 }
 
 expect starter_themes.all(theme => proofread(theme) == theme)
+
+test "two wordings that make the same sentence are refused" {
+  doors = refusal(theme => {
+    theme.lists[1] = ThemeList {
+      name: "Doors",
+      items: ["red", "tan", "blue"],
+      phrase: "has the _ door",
+    }
+
+    theme.lists[2] = ThemeList {
+      name: "Finds",
+      items: ["lamp", "rug", "Red door"],
+      phrase: "has the _",
+    }
+  })
+
+  expect doors == "“Has the Red door.” could mean two things. Change an item or a wording."
+}
+
+test "a name that reads as a choice of others, or as another with a full stop, is refused" {
+  (name, said) =
+    each(("cat or dog", "cat or dog."), ("dog or cat", "dog or cat."), ("cat.", "cat."))
+  expect refusal(theme => theme.lists[1].items[2] = name)
+    == "“Owns the {said}” could mean two things. Change an item or a wording."
+  expect refusal(theme => theme.lists[0].items[2] = "Ann or Bo")
+    == "“Is Ann or Bo.” could mean two things. Change an item or a wording."
+  expect refusal(theme => theme.lists[1].items[2] = "hit or miss") == "accepted"
+}

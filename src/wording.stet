@@ -1,7 +1,7 @@
 // Puts clues and hints into English. An editor gives just one form of each verb, so no sentence
 // here needs another: it's "isn't the one who owns", and never "doesn't own".
 import unicode
-import /share/grid { Item }
+import /share/grid { Item, Shape }
 import /share/theme { Theme }
 import ./logic/clues { Clue }
 import ./logic/hints { Hint }
@@ -31,6 +31,18 @@ fn either_text(theme: Theme, item: Item, a: Item, b: Item) -> Text {
   } else {
     "{subject(theme, item)} either {predicate(theme, [a])} or {predicate(theme, [b])}, but not both"
   }
+}
+
+// All that a clue can say someone has: each item, and each choice of two from one list.
+pub fn clue_predicates(theme: Theme, shape: Shape) -> List<Text> {
+  var found = shape.all_items().map(item => sentence(predicate(theme, [item])))
+  for a in shape.all_items() {
+    for b in shape.items_in(a.list) {
+      if a != b { found.push(sentence(predicate(theme, [a, b]))) }
+    }
+  }
+
+  found
 }
 
 // Tells players which way each ordered list runs, which they need to read a comparison.
