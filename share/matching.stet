@@ -1,5 +1,5 @@
 // A full answer to a puzzle: who owns what.
-import ./grid { Grid, Item, ItemIndex, ListIndex, Shape }
+import ./grid { Cell, Grid, Item, ItemIndex, ListIndex, Shape }
 
 // `owners[list][index]` says who has that item.
 pub data Matching { owners: List<List<ItemIndex>> }
@@ -11,6 +11,17 @@ pub fn Matching.owner_of(self, item: Item) -> ItemIndex? {
 
 // Whether two items belong to the same owner.
 pub fn Matching.pairs(self, a: Item, b: Item) -> Bool { @owner_of(a) == @owner_of(b) }
+
+// Whether two answers pair the same items, though they may number the owners differently.
+pub fn Matching.is_same_answer(self, other: Matching, shape: Shape) -> Bool {
+  claim result == every cell: Cell {
+    if shape.has_cell(cell) {
+      @pairs(cell.first, cell.second) == other.pairs(cell.first, cell.second)
+    }
+  }
+
+  shape.cells().all(cell => @pairs(cell.first, cell.second) == other.pairs(cell.first, cell.second))
+}
 
 // Whether each item goes with exactly one item of every list.
 pub fn Matching.is_one_to_one(self, shape: Shape) -> Bool {

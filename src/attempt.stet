@@ -4,6 +4,7 @@ import /share/matching { Matching }
 import ./logic/hints { Hint, next_hint }
 import ./logic/riddle { Riddle }
 import ./logic/solver { is_marked }
+import ./rules
 
 // A hint, and the marks that it was worked out from.
 pub data TakenHint { hint: Hint, grid: Grid }
@@ -31,6 +32,9 @@ pub fn Attempt.take_hint(edit self, riddle: Riddle) {
   claim @last_hint?.grid == old @grid
   claim identical(self, Attempt { ..old self, last_hint: @last_hint, hints: @hints })
 
+  // This follows from the claims above. Stating it keeps the proof of `State.rules` short.
+  claim rules.hints_are_counted(old self, self)
+
   if @last_hint is some(taken) and taken.grid == @grid { return }
   @last_hint = TakenHint { hint: next_hint(riddle, @grid), grid: @grid }
   @hints += 1
@@ -38,7 +42,8 @@ pub fn Attempt.take_hint(edit self, riddle: Riddle) {
 
 // Giving the same wrong answer twice in a row counts once.
 pub fn Attempt.submit(edit self, riddle: Riddle, answer: Matching) {
-  spec is_new_miss = not riddle.accepts(answer) and old @last_answer != answer
+  spec is_new_miss =
+    not riddle.accepts(answer) and not (old self).has_just_given(answer, riddle.shape)
   claim @is_solved == riddle.accepts(answer) and @last_answer == answer
   claim @wrong_answers == old @wrong_answers + (if is_new_miss { 1 } else { 0 })
 
@@ -51,8 +56,12 @@ pub fn Attempt.submit(edit self, riddle: Riddle, answer: Matching) {
   })
 
   @is_solved = riddle.accepts(answer)
-  if not @is_solved and @last_answer != answer { @wrong_answers += 1 }
+  if not @is_solved and not @has_just_given(answer, riddle.shape) { @wrong_answers += 1 }
   @last_answer = answer
+}
+
+fn Attempt.has_just_given(self, answer: Matching, shape: Shape) -> Bool {
+  @last_answer is some(last) and last.is_same_answer(answer, shape)
 }
 
 // The last hint, until the player has acted on it. This mustn't look at the answer, or watching a

@@ -158,3 +158,21 @@ test "the right answer ends the game, and unlocks the walkthrough" {
     }
   })
 }
+
+// The same answer, with other numbers for its owners.
+pub fn renumbered(take answer: Matching) -> Matching {
+  for edit owners in answer.owners {
+    for edit owner in owners { owner = 4 - owner }
+  }
+
+  answer
+}
+
+test "a wrong answer is the same one, however its caller numbers the owners" {
+  play(() => {
+    (miss, ann) = (near_miss(vet_answer(set_puzzles([1]))), joined("ann"))
+    ann.send(Server.playing.submit(march(1), miss))
+    ann.send(Server.playing.submit(march(1), renumbered(miss)))
+    expect progress_of(ann).wrong_answers == 1
+  })
+}

@@ -103,7 +103,9 @@ fn Reader.clause(self, words: Str) -> List<Meaning> {
   for both in @said_of_two("either # or # #", words) { readings.push(:any_of(both)) }
   for (names, what) in halves("it isn't # who #", words) {
     for owners in @choices(0, names) {
-      for items in @things(what) { readings.push(:none_of(owners.map(person => has_any(person, items)))) }
+      for items in @things(what) {
+        readings.push(:none_of(owners.map(person => has_any(person, items))))
+      }
     }
   }
 
@@ -146,7 +148,9 @@ fn Reader.having(self, person: Item, words: Str) -> List<Meaning> {
   @things(words).map(items => has_any(person, items))
 }
 
-fn has_any(person: Item, items: [Item]) -> Meaning { :any_of(items.map(item => Meaning.same(person, item))) }
+fn has_any(person: Item, items: [Item]) -> Meaning {
+  :any_of(items.map(item => Meaning.same(person, item)))
+}
 
 // Reads "Ann" or "whoever owns the cat".
 pub fn Reader.people(self, words: Str) -> List<Item> {

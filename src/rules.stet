@@ -43,9 +43,10 @@ pub fn answers_are_counted(was: Attempt, now: Attempt, riddle: Riddle) -> Bool {
   }
 
   answer = now.last_answer else return false
+  is_repeat = was.last_answer is some(last) and last.is_same_answer(answer, riddle.shape)
   answer.is_one_to_one(riddle.shape)
     and now.is_solved == riddle.accepts(answer)
-    and now.wrong_answers == was.wrong_answers + (if now.is_solved { 0 } else { 1 })
+    and now.wrong_answers == was.wrong_answers + (if now.is_solved or is_repeat { 0 } else { 1 })
 }
 
 // A score matches a finished attempt with the right answer, by someone other than the editor.

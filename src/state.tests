@@ -6,7 +6,7 @@ import ./attempt { TakenHint }
 import ./desk { march }
 import ./logic/clues { small_answer }
 import ./logic/riddle { small_riddle }
-import ./playing { near_miss }
+import ./playing { near_miss, renumbered }
 import ./proofreading { vet_theme }
 
 const wrong_answer = Matching { owners: [[0, 1, 2], [0, 1, 2], [0, 1, 2]] }
@@ -136,6 +136,7 @@ test "each new wrong answer counts once, and nothing else changes that count" {
   cost = each(-1, 0, 1, 2)
   expect may_ann_answer(near_miss(small_answer), cost) == (cost == 1)
   expect may_ann_answer(wrong_answer, cost) == (cost == 0)
+  expect may_ann_answer(renumbered(wrong_answer), cost) == (cost == 0)
   expect not may_ann_answer(small_answer, cost)
   expect not may_ann_answer(Matching { owners: [[0, 0, 0]] }, cost)
   expect not may_ann_answer(none, cost)
