@@ -9,7 +9,7 @@ import ./account { joined, signed_in }
 import ./desk { Recipe, bookings, editor, march, vet_recipe }
 import ./main { play }
 import ./people { invited }
-import ./playing { near_miss, pet_mark, set_puzzles, vet_answer }
+import ./playing { near_miss, pet_mark, progress_of, set_puzzles, vet_answer }
 
 // This fails if a user can see or change what's another's, or use what's only for staff. It finds
 // each export by itself. What the app is meant to share is listed here.
@@ -24,7 +24,42 @@ test "each route keeps users apart" with scenarios {
   ])
 }
 
-// The test above lets a `:shared` route send anything. This one plays a scene twice, changing only
+// The test above notes that it has no ids to try for someone who has left. Records here go by date
+// and have none, so this test tries those.
+test "a disabled editor loses their own puzzle and grid, which are kept for their return"
+    with scenarios {
+  play_with_puzzle(() => {
+    ((eve, eve_id), admin) = (invited("eve", :editor), signed_in("admin"))
+    eve.send(Server.desk.schedule(vet_recipe(2)))
+    expect use_own_records(eve).all(status => status == 200)
+    seen = Seen.of(bookings(eve)[1])
+
+    admin.send(Server.people.set_disabled(eve_id, true))
+    expect use_own_records(eve).all(status => status == 401)
+    expect eve.send(Server.desk.withdraw(seen)) fails e and e.kind is :signed_out
+    expect anonymous().send(Server.account.sign_in("eve@example.com", "a-password")) fails _
+
+    admin.send(Server.people.set_disabled(eve_id, false))
+    returned = signed_in("eve")
+    expect progress_of(returned).hints == 1
+    expect use_own_records(returned).all(status => status == 200)
+  })
+}
+
+// Reads and changes an editor's puzzle for March 2 and their grid for March 1.
+fn use_own_records(owner: TestClient) -> List<Int> {
+  replies = [
+    owner.post_call(Server.desk.recipe_for(march(2))),
+    owner.post_call(Server.desk.revise(march(2), Edit.of(vet_recipe(2), vet_recipe(2)))),
+    owner.post_call(Server.playing.mark(march(1), pet_mark(0, true))),
+    owner.post_call(Server.playing.take_hint(march(1))),
+    owner.post_call(Server.playing.progress(march(1))),
+  ]
+
+  replies.map(reply => reply.status())
+}
+
+// The first test lets a `:shared` route send anything. This one plays a scene twice, changing only
 // a secret, and fails if any route then sends an outsider something different.
 test "only staff can tell what a member's email address is" with scenarios {
   set_time_limit(5m)
@@ -36,6 +71,10 @@ test "only staff can tell what a member's email address is" with scenarios {
       () => admin.post_call(Server.people.invite("Ann", "ann@example.com", :player)),
       () => admin.post_call(Server.people.invite("Ann", "amy@example.com", :player)),
     )
+
+    for outsider in [bo, anonymous()] {
+      _ = outsider.post_call(Server.desk.schedule(vet_recipe(2)))
+    }
   })
 }
 
@@ -99,6 +138,11 @@ const only_for_admins = """
   /_calls/people/set_disabled
   """
 
+const only_for_members = """
+  /_calls/* except /_calls/account/join /_calls/account/sign_in /_calls/reset/* /_calls/session
+  /_calls/sign_out
+  """
+
 fn play_with_puzzle(scene: fn()) {
   play(() => {
     _ = set_puzzles([1])
@@ -111,24 +155,33 @@ fn play_with_puzzle(scene: fn()) {
 fn set_up_users(name: Str) -> Customer {
   (user, signed_out, admin) = (joined(name), joined("old-{name}"), signed_in("admin"))
   expect signed_out.post("/_calls/sign_out", "").status() == 204
+  (disabled, disabled_id) = invited("gone-{name}", :admin)
+  admin.send(Server.people.set_disabled(disabled_id, true))
   ((clerk, _), (leaver, leaver_id)) =
     (invited("clerk-{name}", :editor), invited("left-{name}", :editor))
-  recipe = vet_recipe(if name == access_test.names[0] { 10 } else { 20 })
-  for difficulty in Difficulty.all {
+  day = if name == access_test.names[0] { 10 } else { 20 }
+  recipe = vet_recipe(day)
+  for index, difficulty in Difficulty.all {
     _ = clerk.send(Server.desk.preview(Recipe { ..recipe, difficulty }))
+    leaver.send(Server.desk.schedule(Recipe { ..vet_recipe(day - 1 - index), difficulty }))
   }
 
   clerk.send(Server.desk.schedule(recipe))
   clerk.send(Server.desk.withdraw(Seen.of(bookings(clerk).last() else panic("not booked"))))
   clerk.send(Server.desk.schedule(recipe))
   user.send(Server.playing.mark(march(1), pet_mark(0, true)))
+  leaver.send(Server.playing.mark(march(1), pet_mark(1, true)))
   solver = joined("solver-{name}")
   solver.send(Server.playing.submit(march(1), vet_answer(clerk)))
   Customer {
     people: [user, solver],
     staff: [copy admin, copy clerk],  // They may see every user's data.
     staff_only: ["/_calls/desk/*", "/_calls/people/*"],
-    refused: [(signed_out, "/_calls/account/my_name"), (clerk, only_for_admins)],
+    refused: [
+      (signed_out, only_for_members),
+      (disabled, only_for_members),
+      (clerk, only_for_admins),
+    ],
     leavers: [(leaver, admin.new_call(Server.people.set_disabled(leaver_id, true)))],
   }
 }
