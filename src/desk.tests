@@ -33,13 +33,17 @@ test "a date that has passed is refused" {
   })
 }
 
-test "of three editors who pick one date at once, exactly one gets it" {
+// Each input runs in another order, so a race that has inputs tries about 200, and not about ten.
+test "of three editors who pick one date at once, exactly one gets it" (seed: Int) {
   play(() => {
     editors = ["ed", "eve", "em"].map(name => editor(name))
     simulate(only: [], () => {
-      replies = tasks.map_index(3, i => editors[i].post_call(Server.desk.schedule(vet_recipe(2))))
+      replies =
+        tasks.map_index(3, i => editors[i].post_call(Server.desk.schedule(vet_recipe(2, seed))))
       expect replies.count(reply => reply.status() == 200) == 1
       expect replies.count(reply => reply.contains("That date already has a puzzle.")) == 2
+      expect editors.map(it => bookings(it)[0].may_revise)
+        == replies.map(reply => reply.status() == 200)
     })
   })
 }

@@ -73,15 +73,16 @@ test "each player's marks are their own, and outlast a crash" {
   })
 }
 
-test "marks that three devices send at once are all kept" {
+test "marks that three devices send at once are all kept" (marks: [Bool; 3]) {
   play(() => {
     (_, ann) = (set_puzzles([1]), joined("ann"))
     simulate(only: [], () => {
       _ = tasks.map_index(
         3,
-        pet => ann.post_call(Server.playing.mark(march(1), pet_mark(pet, false))),
+        pet => ann.post_call(Server.playing.mark(march(1), pet_mark(pet, marks[pet]))),
       )
-      expect progress_of(ann).grid.marks.size == 3
+      expect progress_of(ann).grid
+        == grid_of(List.filled_by(3, pet => (cell_at(0, 1, pet), marks[pet])))
     })
   })
 }
