@@ -133,6 +133,9 @@ pub fn puzzle_from(recipe: Recipe) -> Puzzle {
 }
 
 fn book(edit db: State, tx: Tx, zone: ServerZone, date: Date, take puzzle: Puzzle) {
+  claim succeeds == (date >= zone.to_local(tx.now).date and not (old db).calendar.has(date))
+  claim if succeeds { db.calendar.row(date)?.opens_at == zone.start_of_day(date) }
+
   if date < zone.to_local(tx.now).date {
     fail calls.invalid("That date has passed. Pick today or a later one.")
   }

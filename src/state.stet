@@ -64,10 +64,11 @@ pub State is saved_state.Stored {
     State { names, calendar: _, puzzles: _, attempts: _, solves } = after
 
     only_own_name = names.all_changes(before.names, (member_id, _, _) => member_id == tx.user_id)
-    tx.guard_rule(
+    kept_names = tx.keeps_rule(
       "only staff can set someone else's name",
       only_own_name or tx.role >= Role.editor.rank(),
     )
+    proved require kept_names
 
     kept_own_puzzles = tx.keeps_rule(
       "only editors set puzzles, and each changes only their own",
