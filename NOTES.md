@@ -15,6 +15,7 @@ Who may do what:
 Puzzles:
 - Every puzzle has exactly one answer.
 - That answer can be reached one deduction at a time, without guessing.
+- The English of each clue and hint says what its logic does.
 - Nobody but its editor sees a puzzle before its date, and nobody at all can play it.
 - A date has at most one puzzle.
 - An open puzzle can't be changed or taken down, even for a typing mistake.
@@ -30,7 +31,9 @@ Grids and hints:
 
 Scores:
 - I only get on a scoreboard by giving the right answer, and never for a puzzle that I set.
-- It shows every hint and wrong answer that I took. Clearing my grid doesn't take any back.
+- If I solve someone else's puzzle, I'm on its scoreboard at once.
+- It shows every hint and wrong answer that I took, each once, and no more. Clearing my grid doesn't
+  take any back.
 - My score is final: a solved puzzle can't be played again.
 
 ## Other rules
@@ -46,7 +49,7 @@ Scores:
 - In any window, "Show me" goes from a hint to the first cell that it would change. That marks nothing
   and costs nothing.
 - Every hint counts, including one that points out a wrong mark or says that the grid is done. Asking
-  again with the same marks is free.
+  again with the same marks as for the last hint is free.
 - A wrong answer weighs as much as a hint.
 - A wrong answer isn't told which part is wrong. The same one twice in a row counts once, and one that
   doesn't use every item once isn't counted.
