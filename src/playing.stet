@@ -166,8 +166,10 @@ export mutation submit(
       and riddle_on(old db, date) is some(asked)
       and answer.is_one_to_one(asked.shape))
   claim if succeeds {
+    saved = attempt_of(db, user, date)
     riddle_on(db, date) is some(asked)
-      and attempt_of(db, user, date).is_solved == asked.accepts(answer)
+      and saved.last_answer == answer
+      and saved.is_solved == asked.accepts(answer)
   }
 
   var (riddle, attempt) = resume(db, user, tx.now, date)
