@@ -5,6 +5,7 @@ import /share/matching { Matching }
 import ./account { joined, signed_in }
 import ./desk { editor, march, vet_recipe }
 import ./main { play, play_in }
+import ./catalog
 
 with scenarios
 
@@ -56,6 +57,18 @@ test "a date begins at midnight in the server's time zone" {
     wait(10m)
     _ = ed.send(Server.playing.sheet(march(2)))
     expect ed.send(Server.desk.schedule(vet_recipe(1))) fails e and e.message.contains("has passed")
+  })
+}
+
+test "a puzzle waits for its date after the server's time zone has moved west" {
+  play(() => {
+    (_, ann) = (set_puzzles([2]), joined("ann"))
+    start(["TZ=PST8"])
+    wait(22h + 50m)
+    expect ann.send(Server.playing.sheet(march(2))) fails e and e.kind is :not_found
+    expect ann.send(Server.catalog.list(none)).cards.is_empty()
+    wait(10m)
+    _ = ann.send(Server.playing.sheet(march(2)))
   })
 }
 
