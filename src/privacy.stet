@@ -57,7 +57,7 @@ pub fn no_query_tells(
 ) -> ProofOnly<Bool> fails nothing {
   claim result
 
-  if not is_kept_from(db, user.id, now, secret) { return proof_only(true) }
+  if not is_kept_from(db, user.id, now, zone, secret) { return proof_only(true) }
   before = outcome(() => reply_to(db, user, now, zone, query))
   plant(edit db, secret)
   after = outcome(() => reply_to(db, user, now, zone, query))
@@ -74,7 +74,7 @@ pub fn no_desk_query_tells(
 ) -> ProofOnly<Bool> fails nothing {
   claim result
 
-  if not is_kept_from(db, User.of_staff(editor).id, now, secret) { return proof_only(true) }
+  if not is_kept_from(db, User.of_staff(editor).id, now, zone, secret) { return proof_only(true) }
   before = outcome(() => desk_reply_to(db, editor, now, zone, query))
   plant(edit db, secret)
   after = outcome(() => desk_reply_to(db, editor, now, zone, query))
@@ -93,7 +93,7 @@ pub fn no_move_tells(
 ) -> ProofOnly<Bool> fails nothing {
   claim result
 
-  if not is_kept_from(db, user.id, tx.now, secret) { return proof_only(true) }
+  if not is_kept_from(db, user.id, tx.now, zone, secret) { return proof_only(true) }
   var other_db = copy db
 
   // allow(lost-edit): the copy is only compared.
@@ -109,11 +109,11 @@ pub fn no_move_tells(
 }
 
 // This doesn't ask access.stet, or a slip there would change the rule along with the code.
-fn is_kept_from(db: State, user_id: Str, now: Moment, secret: Secret) -> Bool {
+fn is_kept_from(db: State, user_id: Str, now: Moment, zone: ServerZone, secret: Secret) -> Bool {
   match secret {
     :attempt(_, player_id, _) => player_id != user_id
     :puzzle(date, _) => db.calendar.get(date) is some(slot)
-      and now < slot.opens_at
+      and (zone.to_local(now).date < date or now < slot.opens_at)
       and db.puzzles.get(date)?.owner != user_id
   }
 }
