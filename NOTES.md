@@ -37,8 +37,8 @@ Scores:
 - My score is final: a solved puzzle can't be played again.
 
 ## Other rules
-- A day begins at the server's midnight, for everyone. A puzzle keeps the opening time that it was
-  saved with if the server's time zone changes.
+- A day begins at the server's midnight, for everyone. If the server's time zone changes, a puzzle
+  that's already saved opens at the later of its two midnights, and can't be changed after the old one.
 - A yes crosses out the rest of its row and column. Hints build on those noes too, and they go when
   the yes does.
 - A hint from an either-or clue or a comparison gives the marks that it builds on, and the clue's

@@ -2,7 +2,7 @@
 // test the user themselves.
 import calls
 import time { Date }
-import server/backend { Staff, Tx, User }
+import server/backend { ServerZone, Staff, Tx, User }
 import server/private_rows { Private }
 import ./attempt { Attempt }
 import ./roles { Role }
@@ -19,13 +19,21 @@ pub fn own<T>(user: User, stored: Private<T>) -> read T? {
 
 // ## Players
 
+// The saved time alone won't do, since it's too early if the time zone has moved west since.
+pub fn is_open(date: Date, slot: Slot, now: Moment, zone: ServerZone) -> Bool {
+  date <= zone.to_local(now).date and slot.opens_at <= now
+}
+
 // A puzzle that's still to come gets the same refusal as a date that has none.
-pub fn open_puzzle(db: State, now: Moment, date: Date) -> Puzzle {
+pub fn open_puzzle(db: State, now: Moment, zone: ServerZone, date: Date) -> Puzzle {
   claim succeeds
-    == (db.puzzles.has(date) and db.calendar.get(date) is some(slot) and slot.opens_at <= now)
+    == (db.puzzles.has(date)
+      and db.calendar.get(date) is some(slot)
+      and date <= zone.to_local(now).date
+      and slot.opens_at <= now)
 
   if db.calendar.get(date) is some(slot)
-      and slot.opens_at <= now
+      and is_open(date, slot, now, zone)
       and db.puzzles.get(date) is some(stored) {
     return stored.read(private_rows.read_as(stored.owner)) else panic("that's its owner")
   }
@@ -40,8 +48,8 @@ pub fn own_attempt(db: State, user: User, date: Date) -> Attempt? {
 }
 
 // For whatever would give the answer away.
-pub fn solved_puzzle(db: State, user: User, now: Moment, date: Date) -> Puzzle {
-  puzzle = open_puzzle(db, now, date)
+pub fn solved_puzzle(db: State, user: User, now: Moment, zone: ServerZone, date: Date) -> Puzzle {
+  puzzle = open_puzzle(db, now, zone, date)
   if own_attempt(db, user, date)?.is_solved != true {
     fail calls.forbidden("Solve the puzzle first.")
   }
@@ -55,9 +63,9 @@ pub fn may_score(db: State, player_id: Str, date: Date) -> Bool {
 }
 
 // The dates whose puzzles have opened, newest first.
-pub fn open_dates(db: State, now: Moment) -> List<Date> {
+pub fn open_dates(db: State, now: Moment, zone: ServerZone) -> List<Date> {
   db.calendar.all().reversed().to_list().filter_map(((date, slot)) => {
-    if slot.opens_at <= now { some(date) } else { none }
+    if is_open(date, slot, now, zone) { some(date) } else { none }
   })
 }
 

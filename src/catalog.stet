@@ -18,20 +18,20 @@ pub data Shelf { today: Date, cards: List<Card>, older: Date? }
 
 // Newest first.
 export query list(user: User, db: State, now: Now, zone: ServerZone, before: Date?) -> Shelf {
-  var dates = access.open_dates(db, now)
+  var dates = access.open_dates(db, now, zone)
   if before is some(limit) { dates.retain(date => date < limit) }
   older = if dates.size > page_size { some(dates[page_size - 1]) } else { none }
   dates.truncate(page_size)
   Shelf {
     today: zone.to_local(now).date,
-    cards: dates.map(date => card(db, user, now, date)),
+    cards: dates.map(date => card(db, user, now, zone, date)),
     older,
   }
 }
 
 // This panics where it might fail, since privacy.stet's proof can't follow a `map` that fails.
-fn card(db: State, user: User, now: Moment, date: Date) -> Card {
-  Puzzle { theme, difficulty, .. } = access.open_puzzle(db, now, date) catch _ {
+fn card(db: State, user: User, now: Moment, zone: ServerZone, date: Date) -> Card {
+  Puzzle { theme, difficulty, .. } = access.open_puzzle(db, now, zone, date) catch _ {
     panic("only open puzzles are listed")
   }
 

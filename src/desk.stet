@@ -45,7 +45,7 @@ pub data Schedule { today: Date, first_free: Date, bookings: List<Booking> }
 export query upcoming(editor: Staff, db: State, now: Now, zone: ServerZone) -> Schedule {
   today = zone.to_local(now).date
   slots = db.calendar.all().from(today).to_list()
-  bookings = slots.map(((date, slot)) => booking(db, editor, now, date, slot))
+  bookings = slots.map(((date, slot)) => booking(db, editor, now, zone, date, slot))
   Schedule { today, first_free: first_free_date(db.calendar, today), bookings }
 }
 
@@ -55,12 +55,19 @@ fn first_free_date(calendar: store.Table<Date, Slot>, today: Date) -> Date {
   date
 }
 
-fn booking(db: State, editor: Staff, now: Moment, date: Date, slot: Slot) -> Booking {
+fn booking(
+  db: State,
+  editor: Staff,
+  now: Moment,
+  zone: ServerZone,
+  date: Date,
+  slot: Slot,
+) -> Booking {
   Booking {
     date,
     editor: account.name_of(db, slot.editor_id),
     title: access.own_puzzle(db, editor, date)?.theme.title,
-    is_open: slot.opens_at <= now,
+    is_open: access.is_open(date, slot, now, zone),
     may_revise: access.desk_refusal(editor.id, editor.role, now, slot, :revise) is none,
     may_withdraw: access.desk_refusal(editor.id, editor.role, now, slot, :withdraw) is none,
   }
@@ -114,9 +121,17 @@ export mutation revise(
   Recipe(recipe.date, puzzle)
 }
 
-export mutation withdraw(editor: Staff, edit db: State, edit tx: Tx, seen: Seen<Booking>) {
+export mutation withdraw(
+  editor: Staff,
+  edit db: State,
+  edit tx: Tx,
+  zone: ServerZone,
+  seen: Seen<Booking>,
+) {
   date = seen.value.date
-  seen.check_unchanged(booking(db, editor, tx.now, date, access.slot(db, tx, date, :withdraw)))
+  seen.check_unchanged(
+    booking(db, editor, tx.now, zone, date, access.slot(db, tx, date, :withdraw))
+  )
   unbook(edit db, date)
 }
 

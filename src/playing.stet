@@ -46,8 +46,8 @@ pub data Progress {
   is_solved: Bool,
 }
 
-export query sheet(user: User, db: State, now: Now, date: Date) -> Sheet {
-  Puzzle { theme, difficulty, riddle, .. } = access.open_puzzle(db, now, date)
+export query sheet(user: User, db: State, now: Now, zone: ServerZone, date: Date) -> Sheet {
+  Puzzle { theme, difficulty, riddle, .. } = access.open_puzzle(db, now, zone, date)
   slot = db.calendar.get(date) else panic("an open puzzle is in the calendar")
   Sheet {
     date,
@@ -61,14 +61,14 @@ export query sheet(user: User, db: State, now: Now, date: Date) -> Sheet {
   }
 }
 
-export query progress(user: User, db: State, now: Now, date: Date) -> Progress {
+export query progress(user: User, db: State, now: Now, zone: ServerZone, date: Date) -> Progress {
   claim if succeeds {
     saved = attempt_of(db, user, date)
     (result.grid, result.hints, result.wrong_answers)
       == (saved.grid, saved.hints, saved.wrong_answers)
   }
 
-  puzzle = access.open_puzzle(db, now, date)
+  puzzle = access.open_puzzle(db, now, zone, date)
   attempt = access.own_attempt(db, user, date) else Attempt {}
   Progress {
     grid: attempt.grid,
@@ -100,16 +100,23 @@ pub fn advice_from(puzzle: Puzzle, hint: Hint) -> Advice {
 }
 
 // This takes only the cells that changed, so that marks from two devices add up.
-export mutation mark(user: User, edit db: State, edit tx: Tx, date: Date, changes: List<Change>) {
+export mutation mark(
+  user: User,
+  edit db: State,
+  edit tx: Tx,
+  zone: ServerZone,
+  date: Date,
+  changes: List<Change>,
+) {
   claim succeeds
-    == (can_play(old db, user, tx.now, date)
+    == (can_play(old db, user, tx.now, zone, date)
       and riddle_on(old db, date) is some(asked)
       and every change in changes { asked.shape.has_cell(change.cell) })
   claim if succeeds {
     attempt_of(db, user, date).grid.is_after(changes, attempt_of(old db, user, date).grid)
   }
 
-  var (riddle, attempt) = resume(db, user, tx.now, date)
+  var (riddle, attempt) = resume(db, user, tx.now, zone, date)
   if not changes.all(change => riddle.shape.has_cell(change.cell)) {
     fail calls.invalid("That cell isn't in this puzzle's grid.")
   }
@@ -122,19 +129,20 @@ export mutation strike_clue(
   user: User,
   edit db: State,
   edit tx: Tx,
+  zone: ServerZone,
   date: Date,
   clue: Int,
   is_struck: Bool,
 ) {
-  var (riddle, attempt) = resume(db, user, tx.now, date)
+  var (riddle, attempt) = resume(db, user, tx.now, zone, date)
   if not (0 <= clue < riddle.clues.size) { fail calls.invalid("This puzzle has no such clue.") }
   attempt.struck_clues.retain(other => other != clue)
   if is_struck { attempt.struck_clues.push(clue) }
   save(edit db, user, date, attempt)
 }
 
-export mutation take_hint(user: User, edit db: State, edit tx: Tx, date: Date) {
-  claim succeeds == can_play(old db, user, tx.now, date)
+export mutation take_hint(user: User, edit db: State, edit tx: Tx, zone: ServerZone, date: Date) {
+  claim succeeds == can_play(old db, user, tx.now, zone, date)
 
   // The hint that's saved is for this player's marks and this date's puzzle.
   claim if succeeds {
@@ -148,7 +156,7 @@ export mutation take_hint(user: User, edit db: State, edit tx: Tx, date: Date) {
       }
   }
 
-  var (riddle, attempt) = resume(db, user, tx.now, date)
+  var (riddle, attempt) = resume(db, user, tx.now, zone, date)
   attempt.take_hint(riddle)
   save(edit db, user, date, attempt)
 }
@@ -162,7 +170,7 @@ export mutation submit(
   answer: Matching,
 ) {
   claim succeeds
-    == (can_play(old db, user, tx.now, date)
+    == (can_play(old db, user, tx.now, zone, date)
       and riddle_on(old db, date) is some(asked)
       and answer.is_one_to_one(asked.shape))
   claim if succeeds {
@@ -172,7 +180,7 @@ export mutation submit(
       and saved.is_solved == asked.accepts(answer)
   }
 
-  var (riddle, attempt) = resume(db, user, tx.now, date)
+  var (riddle, attempt) = resume(db, user, tx.now, zone, date)
   if not answer.is_one_to_one(riddle.shape) {
     fail calls.invalid("An answer has to use every item exactly once.")
   }
@@ -187,13 +195,19 @@ export mutation submit(
   save(edit db, user, date, attempt)
 }
 
-export query walkthrough(user: User, db: State, now: Now, date: Date) -> List<Text> {
-  Puzzle { theme, riddle, .. } = access.solved_puzzle(db, user, now, date)
+export query walkthrough(
+  user: User,
+  db: State,
+  now: Now,
+  zone: ServerZone,
+  date: Date,
+) -> List<Text> {
+  Puzzle { theme, riddle, .. } = access.solved_puzzle(db, user, now, zone, date)
   wording.walkthrough_text(theme, riddle)
 }
 
-fn resume(db: State, user: User, now: Moment, date: Date) -> (Riddle, Attempt) {
-  puzzle = access.open_puzzle(db, now, date)
+fn resume(db: State, user: User, now: Moment, zone: ServerZone, date: Date) -> (Riddle, Attempt) {
+  puzzle = access.open_puzzle(db, now, zone, date)
   attempt = access.own_attempt(db, user, date) else Attempt {}
   if attempt.is_solved { fail calls.invalid("You've already solved this puzzle.") }
   (puzzle.riddle, attempt)
@@ -206,10 +220,11 @@ fn save(edit db: State, user: User, date: Date, take attempt: Attempt) {
 // ## For the claims
 // These read the tables for themselves, so that a slip in access.stet can't change a claim too.
 
-spec fn can_play(db: State, user: User, now: Moment, date: Date) -> Bool {
+spec fn can_play(db: State, user: User, now: Moment, zone: ServerZone, date: Date) -> Bool {
   db.puzzles.has(date)
     and db.calendar.row(date) is some(slot)
     and slot.opens_at <= now
+    and date <= zone.to_local(now).date
     and not attempt_of(db, user, date).is_solved
 }
 

@@ -130,9 +130,9 @@ fn plant(edit db: State, secret: Secret) {
 
 fn reply_to(db: State, user: User, now: Now, zone: ServerZone, query: Query) -> Reply {
   match query {
-    :sheet(date) => :sheet(playing.sheet(user, db, now, date))
-    :progress(date) => :progress(playing.progress(user, db, now, date))
-    :walkthrough(date) => :walkthrough(playing.walkthrough(user, db, now, date))
+    :sheet(date) => :sheet(playing.sheet(user, db, now, zone, date))
+    :progress(date) => :progress(playing.progress(user, db, now, zone, date))
+    :walkthrough(date) => :walkthrough(playing.walkthrough(user, db, now, zone, date))
     :shelf(before) => :shelf(catalog.list(user, db, now, zone, before))
     :scoreboard(date) => :scoreboard(scores.for_puzzle(user, db, date))
     :standings => :standings(scores.standings(user, db, now, zone))
@@ -148,9 +148,10 @@ fn desk_reply_to(db: State, editor: Staff, now: Now, zone: ServerZone, query: De
 
 fn make_move(edit db: State, user: User, edit tx: Tx, zone: ServerZone, date: Date, move: Move) {
   match move {
-    :mark(changes) => playing.mark(user, edit db, edit tx, date, changes)
-    :strike(clue, is_struck) => playing.strike_clue(user, edit db, edit tx, date, clue, is_struck)
-    :take_hint => playing.take_hint(user, edit db, edit tx, date)
+    :mark(changes) => playing.mark(user, edit db, edit tx, zone, date, changes)
+    :strike(clue, is_struck) =>
+      playing.strike_clue(user, edit db, edit tx, zone, date, clue, is_struck)
+    :take_hint => playing.take_hint(user, edit db, edit tx, zone, date)
     :submit(answer) => playing.submit(user, edit db, edit tx, zone, date, answer)
   }
 }

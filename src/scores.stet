@@ -31,7 +31,7 @@ fn cost(score: Score) -> Int { score.hints + score.wrong_answers }
 
 // Most puzzles solved first, and then fewest hints and wrong answers.
 export query standings(user: User, db: State, now: Now, zone: ServerZone) -> List<Standing> {
-  (today, dates) = (zone.to_local(now).date, access.open_dates(db, now))
+  (today, dates) = (zone.to_local(now).date, access.open_dates(db, now, zone))
   var rows = recent_solves(db, today).map((id, solves) => Standing {
     id,
     name: account.name_of(db, id),
