@@ -4,6 +4,7 @@ import /share/starter_themes { starter_themes }
 import ./account { joined, signed_in }
 import ./main { play }
 import ./people { invited }
+import ./playing { pet_mark, progress_of }
 import ./proofreading { vet_theme }
 
 with scenarios
@@ -104,5 +105,24 @@ test "a desk that was left open overnight can't change a puzzle that has opened"
     too_late = "That puzzle has opened, so it can't be changed."
     expect move(ed, 2, 3) fails e and e.message == too_late
     expect ed.send(Server.desk.withdraw(seen)) fails e and e.message == too_late
+  })
+}
+
+test "a puzzle that's been played can't be changed, even if the clock is set back" {
+  play(() => {
+    (ed, ann) = (editor("ed"), joined("ann"))
+    ed.send(Server.desk.schedule(regatta_recipe(2)))
+    scenarios.wait(15h)
+    ann.send(Server.playing.mark(march(2), pet_mark(3, true) + pet_mark(4, true)))
+    ann.send(Server.playing.take_hint(march(2)))
+    progress = progress_of(ann, day: 2)
+
+    scenarios.move_clock(-5m)
+    too_late = "That puzzle has opened, so it can't be changed."
+    expect ed.send(Server.desk.revise(march(2), Edit.of(regatta_recipe(2), vet_recipe(2)))) fails e
+      and e.message == too_late
+    expect ed.send(Server.desk.withdraw(Seen.of(bookings(ed)[0]))) fails e and e.message == too_late
+    scenarios.wait(5m)
+    expect progress_of(ann, day: 2) == progress
   })
 }
