@@ -22,6 +22,13 @@ pub fn open_puzzles_stay(before: State, after: State, now: Moment) -> Bool {
   all_changed_dates(before, after, date => not has_opened(before, date, now))
 }
 
+// This doesn't ask the clock, which can be set back.
+pub fn played_puzzles_stay(before: State, after: State) -> Bool {
+  all_changed_dates(before, after, date => {
+    not before.calendar.has(date) or before.attempts.count_under(date) == 0
+  })
+}
+
 pub fn players_keep_to_their_own(before: State, after: State, user_id: Str, now: Moment) -> Bool {
   after.attempts.all_changes(before.attempts, (key, _, attempt) => {
     (date, player_id) = key

@@ -82,6 +82,12 @@ pub State is saved_state.Stored {
     )
     proved require kept_open_puzzles
 
+    kept_played_puzzles = tx.keeps_rule(
+      "a puzzle never changes once anyone has played it",
+      rules.played_puzzles_stay(before, after),
+    )
+    proved require kept_played_puzzles
+
     kept_own_grids = tx.keeps_rule(
       "a grid is changed only by its player, once its puzzle has opened",
       rules.players_keep_to_their_own(before, after, tx.user_id, tx.now),

@@ -46,8 +46,12 @@ fn sample_state() -> State {
 
 // Whether the rules let someone make this edit as March 1 begins.
 fn is_allowed(user_id: Str, role: Role, make_edit: fn(edit State)) -> Bool {
+  is_allowed_at(march(1).start_of_day(), user_id, role, make_edit)
+}
+
+fn is_allowed_at(now: Moment, user_id: Str, role: Role, make_edit: fn(edit State)) -> Bool {
   before = sample_state()
-  var after = copy before, tx = saved_state.fake_tx(user_id, march(1).start_of_day(), role.rank())
+  var after = copy before, tx = saved_state.fake_tx(user_id, now, role.rank())
   make_edit(edit after)
   saved_state.run_rules(before, after, edit tx)
   tx.broken_rule is none
@@ -72,6 +76,13 @@ test "a puzzle never changes once it has opened" {
   expect is_allowed("ed", :editor, state => set_puzzle(edit state, 2, "ed", seed: 2))
   expect not is_allowed("ed", :admin, state => set_puzzle(edit state, 1, "ed", seed: 2))
   expect not is_allowed("ed", :admin, state => withdraw(edit state, 1))
+}
+
+test "a puzzle never changes once anyone has played it" {
+  early = march(1).start_of_day() - 5m
+  expect is_allowed_at(early, "ed", :editor, state => set_puzzle(edit state, 2, "ed", seed: 2))
+  expect not is_allowed_at(early, "ed", :admin, state => set_puzzle(edit state, 1, "ed", seed: 2))
+  expect not is_allowed_at(early, "ed", :admin, state => withdraw(edit state, 1))
 }
 
 fn put_attempt(edit state: State, player_id: Str, take attempt: Attempt, day: Int = 1) {
