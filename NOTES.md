@@ -18,7 +18,8 @@ Puzzles:
 - The English of each clue and hint says what its logic does.
 - Nobody but its editor sees a puzzle before its date, and nobody at all can play it.
 - A date has at most one puzzle.
-- An open puzzle can't be changed or taken down, even for a typing mistake.
+- An open puzzle can't be changed or taken down, even for a typing mistake. Nor can one that anyone
+  has played, even if the server's clock is set back.
 - An editor can always reach and press the button that saves a puzzle, in any window from a phone's
   up, however long the preview is. Cancel, a refusal and all of the preview are within reach too.
 

@@ -90,8 +90,10 @@ pub fn desk_refusal(
   )
 }
 
+const too_late = "That puzzle has opened, so it can't be changed."
+
 table desk_rules(action: DeskAction, is_open: Bool, is_own: Bool, is_admin: Bool) -> Str? {
-  _         | true | _    | _    => "That puzzle has opened, so it can't be changed."
+  _         | true | _    | _    => too_late
   _         | _    | true | _    => none
   :withdraw | _    | _    | true => none
   _         | _    | _    | _    => "That's another editor's puzzle."
@@ -104,6 +106,8 @@ pub fn slot(db: State, tx: Tx, date: Date, action: DeskAction) -> Slot {
     fail calls.forbidden(reason)
   }
 
+  // The clock may have been set back since it opened.
+  if db.attempts.count_under(date) != 0 { fail calls.forbidden(too_late) }
   saved
 }
 
