@@ -96,3 +96,8 @@ test "a name that reads as a choice of others, or as another with a full stop, i
     == "“Is Ann or Bo.” could mean two things. Change an item or a wording."
   expect refusal(theme => theme.lists[1].items[2] = "hit or miss") == "accepted"
 }
+
+test "a name that was pasted with a no-break space is the same name" {
+  expect refusal(theme => theme.lists[0].items = ["Ann Marie", "Ann\u{a0}Marie", "Bo"])
+    == "“Ann\u{a0}Marie” is there twice. Each item needs its own name."
+}
