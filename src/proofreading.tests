@@ -101,3 +101,51 @@ test "a name that was pasted with a no-break space is the same name" {
   expect refusal(theme => theme.lists[0].items = ["Ann Marie", "Ann\u{a0}Marie", "Bo"])
     == "“Ann\u{a0}Marie” is there twice. Each item needs its own name."
 }
+
+// Characters that show as a plain space, and ones that don't show at all.
+const spaces = " \t\n\u{a0}\u{2003}\u{2009}\u{202f}\u{3000}"
+const unseen = "\u{0}\u{7f}\u{ad}\u{200b}\u{200d}\u{200e}\u{202c}\u{2060}\u{fe0f}\u{feff}\u{e0067}"
+
+fn one_of(letters: Str, draw: u8) -> Text {
+  var choices = List<Text>()
+  for letter in letters.chars { choices.push("{letter}") }
+  choices[Int(draw) % choices.size]
+}
+
+// The same text to the eye, with other spaces, and with unseen characters between its letters.
+fn disguised(text: Str, draws: [u8]) -> Text {
+  var copied = ""
+  for (at, letter) in unicode.char_indices(text) {
+    if draws.get(at) is some(draw) {
+      copied.add(one_of(unseen, draw))
+      if letter == ' ' { copied.add(one_of(spaces, draw)) }
+    }
+
+    copied.push_char(letter)
+  }
+
+  copied
+}
+
+test "characters that can't be seen make no difference to what's accepted" (draws: List<u8>) {
+  name = each("guinea pig", "dog", "dog or cat", "dog.", " ", "guinea fowl")
+  verdict = refusal(theme => {
+    theme.lists.truncate(2)
+    theme.lists[0].items.push("Di")
+    theme.lists[1].items = ["cat", "dog", "guinea pig", disguised(name, draws)]
+  })
+
+  expect (verdict == "accepted") == (name == "guinea fowl")
+}
+
+test "a comparison that can't be seen is no comparison" (draws: List<u8>) {
+  var typed = copy vet_theme
+  typed.lists[1].comparison = disguised("  ", draws)
+  expect proofread(typed) == vet_theme
+}
+
+test "the flags of England and Wales differ, though only by characters that are otherwise unseen" {
+  england = "\u{1f3f4}\u{e0067}\u{e0062}\u{e0065}\u{e006e}\u{e0067}\u{e007f}"
+  wales = "\u{1f3f4}\u{e0067}\u{e0062}\u{e0077}\u{e006c}\u{e0073}\u{e007f}"
+  expect refusal(theme => theme.lists[1].items = [england, wales, "cat"]) == "accepted"
+}
