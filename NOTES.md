@@ -65,7 +65,8 @@ Scores:
 - A puzzle has 2 to 4 lists, each with the same 3 to 5 items. No two items may share a name, even in
   different lists. A name has up to 16 characters, a wording 40, a title 60 and a story 300.
 - A puzzle is refused if two items, or an item and a choice of two, would read the same in a clue, as
-  "cat or dog" does beside "cat" and "dog".
+  "cat or dog" does beside "cat" and "dog". Case, kinds of space and invisible characters don't make
+  two names different.
 - A puzzle can be set for today, when it opens at once, but not for a day that has passed.
 - A puzzle has no clue that the app's deductions could do without.
 - An editor's unsaved puzzle stays on their device until they save it, cancel or sign out.

@@ -36,7 +36,29 @@ pub fn proofread(typed: Theme) -> Theme {
   theme
 }
 
-fn tidy(text: Str) -> Text { unicode.trim(text).words().list().join(" ") }
+fn tidy(text: Str) -> Text {
+  if look_of(text).is_empty() { "" } else { unicode.trim(text).words().list().join(" ") }
+}
+
+// Texts have the same look if they differ only in case, in their kinds of space, or in characters
+// that can't be seen.
+fn look_of(text: Str) -> Text {
+  var shown = ""
+  for cluster in unicode.graphemes(text) {
+    // After a black flag, such characters say whose flag it is.
+    is_flag = cluster.starts_with("🏴")
+    for letter in cluster.chars {
+      if is_flag or not is_unseen(letter) { shown.push_char(letter) }
+    }
+  }
+
+  unicode.name_key(unicode.words(shown).join(" "))
+}
+
+fn is_unseen(letter: Char) -> Bool {
+  unicode.is_default_ignorable(letter)
+    or (unicode.category(letter) is :control and not letter.is_space())
+}
 
 fn tidy_lists(theme: Theme) -> List<ThemeList> {
   var lists = List<ThemeList>()
@@ -88,7 +110,7 @@ fn check_wording(list: ThemeList) {
 fn check_distinct(names: [Text], advice: Str) {
   var seen = Set<Text>()
   for name in names {
-    if not name.is_empty() and not seen.add(unicode.name_key(name)) {
+    if not name.is_empty() and not seen.add(look_of(name)) {
       fail calls.invalid("“{name}” is there twice. {advice}")
     }
   }
@@ -99,7 +121,7 @@ fn check_one_meaning(theme: Theme) {
   shape = theme.shape() else panic("the lists have been checked")
   var seen = Set<Text>()
   for words in wording.clue_predicates(theme, shape) {
-    if not seen.add(unicode.name_key(words)) {
+    if not seen.add(look_of(words)) {
       fail calls.invalid("“{words}” could mean two things. Change an item or a wording.")
     }
   }

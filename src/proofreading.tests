@@ -127,15 +127,16 @@ fn disguised(text: Str, draws: [u8]) -> Text {
   copied
 }
 
+// These names are short, so that no disguise takes one past the limit on length.
 test "characters that can't be seen make no difference to what's accepted" (draws: List<u8>) {
-  name = each("guinea pig", "dog", "dog or cat", "dog.", " ", "guinea fowl")
+  name = each("a pig", "X", "Y or X", "X.", " ", "a hen")
   verdict = refusal(theme => {
     theme.lists.truncate(2)
     theme.lists[0].items.push("Di")
-    theme.lists[1].items = ["cat", "dog", "guinea pig", disguised(name, draws)]
+    theme.lists[1].items = ["X", "Y", "a pig", disguised(name, draws)]
   })
 
-  expect (verdict == "accepted") == (name == "guinea fowl")
+  expect (verdict == "accepted") == (name == "a hen")
 }
 
 test "a comparison that can't be seen is no comparison" (draws: List<u8>) {
