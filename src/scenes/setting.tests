@@ -1,5 +1,5 @@
 // Setting puzzles, through the page.
-import test_tabs { css }
+import test_tabs { BrowserTab, css }
 import server/scenarios
 import ../account { joined }
 import ../desk { bookings, editor, march, vet_recipe }
@@ -137,6 +137,22 @@ test "a half-made puzzle outlasts a reload, but not Cancel" with test_tabs {
     tab.click("New puzzle")
     expect tab.value("Title") == ""
   })
+}
+
+test "a half-made puzzle has the same clues after a reload" with test_tabs {
+  play(() => {
+    tab = editor("ed").open_tab("/desk/new")
+    tab.click("Maple Street")
+    clues = previewed_clues(tab)
+    tab.reload()
+    if tab.is_visible("Continue here") { tab.click("Continue here") }
+    expect previewed_clues(tab) == clues
+  })
+}
+
+fn previewed_clues(tab: BrowserTab) -> List<Text> {
+  scenarios.wait(1s)
+  tab.texts(css(".preview-clues li"))
 }
 
 test "using a theme again gives a different puzzle" with test_tabs {
