@@ -1,4 +1,5 @@
 // Setting puzzles, through the page.
+import calls { Seen }
 import test_tabs { BrowserTab, css }
 import server/scenarios
 import ../account { joined }
@@ -147,6 +148,36 @@ test "a half-made puzzle has the same clues after a reload" with test_tabs {
     tab.reload()
     if tab.is_visible("Continue here") { tab.click("Continue here") }
     expect previewed_clues(tab) == clues
+  })
+}
+
+type Touch = retitle | reshuffle | redate | harden | remove_list
+
+test "whatever an editor did before a reload, one press then schedules just what they had"
+    with test_tabs {
+  play(() => {
+    ed = set_puzzles([1, 2])
+    tab = ed.open_tab("/desk/new")
+    tab.click("Maple Street")
+    match each(Touch.all) {
+      :retitle => tab.type("Title", "Elm Street")
+      :reshuffle => {
+        scenarios.wait(1s)
+        tab.click("Different clues")
+      }
+      :redate => tab.type("Date", "2027-03-09")
+      :harden => tab.type("Difficulty", "Tricky")
+      :remove_list => tab.click("Remove list 2")
+    }
+
+    had = (tab.value("Title"), tab.value("Date"), previewed_clues(tab))
+    ed.send(Server.desk.withdraw(Seen.of(bookings(ed)[1])))  // This changes the first free date.
+    tab.reload()
+    if tab.is_visible("Continue here") { tab.click("Continue here") }
+    tab.click("Schedule")
+    expect tab.address() == "/desk"
+    saved = ed.send(Server.desk.recipe_for(bookings(ed)[1].date))
+    expect (saved.theme.title, "{saved.date}", ed.send(Server.desk.preview(saved)).clues) == had
   })
 }
 
