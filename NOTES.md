@@ -69,4 +69,5 @@ Scores:
   two names different.
 - A puzzle can be set for today, when it opens at once, but not for a day that has passed.
 - A puzzle has no clue that the app's deductions could do without.
-- An editor's unsaved puzzle stays on their device until they save it, cancel or sign out.
+- An editor's unsaved puzzle stays on their device until they save it, cancel or sign out. "Continue
+  here" brings a new one back, with its date and its clues.

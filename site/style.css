@@ -50,3 +50,6 @@ h2 { font-size: 1.35rem }
 .sign-in-again > .row { order: -1 }
 .sign-in-again::backdrop { background: var(--background) }
 fieldset[name=code] { display: contents }
+
+/* Stet draws these buttons, so composer.css can't reach them. */
+.autosave button + button { margin-inline-start: .5rem }

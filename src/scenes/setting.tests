@@ -133,10 +133,11 @@ test "a half-made puzzle outlasts a reload, but not Cancel" with test_tabs {
     tab.click("Maple Street")
     tab.type("Title", "Elm Street")
     tab.reload()
+    tab.click("Continue here")
     expect tab.value("Title") == "Elm Street" and tab.count(css(".chip")) == 12
     tab.click("Cancel")
     tab.click("New puzzle")
-    expect tab.value("Title") == ""
+    expect tab.value("Title") == "" and not tab.is_visible("Continue here")
   })
 }
 
@@ -146,7 +147,7 @@ test "a half-made puzzle has the same clues after a reload" with test_tabs {
     tab.click("Maple Street")
     clues = previewed_clues(tab)
     tab.reload()
-    if tab.is_visible("Continue here") { tab.click("Continue here") }
+    tab.click("Continue here")
     expect previewed_clues(tab) == clues
   })
 }
@@ -173,7 +174,7 @@ test "whatever an editor did before a reload, one press then schedules just what
     had = (tab.value("Title"), tab.value("Date"), previewed_clues(tab))
     ed.send(Server.desk.withdraw(Seen.of(bookings(ed)[1])))  // This changes the first free date.
     tab.reload()
-    if tab.is_visible("Continue here") { tab.click("Continue here") }
+    tab.click("Continue here")
     tab.click("Schedule")
     expect tab.address() == "/desk"
     saved = ed.send(Server.desk.recipe_for(bookings(ed)[1].date))
@@ -191,6 +192,7 @@ test "using a theme again gives a different puzzle" with test_tabs {
     ed = set_puzzles([1])
     for _ in 0..2 {
       tab = ed.open_tab("/desk/new")
+      expect not tab.is_visible("Continue here")
       tab.click("Maple Street")
       tab.click("Schedule")
     }

@@ -24,8 +24,8 @@ view NewPuzzleScreen() at "/desk/new" in Shell {
     seed: new_seed(),
   }
 
-  // allow(unchecked-edit): This form only adds a puzzle, and a date that's taken is refused.
-  var draft = Draft.of(@blank)
+  // As a preset, the date and the seed are kept with a draft, though they differ at the next visit.
+  var draft = Draft<Recipe>.blank().preset((edit new) => new.set(@blank))
 
   action start_from(theme: Theme) {
     skip if running
