@@ -127,6 +127,15 @@ test "removing a list keeps the ones after it" with test_tabs {
   })
 }
 
+test "a double click on Remove takes one list" with test_tabs {
+  play(() => {
+    tab = editor("ed").open_tab("/desk/new")
+    tab.click("The Harbor Regatta")
+    tab.double_click("Remove list 2")
+    expect tab.count(css(".list-card")) == 3 and tab.value("Name of list 2") == "Flags"
+  })
+}
+
 test "a half-made puzzle outlasts a reload, but not Cancel" with test_tabs {
   play(() => {
     tab = editor("ed").open_tab("/desk/new")
