@@ -136,6 +136,25 @@ test "a double click on Remove takes one list" with test_tabs {
   })
 }
 
+test "a double click or Enter on any Remove button takes just what one click does" with test_tabs {
+  set_time_limit(5m)
+  play(() => {
+    tab = editor("ed").open_tab("/desk/new")
+    button: Text = "Remove{each(" list 2", " list 3", " list 4", ": Nadia", ": Petrel", ": fifth")}"
+    once = items_left_by(tab, () => tab.click(button))
+    expect once.size < 20
+    expect items_left_by(tab, () => tab.double_click(button)) == once
+    expect items_left_by(tab, () => tab.press_in(button, "enter")) == once
+  })
+}
+
+fn items_left_by(tab: BrowserTab, press: fn()) -> List<Text> {
+  tab.click("The Harbor Regatta")
+  if tab.is_visible("Replace") { tab.click("Replace") }
+  press()
+  tab.texts(css(".chip"))
+}
+
 test "a half-made puzzle outlasts a reload, but not Cancel" with test_tabs {
   play(() => {
     tab = editor("ed").open_tab("/desk/new")
