@@ -44,7 +44,8 @@ view ListFields(edit list: Draft<ThemeList>, position: Int, may_remove: Bool, on
           class="ghost icon"
           aria-label="Remove list {@number}"
           data-tip="Remove this list"
-          on.click={on.remove()}
+          // The second half of a double click would land on the next list.
+          on.click={if event.click_count <= 1 { on.remove() }}
         >
           <Icon name={icons.trash_2}/>
         </button>
