@@ -37,6 +37,16 @@ test "passing over someone else's item shows the clash, and doesn't take it from
   })
 }
 
+test "arrowing past an item that's been ruled out leaves its no in the grid" with test_tabs {
+  play(() => {
+    tab = open_vet_puzzle()
+    tab.click("Cy and cat: blank")
+    tab.press_in("Pets for Cy", "down")
+    tab.press("down")
+    expect tab.is_visible("Cy and dog: yes") and tab.is_visible("Cy and cat: no")
+  })
+}
+
 test "a player gives a wrong answer, and then the right one" with test_tabs {
   play(() => {
     tab = open_vet_puzzle()
