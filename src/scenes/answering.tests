@@ -1,8 +1,11 @@
 // Submitting an answer, through the page.
 import test_tabs { BrowserTab, css }
 import server/scenarios { wait }
+import ../account { joined }
+import ../desk { march }
 import ../main { play }
-import ./marking { open_vet_puzzle }
+import ../playing { pet_mark, progress_of, set_puzzles }
+import ./marking { open_vet_puzzle, todays_puzzle }
 
 with scenarios
 
@@ -44,6 +47,40 @@ test "arrowing past an item that's been ruled out leaves its no in the grid" wit
     tab.press_in("Pets for Cy", "down")
     tab.press("down")
     expect tab.is_visible("Cy and dog: yes") and tab.is_visible("Cy and cat: no")
+  })
+}
+
+type Arrow = up | down
+
+test "any run of arrow keys changes only the cell that it ends on" (
+  has_no: [Bool; 3],
+  arrows: [Arrow; 5],
+) with test_tabs {
+  play(() => {
+    (_, ann) = (set_puzzles([1]), joined("ann"))
+    for pet in 0..3 {
+      if has_no[pet] {
+        ann.send(Server.playing.mark(march(1), pet_mark(pet, false)))
+      }
+    }
+
+    var wanted = progress_of(ann).grid
+    tab = ann.open_tab(todays_puzzle)
+    for arrow in arrows { tab.press_in("Pets for Ann", arrow.name) }
+    if tab.value("Pets for Ann").to_int() is some(pet) { wanted.apply(pet_mark(pet, true)) }
+    expect progress_of(ann).grid == wanted
+  })
+}
+
+test "a no doesn't come back once the player has marked its cell afresh" with test_tabs {
+  play(() => {
+    tab = open_vet_puzzle()
+    tab.click("Cy and cat: blank")
+    tab.press_in("Pets for Cy", "down")
+    tab.click("Cy and cat: yes")
+    tab.press("y")
+    tab.press_in("Pets for Cy", "up")
+    expect tab.count(css(".mark-blank")) == 27
   })
 }
 
