@@ -46,6 +46,13 @@ view Pick(sheet: Sheet, grid: Grid, owner: Item, list: ListIndex, on.mark: List<
   live picked: ItemIndex? = picks.pick(grid, sheet.shape, owner, list)
   live is_shared =
     @picked is some(index) and grid.has_rival_yes(Cell.of(owner, Item { list, index }))
+  var covered_no: Cell? = none
+
+  fn choose(choice: ItemIndex?) {
+    changes = picks.picking(grid, owner, list, choice, @covered_no)
+    @covered_no = changes.first_where(change => grid.mark(change.cell) == false)?.cell
+    on.mark(changes)
+  }
 
   <select
     aria-label="{@choices.name} for {sheet.theme.name_of(owner)}"
@@ -53,7 +60,8 @@ view Pick(sheet: Sheet, grid: Grid, owner: Item, list: ListIndex, on.mark: List<
     class.picked={@picked is not none}
     class.shared={@is_shared}
     value={@picked}
-    on.change={on.mark(picks.picking(grid, owner, list, value))}
+    on.change={choose(value)}
+    on.blur={@covered_no = none}
   >
     <option value="">"{@choices.name}…"</option>
     for index, name in @choices.items key index { <option value="{index}">{name}</option> }
