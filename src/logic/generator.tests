@@ -63,6 +63,17 @@ test "gentle clues are plain, and tricky ones never give a match away" {
   expect not invent(plan_for(shape, :tricky), seed).clues.any(clue => clue is :together(_, _))
 }
 
+// The clues from which a yes follows with no help from any other.
+fn giveaways(riddle: Riddle) -> List<Clue> {
+  riddle.clues.filter(
+    clue => solve(all_steps(riddle.shape, [clue])).marks.any((_, is_yes) => is_yes)
+  )
+}
+
+test "a tricky clue doesn't rule out two of three items" {
+  expect giveaways(invent(plan_for(Shape { lists: 2, items: 3 }, :tricky), 0)) == []
+}
+
 test "only a list that's in order is compared" {
   riddle = invent(plan_for(Shape { lists: 3, items: 4 }, :tricky), each(0..5))
   expect not riddle.clues.any(clue => clue is :earlier(_, _, list) and list != 1)
