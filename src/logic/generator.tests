@@ -74,6 +74,10 @@ test "a tricky clue doesn't rule out two of three items" {
   expect giveaways(invent(plan_for(Shape { lists: 2, items: 3 }, :tricky), 0)) == []
 }
 
+test "no clue of any tricky puzzle settles a match by itself" (shape: Shape, seed: Int) {
+  expect giveaways(invent(plan_for(shape, :tricky), seed)) == []
+}
+
 test "only a list that's in order is compared" {
   riddle = invent(plan_for(Shape { lists: 3, items: 4 }, :tricky), each(0..5))
   expect not riddle.clues.any(clue => clue is :earlier(_, _, list) and list != 1)
