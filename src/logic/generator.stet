@@ -91,7 +91,16 @@ fn Setter.clue_of_kind(edit self, kind: Kind, a: Item, b: Item) -> Clue? {
   match kind {
     :together => :together(a, @partner(a, b.list))
     :apart => :apart(a, b)
-    :neither => :neither(a, b, try @stranger_to_both(a, b, @plan.shape.all_items()))
+    :neither => {
+      var among = @plan.shape.all_items()
+
+      // Ruling out two of three would give the match away.
+      if @plan.difficulty is :tricky and @plan.shape.items == 3 {
+        among.retain(item => item.list != b.list)
+      }
+
+      :neither(a, b, try @stranger_to_both(a, b, among))
+    }
     :either_in_list => {
       decoy = try @stranger_to_both(a, b, @plan.shape.items_in(b.list))
       either(a, @partner(a, b.list), decoy)
