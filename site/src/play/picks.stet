@@ -11,7 +11,13 @@ pub fn pick(grid: Grid, shape: Shape, item: Item, list: ListIndex) -> ItemIndex?
 // The changes that give an owner an item, or nothing from that list. Other owners keep their yeses,
 // since the arrow keys choose every option that they pass on the way. For the same reason, the
 // cell `covered_no` gets back the no that the last choice replaced.
-pub fn picking(grid: Grid, owner: Item, list: ListIndex, choice: ItemIndex?, covered_no: Cell?) -> List<Change> {
+pub fn picking(
+  grid: Grid,
+  owner: Item,
+  list: ListIndex,
+  choice: ItemIndex?,
+  covered_no: Cell?,
+) -> List<Change> {
   var changes = grid.marks.filter_map((cell, is_yes) => {
     is_replaced = is_yes and cell.first == owner and cell.second.list == list
     mark = if cell == covered_no { some(false) } else { none }
