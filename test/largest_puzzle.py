@@ -1,10 +1,15 @@
 #!/usr/bin/env python3
-"""Has the built server set the largest puzzle, plays that by hints alone, and restarts it."""
+"""Has the built server set the largest puzzle, plays that by hints alone, and restarts it.
+
+It then sets ten years of puzzles, to see that later ones are as quick to read as the first.
+"""
 import contextlib
+import datetime
 import json
 import os
 import subprocess
 import time
+import timeit
 import urllib.request
 
 ADMIN = {"email": "admin@example.com", "password": "a-long-enough-password"}
@@ -50,6 +55,18 @@ def largest_theme():
     return {"title": "t" * 60, "story": "s" * 300, "lists": lists}
 
 
+def plain_theme(lists, items):
+    """Its words are of an ordinary length, since the store doesn't pack a very large row."""
+    return {
+        "title": "t" * 20,
+        "story": "s" * 100,
+        "lists": [
+            {"name": it * 6, "items": [f"{it * 5}{n}" for n in range(items)], "phrase": "has the _"}
+            for it in "abcd"[:lists]
+        ],
+    }
+
+
 def follow_hints(date, walkthrough):
     """Returns the player's progress once a hint says that the grid is done."""
     for step in range(151):
@@ -61,6 +78,15 @@ def follow_hints(date, walkthrough):
         assert progress["advice"]["text"] == walkthrough[step], "a hint reads as its step does"
         call("playing/mark", date=date, changes=changes)
     raise AssertionError("150 cells took more than 150 hints")
+
+
+def slowdown(first, last):
+    """How many times longer one puzzle takes to read. It takes turns, in case the machine is busy."""
+    def seconds(date):
+        return timeit.timeit(lambda: call("desk/recipe_for", date=date), number=1)
+
+    firsts, lasts = zip(*[(seconds(first), seconds(last)) for _ in range(50)])
+    return min(lasts) / min(firsts)
 
 
 with server():
@@ -77,3 +103,14 @@ with server():
     scores = call("scores/for_puzzle", date=today)
     assert call("playing/progress", date=today)["is_solved"]
     assert scores == [], "a puzzle's own editor stays off its scoreboard"
+
+    # Most of these are small, since a large one takes much longer to invent.
+    start = datetime.date.fromisoformat(today)
+    dates = [str(start + datetime.timedelta(days)) for days in range(1, 3650)]
+    yearly = dates[::365]
+    for date in dates:
+        theme = plain_theme(4, 5) if date in yearly else plain_theme(2, 3)
+        call("desk/schedule", recipe=recipe | {"date": date, "theme": theme})
+    for date in yearly:
+        times = slowdown(today, date)
+        assert times < 2, f"the puzzle for {date} takes {times:.1f} times as long to read"
