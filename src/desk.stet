@@ -144,7 +144,12 @@ pub fn puzzle_from(recipe: Recipe) -> Puzzle {
     if not list.comparison.is_empty() { ordered.push(position) }
   }
 
-  Puzzle { theme, difficulty, seed, riddle: invent(Plan { shape, ordered, difficulty }, seed) }
+  Puzzle {
+    theme,
+    difficulty,
+    seed,
+    riddle: Frozen.of(invent(Plan { shape, ordered, difficulty }, seed)),
+  }
 }
 
 fn book(edit db: State, tx: Tx, zone: ServerZone, date: Date, take puzzle: Puzzle) {

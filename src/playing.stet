@@ -232,7 +232,7 @@ spec fn attempt_of(db: State, user: User, date: Date) -> Attempt {
   db.attempts.row((date, user.id))?.read(private_rows.read_as(user.id)) else Attempt {}
 }
 
-spec fn riddle_on(db: State, date: Date) -> Riddle? {
+spec fn riddle_on(db: State, date: Date) -> Frozen<Riddle>? {
   stored = try db.puzzles.row(date)
   stored.read(private_rows.read_as(stored.owner))?.riddle
 }

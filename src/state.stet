@@ -19,8 +19,9 @@ pub type UserName = Text
 // A date that has a puzzle. `opens_at` is the midnight at which that date begins.
 pub data Slot { editor_id: Text, opens_at: Moment }
 
-// The seed is kept so that rewording a puzzle doesn't give it new clues.
-pub data Puzzle { theme: Theme, difficulty: Difficulty, seed: Int, riddle: Riddle }
+// The seed is kept so that rewording a puzzle doesn't give it new clues. A large table packs its
+// rows into bytes unless they hold a Frozen, and unpacking a Riddle would solve it at every read.
+pub data Puzzle { theme: Theme, difficulty: Difficulty, seed: Int, riddle: Frozen<Riddle> }
   where theme.shape() == riddle.shape
 
 // A line on a puzzle's scoreboard. It's all that others learn of an Attempt.
@@ -144,7 +145,7 @@ pub State is saved_state.Stored {
 }
 
 // This opens any puzzle, so the claim in main.stet lets only the rules call it.
-fn riddle_on(state: State, date: Date) -> Riddle? {
+fn riddle_on(state: State, date: Date) -> Frozen<Riddle>? {
   stored = try state.puzzles.get(date)
   stored.read(private_rows.read_as(stored.owner))?.riddle
 }

@@ -12,7 +12,7 @@ import ./proofreading { vet_theme }
 const wrong_answer = Matching { owners: [[0, 1, 2], [0, 1, 2], [0, 1, 2]] }
 
 fn set_puzzle(edit state: State, day: Int, editor_id: Str, seed: Int = 1) {
-  puzzle = Puzzle { theme: vet_theme, difficulty: :medium, seed, riddle: small_riddle() }
+  puzzle = Puzzle { theme: vet_theme, difficulty: :medium, seed, riddle: Frozen.of(small_riddle()) }
   state.calendar.put(march(day), Slot { editor_id, opens_at: march(day).start_of_day() })
   state.puzzles.put(march(day), Private(editor_id, puzzle))
 }
