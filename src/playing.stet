@@ -64,8 +64,8 @@ export query sheet(user: User, db: State, now: Now, zone: ServerZone, date: Date
 export query progress(user: User, db: State, now: Now, zone: ServerZone, date: Date) -> Progress {
   claim if succeeds {
     saved = attempt_of(db, user, date)
-    (result.grid, result.hints, result.wrong_answers)
-      == (saved.grid, saved.hints, saved.wrong_answers)
+    (result.grid, result.hints, result.wrong_answers, result.last_answer, result.is_solved)
+      == (saved.grid, saved.hints, saved.wrong_answers, saved.last_answer, saved.is_solved)
   }
 
   puzzle = access.open_puzzle(db, now, zone, date)
@@ -134,6 +134,10 @@ export mutation strike_clue(
   clue: Int,
   is_struck: Bool,
 ) {
+  claim if succeeds {
+    attempt_of(db, user, date).grid == attempt_of(old db, user, date).grid
+  }
+
   var (riddle, attempt) = resume(db, user, tx.now, zone, date)
   if not (0 <= clue < riddle.clues.size) { fail calls.invalid("This puzzle has no such clue.") }
   attempt.struck_clues.retain(other => other != clue)
@@ -176,6 +180,7 @@ export mutation submit(
   claim if succeeds {
     saved = attempt_of(db, user, date)
     riddle_on(db, date) is some(asked)
+      and saved.grid == attempt_of(old db, user, date).grid
       and saved.last_answer == answer
       and saved.is_solved == asked.accepts(answer)
   }
@@ -202,6 +207,9 @@ export query walkthrough(
   zone: ServerZone,
   date: Date,
 ) -> List<Text> {
+  // It gives the whole answer away, and costs nothing.
+  claim if succeeds { attempt_of(db, user, date).is_solved }
+
   Puzzle { theme, riddle, .. } = access.solved_puzzle(db, user, now, zone, date)
   wording.walkthrough_text(theme, riddle)
 }
