@@ -1,15 +1,28 @@
 # Notes
 
 ## Open questions
-There are none.
+Each of these is a harm that the rules below permit. Please settle them before a release.
+1. **Should an editor have to confirm what their words mean?** With the times nine, ten and eleven and
+   the comparison "comes after", every comparison clue says the opposite of its logic. A player who
+   reasons rightly is charged a wrong answer, and an open puzzle can't be mended. An item "after Ann"
+   with the wording "comes _" is accepted too, and reads as a comparison. Today the only check is the
+   editor reading the preview. Saving could ask "Does whoever comes at nine come after all the others?"
+2. **Should anyone be able to join?** A player can take hints on a second account, and then top the
+   scoreboard with none on their first. Setting `anyone_may_join` to false would leave that only to
+   editors, who can invite themselves.
+3. **Should names be unique, and may staff change them?** Anyone can appear on the scoreboards as
+   "Admin" or as another player. An offensive name stays there even once its account is disabled.
+4. **Should marks outlast an outage?** A mark that can't be saved within 30 seconds leaves the grid,
+   with a notice. It could instead stay on the device and be sent later, when it might overwrite a
+   newer mark from another device.
 
 ## Rules that always hold
 Who may do what:
 - A **visitor** can only join, sign in and reset a password.
 - A **player** can play any puzzle whose date has come, and see the scoreboards.
 - An **editor** can also set puzzles, change or withdraw their own until they open, see which dates
-  are taken and by whom, and invite or disable players. Editors may play, but stay off their own
-  puzzle's scoreboard, and can't see each other's puzzles early.
+  are taken and by whom, see everyone's email address, and invite, disable or enable players. Editors
+  may play, but stay off their own puzzle's scoreboard, and can't see each other's puzzles early.
 - An **admin** can also give out roles, and withdraw anyone's unopened puzzle without seeing it.
 
 Puzzles:
