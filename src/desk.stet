@@ -101,7 +101,9 @@ export mutation schedule(
   zone: ServerZone,
   recipe: Recipe,
 ) {
-  claim if succeeds { db.calendar.row(recipe.date)?.opens_at == zone.start_of_day(recipe.date) }
+  claim if succeeds {
+    db.calendar.row(recipe.date)?.opens_at == zone.start_of_day(recipe.date)
+  }
 
   book(edit db, tx, zone, recipe.date, puzzle_from(recipe))
 }
