@@ -210,7 +210,7 @@ test "whatever an editor did before a reload, one press then schedules just what
   })
 }
 
-fn previewed_clues(tab: BrowserTab) -> List<Text> {
+pub fn previewed_clues(tab: BrowserTab) -> List<Text> {
   scenarios.wait(1s)
   tab.texts(css(".preview-clues li"))
 }
