@@ -1,7 +1,9 @@
 // An editor confirms what their ordered lists mean before a puzzle is saved.
 import test_tabs { BrowserTab, css }
 import server/scenarios { TestClient }
-import ../desk { bookings, editor }
+import /share/starter_themes { starter_themes }
+import /share/theme { Theme, ThemeList }
+import ../desk { bookings, editor, march, vet_recipe }
 import ../main { play }
 import ./setting { previewed_clues }
 
@@ -47,5 +49,80 @@ test "Schedule says what a comparison means, and going back saves and loses noth
 
     if each(true, false) { tab.click("Go back") } else { tab.press("escape") }
     expect form_as_shown(tab) == before and bookings(ed).is_empty()
+  })
+}
+
+type Tweak =
+  | rename_list
+  | replace_item
+  | reorder
+  | reword
+  | change_comparison
+  | add_comparison
+  | blank_comparison
+  | add_spaces
+  | move_to_today
+
+// The form has three lists, of which just the last began with a comparison.
+fn apply(tab: BrowserTab, tweak: Tweak, turn: Int) {
+  first_time = tab.texts(css(".list-2 .chip"))[0].replace("×", "")
+  match tweak {
+    :rename_list => tab.type("Name of list 3", "Hours")
+    :replace_item => {
+      tab.press_in("Items of list 3", "backspace")
+      tab.type("Items of list 3", "{turn} pm,")
+    }
+    :reorder => {
+      tab.click("Remove: {first_time.trim()}")
+      tab.type("Items of list 3", "{first_time}, ")
+    }
+    :reword => tab.type("Wording for list 3", "leaves at _")
+    :change_comparison => tab.type("Comparison for list 3", "is later than")
+    :add_comparison => tab.type("Comparison for list 2", "pays more than")
+    :blank_comparison => tab.type("Comparison for list 3", " \u{a0}\u{200b}")
+    :add_spaces =>
+      tab.type("Wording for list 3", " " + tab.value("Wording for list 3").replace(" ", "  "))
+    :move_to_today => tab.type("Date", "2027-03-01")
+  }
+}
+
+fn saved_theme(ed: TestClient) -> Theme? {
+  booking = try bookings(ed).first()
+  ed.send(Server.desk.recipe_for(booking.date)).theme
+}
+
+test "whatever was edited, the ordered lists that a save adds are just those that were confirmed" (
+  tweaks: [Tweak?; 3],
+) {
+  set_time_limit(5m)
+  play(() => {
+    (ed, is_new) = (editor("ed"), each(true, false))
+    if not is_new { ed.send(Server.desk.schedule(vet_recipe(2))) }
+    tab = ed.open_tab(if is_new { "/desk/new" } else { "/desk/puzzles/2027-03-02" })
+    if is_new {
+      tab.click("The Morning Rush")
+      tab.type("Date", "2027-03-02")
+    }
+
+    for turn, tweak in tweaks.filter_map(it => it) { apply(tab, tweak, turn) }
+    was = saved_theme(ed)
+    is_today = tab.is_visible("Publish now")
+    tab.press_in("Title", "enter")
+    (items, said) = (tab.texts(css("dialog li")), meanings(tab))
+    if is_today or not said.is_empty() {
+      expect saved_theme(ed) == was
+      tab.click(if is_today { "Publish" } else { "Confirm" })
+    }
+
+    expect tab.address() == "/desk"
+    known = (was else starter_themes[1]).lists.map(it => ThemeList { ..it, name: "" })
+    added = (saved_theme(ed) else panic("not saved")).lists.filter(it => {
+      it.comparison != "" and not known.has(ThemeList { ..it, name: "" })
+    })
+
+    expect items == added.flat_map(it => it.items)
+    expect said == added.map(it => {
+      "Whoever {it.phrase.replace("_", it.items[0])} {it.comparison} all the others."
+    })
   })
 }
