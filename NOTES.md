@@ -2,17 +2,12 @@
 
 ## Open questions
 Each of these is a harm that the rules below permit. Please settle them before a release.
-1. **Should an editor have to confirm what their words mean?** With the times nine, ten and eleven and
-   the comparison "comes after", every comparison clue says the opposite of its logic. A player who
-   reasons rightly is charged a wrong answer, and an open puzzle can't be mended. An item "after Ann"
-   with the wording "comes _" is accepted too, and reads as a comparison. Today the only check is the
-   editor reading the preview. Saving could ask "Does whoever comes at nine come after all the others?"
-2. **Should anyone be able to join?** A player can take hints on a second account, and then top the
+1. **Should anyone be able to join?** A player can take hints on a second account, and then top the
    scoreboard with none on their first. Setting `anyone_may_join` to false would leave that only to
    editors, who can invite themselves.
-3. **Should names be unique, and may staff change them?** Anyone can appear on the scoreboards as
+2. **Should names be unique, and may staff change them?** Anyone can appear on the scoreboards as
    "Admin" or as another player. An offensive name stays there even once its account is disabled.
-4. **Should marks outlast an outage?** A mark that can't be saved within 30 seconds leaves the grid,
+3. **Should marks outlast an outage?** A mark that can't be saved within 30 seconds leaves the grid,
    with a notice. It could instead stay on the device and be sent later, when it might overwrite a
    newer mark from another device.
 
@@ -29,6 +24,8 @@ Puzzles:
 - Every puzzle has exactly one answer.
 - That answer can be reached one deduction at a time, without guessing.
 - The English of each clue and hint says what its logic does.
+- The form never saves a new or changed ordered list of an editor's own until they've confirmed that
+  very order and wording.
 - Nobody but its editor sees a puzzle before its date, and nobody at all can play it.
 - A date has at most one puzzle.
 - An open puzzle can't be changed or taken down, even for a typing mistake. Nor can one that anyone
@@ -80,6 +77,11 @@ Scores:
 - A puzzle is refused if two items, or an item and a choice of two, would read the same in a clue, as
   "cat or dog" does beside "cat" and "dog". Case, kinds of space and invisible characters don't make
   two names different.
+- Before a save, one confirmation shows each ordered list and what it means, along with the warning
+  about publishing today. The editor can confirm, reverse one list, or go back, and only confirming
+  saves. If the save is then refused, they're asked again next time.
+- A list isn't asked about if its items, order, wording and comparison are those of any list in a
+  ready-made theme, or in this puzzle as last saved. Its name, its place and stray spaces don't matter.
 - A puzzle can be set for today, when it opens at once, but not for a day that has passed.
 - A puzzle has no clue that the app's deductions could do without.
 - An editor's unsaved puzzle stays on their device until they save it, cancel or sign out. "Continue

@@ -6,6 +6,11 @@ import ./grid { Item, ItemCount, ListCount, Shape }
 // Otherwise it's empty. The first list has the owners themselves, and needs neither.
 pub data ThemeList { name: Text, items: List<Text>, phrase: Text = "", comparison: Text = "" }
 
+// Follows "whoever", to say which way an ordered list runs.
+pub fn ThemeList.meaning(self) -> Text {
+  "{@phrase.replace("_", @items[0])} {@comparison} all the others"
+}
+
 pub data Theme { title: Text, story: Text = "", lists: List<ThemeList> }
 
 pub fn Theme.name_of(self, item: Item) -> Text { @lists[item.list].items[item.index] }

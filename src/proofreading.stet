@@ -4,6 +4,7 @@ import calls
 import unicode
 import /share/grid { max_items, max_lists, min_items, min_lists }
 import /share/theme { Theme, ThemeList }
+import /share/tidying { is_unseen, tidy, tidy_lists }
 import ./wording
 
 const max_title = 60
@@ -36,10 +37,6 @@ pub fn proofread(typed: Theme) -> Theme {
   theme
 }
 
-fn tidy(text: Str) -> Text {
-  if look_of(text).is_empty() { "" } else { unicode.trim(text).words().list().join(" ") }
-}
-
 // Texts have the same look if they differ only in case, in their kinds of space, or in characters
 // that can't be seen.
 fn look_of(text: Str) -> Text {
@@ -53,25 +50,6 @@ fn look_of(text: Str) -> Text {
   }
 
   unicode.name_key(unicode.words(shown).join(" "))
-}
-
-fn is_unseen(letter: Char) -> Bool {
-  unicode.is_default_ignorable(letter)
-    or (unicode.category(letter) is :control and not letter.is_space())
-}
-
-fn tidy_lists(theme: Theme) -> List<ThemeList> {
-  var lists = List<ThemeList>()
-  for index, typed in theme.lists {
-    var list = ThemeList { name: tidy(typed.name), items: typed.items.map(item => tidy(item)) }
-    if index > 0 {
-      (list.phrase, list.comparison) = (tidy(typed.phrase), tidy(typed.comparison))
-    }
-
-    lists.push(list)
-  }
-
-  lists
 }
 
 fn check_filled(text: Str, limit: Int, request: Str) {

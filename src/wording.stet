@@ -47,15 +47,9 @@ pub fn clue_predicates(theme: Theme, shape: Shape) -> List<Text> {
 
 // Tells players which way each ordered list runs, which they need to read a comparison.
 pub fn order_notes(theme: Theme) -> List<Text> {
-  var notes = List<Text>()
-  for position, list in theme.lists {
-    if list.comparison.is_empty() { continue }
-    first = subject(theme, Item { list: position, index: 0 })
-    order = list.items.join(", ")
-    notes.push("{list.name}, in order: {order}. So {first} {list.comparison} all the others.")
-  }
-
-  notes
+  theme.lists.filter(list => not list.comparison.is_empty()).map(list => {
+    "{list.name}, in order: {list.items.join(", ")}. So whoever {list.meaning()}."
+  })
 }
 
 pub fn hint_text(theme: Theme, clues: [Clue], hint: Hint) -> Text {

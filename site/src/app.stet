@@ -2,10 +2,12 @@
 // import that file here.
 import calls { CallError }
 import site
+import /src/desk
 import ./layout { Layout }
 import ./account_screen
 import ./archive_screen
 import ./desk/composer
+import ./desk/confirmation
 import ./desk/desk_screen
 import ./home_screen
 import ./people_screen
@@ -16,6 +18,10 @@ import ./welcome { Welcome }
 
 // A draft of a puzzle is a secret, so it isn't left on a shared device.
 const config = site.Config { erase_unsent_at_sign_out: true }
+
+// No screen saves a puzzle without a yes to whatever its editor had to be asked.
+claim before Server.desk.schedule(_) { confirmation.is_sure returned true }
+claim before Server.desk.revise(_, _) { confirmation.is_sure returned true }
 
 // This takes a screen's place if there's no such address, or if a query that the screen awaits is
 // refused.

@@ -117,3 +117,43 @@ test "every line of the preview can be scrolled to" {
     for size in windows { expect_readable_preview(Viewport(tab, size)) }
   })
 }
+
+// Turns the wheel over a dialog until the target is above its lower edge.
+fn see_in_dialog(window: Viewport, target: Str) {
+  (frame, box) = (window.tab.bounding_box(css("dialog")), window.tab.bounding_box(target))
+  below = box.y + box.height - (frame.y + frame.height - 10.0)
+  if below > 0.0 { window.tab.scroll_by(css("dialog"), 0.0, below) }
+  window.see(target)
+}
+
+test "three comparisons are confirmed at once in a small window, with all of it in reach" {
+  set_time_limit(5m)
+  play(() => {
+    ed = editor("ed")
+    theme = each(starter_themes[2], largest_theme("W"))
+    ed.send(Server.desk.schedule(Recipe { ..regatta_recipe(2), theme }))
+    tab = ed.open_tab("/desk/puzzles/2027-03-02")
+    window = Viewport(tab, each((390, 800), (320, 568), (844, 390)))
+    tab.type("Date", "2027-03-01")
+    for number in 2..=4 {
+      tab.type("Comparison for list {number}", "{number}".pad_end(40, 'W'))
+    }
+
+    wait(1s)
+    window.scroll_to_bottom()
+    window.press("Publish now")
+    wait(1s)
+
+    window.see(css("dialog h2", text: "Publish today's puzzle?"))
+    expect tab.count(css("dialog li")) == 15 and not tab.overflows_horizontally(css("dialog"))
+    for position in 1..4 {
+      for part in ["ol", ".meaning", "button"] {
+        see_in_dialog(window, css("dialog .list-{position} {part}"))
+      }
+    }
+
+    for button in ["Go back", "Publish"] { see_in_dialog(window, button) }
+    window.press("Publish")
+    expect joined("ann").open_tab(todays_puzzle).texts(css("h1")) == [theme.title]
+  })
+}

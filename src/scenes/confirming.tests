@@ -1,17 +1,21 @@
 // An editor confirms what their ordered lists mean before a puzzle is saved.
+import calls { Edit }
 import test_tabs { BrowserTab, css }
-import server/scenarios { TestClient }
+import server/scenarios { TestClient, wait }
 import /share/starter_themes { starter_themes }
 import /share/theme { Theme, ThemeList }
+import ../account { joined }
 import ../desk { bookings, editor, march, vet_recipe }
 import ../main { play }
+import ../playing { set_puzzles }
 import ./setting { previewed_clues }
 
 with scenarios, test_tabs
 
 // A new puzzle for tomorrow, whose times run the wrong way for their comparison.
 fn backward_party(ed: TestClient) -> BrowserTab {
-  tab = ed.open_tab("/desk/new")
+  tab = ed.open_tab("/desk")
+  tab.click("New puzzle")
   tab.click("Remove list 3")
   for (field, text) in [
     ("Title", "The party"),
@@ -49,6 +53,125 @@ test "Schedule says what a comparison means, and going back saves and loses noth
 
     if each(true, false) { tab.click("Go back") } else { tab.press("escape") }
     expect form_as_shown(tab) == before and bookings(ed).is_empty()
+  })
+}
+
+test "reversing a list saves nothing, and confirming it gives players the previewed clues" {
+  play(() => {
+    ed = editor("ed")
+    tab = backward_party(ed)
+    tab.click("Schedule")
+    tab.click("Reverse Times")
+    expect tab.texts(css(".list-1 .chip")) == ["noon ×", "eleven ×", "ten ×", "nine ×"]
+    expect tab.value("Story (optional)") == "Who came when?" and bookings(ed).is_empty()
+    clues = previewed_clues(tab)
+    expect tab.has_text(css(".preview"), "Times, in order: noon, eleven, ten, nine.")
+
+    tab.click("Schedule")
+    expect meanings(tab) == ["Whoever comes at noon comes after all the others."]
+    tab.set_network(each(:ok, :lost_reply(1)))
+    tab.click("Confirm")
+    wait(10s)
+    expect tab.address() == "/desk"
+    tab.close()
+    wait(24h)
+    expect joined("ann").open_tab("/puzzles/2027-03-02").texts(css(".clue")) == clues
+  })
+}
+
+test "Save asks nothing about a new title, and does ask about a new comparison" {
+  play(() => {
+    ed = editor("ed")
+    tab = backward_party(ed)
+    for button in ["Schedule", "Reverse Times", "Schedule", "Confirm", "Revise Mar 2"] {
+      tab.click(button)
+    }
+
+    tab.type("Title", "The picnic")
+    tab.click("Save")
+    expect saved_theme(ed)?.title == "The picnic"
+
+    tab.click("Revise Mar 2")
+    tab.type("Comparison for list 2", "comes before")
+    tab.click("Save")
+    expect meanings(tab) == ["Whoever comes at noon comes before all the others."]
+    (button, first) = each(("Go back", "noon"), ("Reverse Times", "nine"))
+    tab.click(button)
+    expect saved_theme(ed)?.lists[1].comparison == "comes after"
+    tab.click("Save")
+    expect meanings(tab) == ["Whoever comes at {first} comes before all the others."]
+  })
+}
+
+test "a ready-made list is only asked about once it's been changed" {
+  play(() => {
+    tab = set_puzzles([1]).open_tab("/desk/new")
+    for button in ["The Morning Rush", "Schedule", "New puzzle", "The Morning Rush"] {
+      tab.click(button)
+    }
+
+    tab.type("Comparison for list 3", "arrives later than")
+    tab.click("Schedule")
+    expect meanings(tab) == ["Whoever arrives at 7:00 arrives later than all the others."]
+  })
+}
+
+test "an ordered list with no items is refused with no question" {
+  play(() => {
+    tab = backward_party(editor("ed"))
+    for item in ["nine", "ten", "eleven", "noon"] { tab.click("Remove: {item}") }
+    tab.click("Schedule")
+    expect tab.has_text(css(".form-error"), "“Times” needs 4 items, the same as “Guests”.")
+  })
+}
+
+test "a confirmation that ended in a refusal doesn't count for the next save" {
+  play(() => {
+    tab = backward_party(set_puzzles([2]))
+    tab.click("Schedule")
+    tab.click("Confirm")
+    expect tab.is_visible("That date already has a puzzle. Pick another.")
+    tab.type("Date", "2027-03-03")
+    tab.type("Wording for list 2", "leaves at _")
+    tab.click("Schedule")
+    expect meanings(tab) == ["Whoever leaves at nine comes after all the others."]
+  })
+}
+
+test "a second Enter answers nothing, and leaving the question keeps the draft unsaved" {
+  play(() => {
+    ed = editor("ed")
+    tab = backward_party(ed)
+    tab.press_in("Title", "enter")
+    wait(1s)
+    tab.press("enter")
+    expect meanings(tab) == ["Whoever comes at nine comes after all the others."]
+    tab.back()
+    expect tab.address() == "/desk" and meanings(tab).is_empty()
+    tab.click("New puzzle")
+    tab.click("Continue here")
+    expect tab.value("Title") == "The party" and bookings(ed).is_empty()
+  })
+}
+
+test "a save from another tab, while the question is up, never gives an unconfirmed list" {
+  play(() => {
+    ed = set_puzzles([2])
+    tab = ed.open_tab("/desk/puzzles/2027-03-02")
+    tab.type("Comparison for list 2", "pays more than")
+    tab.click("Save")
+    pets: Text = "Whoever owns the cat pays more than all the others."
+    expect meanings(tab) == [pets]
+
+    var other = vet_recipe(2)
+    other.theme.lists[2].items.reverse()
+    _ = ed.send(Server.desk.revise(march(2), Edit.of(vet_recipe(2), other)))
+    wait(each(0s, 2s))
+    tab.click("Confirm")
+    tab.click("Keep mine")
+    tab.click("Save")
+    expect meanings(tab) == [pets, "Whoever comes at nine comes before all the others."]
+    expect saved_theme(ed) == other.theme
   })
 }
 

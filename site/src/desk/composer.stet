@@ -8,9 +8,10 @@ import widgets/dialog
 import widgets/toasts
 import /share/difficulty { Difficulty }
 import /share/starter_themes { starter_themes }
-import /share/theme { Theme }
+import /share/theme { Theme, ThemeList }
 import /src/desk { Recipe }
 import ../layout { Shell }
+import ./confirmation { OrderDialog, confirmation, is_sure }
 import ./preview_pane { PreviewPane }
 import ./theme_fields { ThemeFields, blank_list }
 
@@ -26,6 +27,7 @@ view NewPuzzleScreen() at "/desk/new" in Shell {
 
   // As a preset, the date and the seed are kept with a draft, though they differ at the next visit.
   var draft = Draft<Recipe>.blank().preset((edit new) => new.set(@blank))
+  live confirming = confirmation(@draft.value(), none, @schedule.today)
 
   action start_from(theme: Theme) {
     skip if running
@@ -53,7 +55,7 @@ view NewPuzzleScreen() at "/desk/new" in Shell {
       edits={edit @draft}
       key={1}
       on.submit={
-        if not await is_sure(@draft.date.value(), @schedule.today) { return }
+        if not await is_sure(@confirming) { return }
         await Server.desk.schedule(form)
         form.reset()
         finish("The puzzle is scheduled.")
@@ -76,6 +78,10 @@ view NewPuzzleScreen() at "/desk/new" in Shell {
         </button>
       </footer>
     </form>
+    <OrderDialog
+      confirming={@confirming}
+      on.reverse={reverse_items(edit @draft.theme.lists[value])}
+    />
   </main>
 }
 
@@ -83,6 +89,7 @@ view RevisePuzzleScreen(date: Date) at "/desk/puzzles/{date}" in Shell {
   live schedule = await Server.desk.upcoming()
   live saved = await Server.desk.recipe_for(date)
   var draft = Draft.of(@saved)
+  live confirming = confirmation(@draft.value(), @saved.theme, @schedule.today)
 
   <title>"Revise a puzzle"</title>
   <main class="flow">
@@ -91,7 +98,7 @@ view RevisePuzzleScreen(date: Date) at "/desk/puzzles/{date}" in Shell {
       edits={edit @draft}
       key={date.day_number()}
       on.submit={
-        if not await is_sure(@draft.date.value(), @schedule.today) { return }
+        if not await is_sure(@confirming) { return }
         await Server.desk.revise(date, form)
         finish("Your changes are saved.")
       }
@@ -113,6 +120,10 @@ view RevisePuzzleScreen(date: Date) at "/desk/puzzles/{date}" in Shell {
         </button>
       </footer>
     </form>
+    <OrderDialog
+      confirming={@confirming}
+      on.reverse={reverse_items(edit @draft.theme.lists[value])}
+    />
   </main>
 }
 
@@ -140,10 +151,8 @@ view RecipeFields(edit recipe: Draft<Recipe>) {
 
 fn new_seed() -> Int { Random.below(1 << 50) }
 
-fn is_sure(date: Date?, today: Date) -> Bool {
-  if date != today { return true }
-  detail = "Everyone can play it at once, and it can't be changed after that."
-  await dialog.confirm("Publish today's puzzle?", detail, accept: "Publish")
+fn reverse_items(edit list: Draft<ThemeList>) {
+  list.items.set((list.items.value() else []).reversed())
 }
 
 fn finish(news: Str) {

@@ -1,0 +1,86 @@
+// The one question that an editor may be asked before a puzzle is saved.
+import icons { Icon }
+import time { Date }
+import widgets/dialog
+import /share/starter_themes { starter_themes }
+import /share/theme { Theme }
+import /share/tidying { tidy_lists }
+import /src/desk { Recipe }
+import ./orderings { Ordering, to_confirm }
+
+const publish_title = "Publish today's puzzle?"
+const publish_warning = "Everyone can play it at once, and it can't be changed after that."
+
+// `recipe` is what the form holds, and `saved` is its puzzle's theme as that was last saved.
+pub helper confirmation(recipe: Recipe?, saved: Theme?, today: Date) {
+  pub var is_asking = false
+  var is_confirmed = false
+  live trusted = starter_themes.flat_map(theme => theme.lists) + (saved?.lists else [])
+  pub live lists = to_confirm(recipe.map(it => tidy_lists(it.theme)) else [], @trusted)
+  pub live opens_now = recipe?.date == today
+
+  pub fn ask() -> Bool {
+    @is_asking = true
+    await until not @is_asking
+    @is_confirmed
+  }
+
+  pub fn answer(is_yes: Bool) { (@is_asking, @is_confirmed) = (false, is_yes) }
+}
+
+// Only a save from another tab can change the form while this waits, and the form then refuses to
+// send its Edit. So a yes is for the very lists that get saved.
+pub fn is_sure(confirming: confirmation) -> Bool {
+  if not confirming.lists.is_empty() { return await confirming.ask() }
+  if not confirming.opens_now { return true }
+  await dialog.confirm(publish_title, publish_warning, accept: "Publish")
+}
+
+// Draw this outside the form, which takes no presses while it waits. `on.reverse` gets a list's
+// position.
+pub view OrderDialog(confirming: confirmation, on.reverse: Int) {
+  if not confirming.is_asking { return }
+
+  title = if confirming.opens_now { publish_title } else { "Is this what you mean?" }
+
+  <dialog.AlertDialog aria-label={title} on.close={confirming.answer(false)}>
+    <div class="stack question">
+      // With the focus here, a second Enter neither confirms nor reverses anything.
+      <h2 tabindex="-1" autofocus>{title}</h2>
+      <p class="muted">"If a sentence says the opposite of what you mean, reverse its list."</p>
+      for ordering in confirming.lists {
+        <Meaning
+          ordering={ordering}
+          on.reverse={
+            confirming.answer(false)
+            on.reverse(ordering.position)
+          }
+        />
+      }
+      if confirming.opens_now { <p>{publish_warning}</p> }
+      <div class="row">
+        <button class="end" on.click={confirming.answer(false)}>"Go back"</button>
+        <button class="primary" on.click={confirming.answer(true)}>
+          if confirming.opens_now { "Publish" } else { "Confirm" }
+        </button>
+      </div>
+    </div>
+  </dialog.AlertDialog>
+}
+
+view Meaning(ordering: Ordering, on.reverse) {
+  Ordering { position, list } = ordering
+
+  <div class="stack ordering list-{position}">
+    <h3>{list.name}</h3>
+    <ol class="row">
+      for index, item in list.items key index { <li>{item}</li> }
+    </ol>
+    <p class="meaning">"Whoever {list.meaning()}."</p>
+    <div>
+      <button class="small" aria-label="Reverse {list.name}" on.click={on.reverse()}>
+        <Icon name={icons.arrow_left_right}/>"Reverse"
+      </button>
+    </div>
+  </div>
+}
