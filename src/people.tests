@@ -1,10 +1,14 @@
-import test_tabs { open_tab }
-import server/scenarios { TestClient, anonymous, checkpoint }
-import ./account { mailed_code, signed_in }
+import calls { Edit }
+import test_tabs { BrowserTab, open_tab }
+import server/scenarios { TestClient, anonymous, checkpoint, wait }
+import ./account { joined, mailed_code, signed_in }
 import ./main { play }
 import ./people
+import ./playing { set_puzzles }
 import ./reset
 import ./roles { Role }
+import ./scenes/scoreboards { score_rows }
+import ./scores { solve }
 
 // Returns someone whom the admin has invited, and their account's id.
 pub fn invited(name: Str, role: Role = :player) -> (TestClient, Text) {
@@ -57,5 +61,32 @@ test "an admin can disable another, even the first, but not themselves" with sce
     ann.send(Server.people.set_disabled(id_of(ann, "admin"), true))
     expect first.send(Server.people.list()) fails e and e.kind is :signed_out
     expect ann.send(Server.people.set_disabled(ann_id, true)) fails e and e.kind is :forbidden
+  })
+}
+
+fn rename_by_form(tab: BrowserTab, email: Str, name: Str) {
+  tab.click("Rename {email}")
+  tab.type("New name", name)
+  tab.click("Change name")
+}
+
+test "an editor renames a disabled player, who keeps their score and stays disabled"
+    with scenarios, test_tabs {
+  play(() => {
+    (ed, ann) = (set_puzzles([1]), joined("ann"))
+    _ = ann.send(Server.account.rename(Edit.of("ann", "Admin")))
+    solve(ann, 1, hints: 2)
+    solve(joined("bo"), 1, hints: 3)
+    wait(24h)
+    tab = ed.open_tab("/people")
+    tab.click("Disable ann@example.com")
+    rename_by_form(tab, "ann@example.com", "Former player")
+
+    expect tab.is_visible("Enable ann@example.com")
+    expect anonymous().send(Server.account.sign_in("ann@example.com", "a-password")) fails _
+    tab.visit("/puzzles/2027-03-01")
+    expect score_rows(tab) == ["1 Former player 2 0", "2 bo 3 0"]
+    tab.visit("/standings")
+    expect score_rows(tab) == ["1 Former player 1 2 0 1", "2 bo 1 3 0 1"]
   })
 }
