@@ -1,5 +1,5 @@
 import calls { Edit }
-import test_tabs { BrowserTab, open_tab }
+import test_tabs { BrowserTab, css, open_tab }
 import server/scenarios { TestClient, anonymous, checkpoint, wait }
 import ./account { joined, mailed_code, signed_in }
 import ./main { play }
@@ -88,5 +88,26 @@ test "an editor renames a disabled player, who keeps their score and stays disab
     expect score_rows(tab) == ["1 Former player 2 0", "2 bo 3 0"]
     tab.visit("/standings")
     expect score_rows(tab) == ["1 Former player 1 2 0 1", "2 bo 1 3 0 1"]
+  })
+}
+
+test "under People, staff can rename just those whom they can disable" with scenarios, test_tabs {
+  play(() => {
+    for role in Role.all {
+      _ = invited("other-{role.name}", role)
+      signed_in("admin").send(Server.people.invite("New", "new-{role.name}@example.com", role))
+    }
+
+    (ann, _) = invited("ann", each(Role.editor, Role.admin))
+    tab = ann.open_tab("/people")
+    for person in ann.send(Server.people.list()) {
+      is_offered = tab.is_visible("Rename {person.email}")
+      if is_offered { rename_by_form(tab, person.email, "Active") }
+      expect tab.has_text(css("li"), "Active ({person.email})") == is_offered
+      expect is_offered
+        == (ann.post_call(Server.people.set_disabled(person.id, true)).status() == 200)
+      if is_offered { rename_by_form(tab, person.email, "Gone") }
+      expect tab.has_text(css("li"), "Gone ({person.email})") == is_offered
+    }
   })
 }

@@ -1,10 +1,19 @@
 // The rules that every change to the saved data has to follow. `State.rules` applies them.
 import time { Date }
+import server/members { Members }
 import server/private_rows { Reader }
 import ./attempt { Attempt }
 import ./logic/riddle { Riddle }
 import ./roles { Role }
 import ./state { Solve, State }
+
+// This is about giving an account a name. One is only removed when its invitation is withdrawn.
+pub fn names_go_by_rank(before: State, after: State, accounts: Members, user_id: Str, role: Int) -> Bool {
+  after.names.all_changes(before.names, (id, _, name) => {
+    member = accounts.get(id) else return true
+    name is none or id == user_id or member.role < role or role >= Role.admin.rank()
+  })
+}
 
 // An admin may also withdraw someone else's puzzle.
 pub fn editors_keep_to_their_own(before: State, after: State, user_id: Str, role: Int) -> Bool {

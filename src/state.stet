@@ -71,6 +71,12 @@ pub State is saved_state.Stored {
     )
     proved require kept_names
 
+    kept_ranks = tx.keeps_rule(
+      "staff only name those whom they may disable",
+      rules.names_go_by_rank(before, after, tx.members, tx.user_id, tx.role),
+    )
+    proved require kept_ranks
+
     kept_own_puzzles = tx.keeps_rule(
       "only editors set puzzles, and each changes only their own",
       rules.editors_keep_to_their_own(before, after, tx.user_id, tx.role),

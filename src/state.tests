@@ -63,6 +63,16 @@ test "only staff can set someone else's name" {
   expect is_allowed("bo", :editor, state => state.names.put("ann", "Ann"))
 }
 
+test "staff only name those whom they may disable" {
+  (own_role, their_role) = (each(Role.all), each(Role.all))
+  var tx = saved_state.fake_tx("bo", Moment.epoch(), own_role.rank()), after = State {}
+  ann = members.add_account(edit tx, "ann@example.com", members.no_password(), database)
+  members.set_role(edit tx, ann.id, their_role.rank(), members.allowed_by_app(), database)
+  after.names.put(ann.id, "Ann")
+  saved_state.run_rules(State {}, after, edit tx)
+  expect (tx.broken_rule is none) == ((own_role, their_role) is (:admin, _) | (:editor, :player))
+}
+
 test "only editors set puzzles, and each changes only their own" {
   expect is_allowed("eve", :editor, state => set_puzzle(edit state, 3, "eve"))
   expect not is_allowed("ann", :player, state => set_puzzle(edit state, 3, "ann"))
