@@ -5,9 +5,7 @@ Each of these is a harm that the rules below permit. Please settle them before a
 1. **Should anyone be able to join?** A player can take hints on a second account, and then top the
    scoreboard with none on their first. Setting `anyone_may_join` to false would leave that only to
    editors, who can invite themselves.
-2. **Should names be unique, and may staff change them?** Anyone can appear on the scoreboards as
-   "Admin" or as another player. An offensive name stays there even once its account is disabled.
-3. **Should marks outlast an outage?** A mark that can't be saved within 30 seconds leaves the grid,
+2. **Should marks outlast an outage?** A mark that can't be saved within 30 seconds leaves the grid,
    with a notice. It could instead stay on the device and be sent later, when it might overwrite a
    newer mark from another device.
 
@@ -19,6 +17,9 @@ Who may do what:
   are taken and by whom, see everyone's email address, and invite, disable or enable players. Editors
   may play, but stay off their own puzzle's scoreboard, and can't see each other's puzzles early.
 - An **admin** can also give out roles, and withdraw anyone's unopened puzzle without seeing it.
+- Only I, or staff who may disable me, can change my name. So an editor can rename players, and an
+  admin anyone else, whether or not they're disabled.
+- Renaming changes nobody's grid, score, place, role or way of signing in.
 
 Puzzles:
 - Every puzzle has exactly one answer.
@@ -71,6 +72,9 @@ Scores:
   solved, and then by hints plus wrong answers.
 - A streak counts puzzles in a row that were solved on their date. It isn't broken by a day with no
   puzzle, by a puzzle that you set, or by today's before the day is over.
+- A person's name has up to 100 characters, can't be blank, and needn't be unique. A new one shows
+  everywhere, past scoreboards included. Someone whom staff rename isn't told, and can change it again
+  while they can sign in.
 - Undo reaches back only to when the puzzle's screen was opened.
 - A puzzle has 2 to 4 lists, each with the same 3 to 5 items. No two items may share a name, even in
   different lists. A name has up to 16 characters, a wording 40, a title 60 and a story 300.

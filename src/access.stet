@@ -3,6 +3,7 @@
 import calls
 import time { Date }
 import server/backend { ServerZone, Staff, Tx, User }
+import server/members { Member }
 import server/private_rows { Private }
 import ./attempt { Attempt }
 import ./roles { Role }
@@ -114,4 +115,19 @@ pub fn slot(db: State, tx: Tx, date: Date, action: DeskAction) -> Slot {
 pub fn own_puzzle(db: State, editor: Staff, date: Date) -> Puzzle? {
   stored = try db.puzzles.get(date)
   own(User.of_staff(editor), stored)
+}
+
+// ## People
+
+// Whether staff may change that account. It's the rule by which Stet lets them disable one.
+pub fn may_manage(staff_id: Str, role: Int, member: Member) -> Bool {
+  member.role < role
+    or (member.role == role and role >= Role.admin.rank() and member.id != staff_id)
+}
+
+pub fn check_manages(tx: Tx, id: Str) {
+  member = tx.members.get(id) else fail calls.not_found("That account has been deleted.")
+  if not may_manage(tx.user_id, tx.role, member) {
+    fail calls.forbidden("You aren't allowed to do that.")
+  }
 }

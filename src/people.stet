@@ -4,9 +4,11 @@
 //
 // Nothing here sets a password or an address, since whoever can do that can sign in as anyone, and
 // read what's private to them. People choose their own passwords, by a link that's mailed to them.
+import calls { Edit }
 import server/backend { After, Staff, Tx }
 import server/members
 import server/password_reset
+import ./access
 import ./account
 import ./account { UserName }
 import ./account_mail
@@ -44,8 +46,7 @@ export query list(staff: Staff) -> List<Person> {
     role: roles.with_rank(member.role),
     is_invited: member.invited,
     is_disabled: member.disabled,
-    may_change: member.role < staff.role
-      or (member.role == staff.role and staff.role >= Role.admin.rank() and member.id != staff.id),
+    may_change: access.may_manage(staff.id, staff.role, member),
   })
 }
 
@@ -64,6 +65,7 @@ Invitation is backend.Change {
     if @role is not :player { roles.check_at_least(staff.role, :admin) }
     member = password_reset.invite(edit tx, @email, members.as_staff(staff), database)
     members.set_role(edit tx, member.id, @role.rank(), members.as_staff(staff), database)
+    access.check_manages(tx, member.id)  // Inviting someone again can rename them.
     db.names.put(member.id, @name)
   }
 }
@@ -72,6 +74,30 @@ Invitation is backend.Change {
 export mutation withdraw(staff: Staff, edit db: State, edit tx: Tx, id: Text) {
   members.withdraw_invitation(edit tx, id, members.as_staff(staff), database)
   db.names.remove(id)
+}
+
+// This is the name that others see, and not the address that they sign in with.
+export mutation rename(
+  _staff: Staff,
+  edit db: State,
+  edit tx: Tx,
+  id: Text,
+  change: Edit<UserName>,
+) -> UserName {
+  claim if succeeds { db.names.row(id) == result }
+
+  // It changes no other name, no grid or score, and nobody's role or way of signing in.
+  claim every other: Text {
+    other == id or db.names.row(other) == (old db).names.row(other)
+  }
+
+  claim identical(db, State { ..old db, names: db.names })
+  claim identical(tx.members, (old tx).members)
+
+  access.check_manages(tx, id)
+  name = change.over(db.names.get(id) else panic("every account has a name"))
+  db.names.put(id, name)
+  name
 }
 
 export mutation set_role(staff: Staff, edit _db: State, edit tx: Tx, id: Text, role: Role) {

@@ -1,4 +1,5 @@
 import calls { Edit }
+import tasks
 import test_tabs { BrowserTab, css, open_tab }
 import server/scenarios { TestClient, anonymous, checkpoint, wait }
 import ./account { joined, mailed_code, signed_in }
@@ -109,5 +110,78 @@ test "under People, staff can rename just those whom they can disable" with scen
       if is_offered { rename_by_form(tab, person.email, "Gone") }
       expect tab.has_text(css("li"), "Gone ({person.email})") == is_offered
     }
+  })
+}
+
+fn name_of(person: TestClient) -> Text { person.send(Server.account.my_name()) }
+
+test "by a direct call, editors rename only players, and admins anyone else" with scenarios {
+  play(() => {
+    (own_role, their_role) = (each(Role.all), each(Role.all))
+    ((ann, _), (bo, bo_id)) = (invited("ann", own_role), invited("bo", their_role))
+    reply = ann.post_call(Server.people.rename(bo_id, Edit.of("bo", "ann")))
+    is_allowed = (own_role, their_role) is (:admin, _) | (:editor, :player)
+    expect reply.status() == (if is_allowed { 200 } else { 403 })
+    expect name_of(bo) == (if is_allowed { "ann" } else { "bo" })
+
+    _ = signed_in("bo").send(Server.account.rename(Edit.of(name_of(bo), "Sleuth")))
+    expect name_of(bo) == "Sleuth"
+  })
+}
+
+test "a name that staff give has the usual limits" with scenarios, test_tabs {
+  play(() => {
+    ((ann, ann_id), admin) = (invited("ann"), signed_in("admin"))
+    tab = admin.open_tab("/people")
+    name = each("", "  ", "é".repeat(101))
+    rename_by_form(tab, "ann@example.com", name)
+    expect tab.is_visible(css("dialog .field-error"))
+    expect name_of(ann) == "ann"
+
+    tab.type("New name", "é".repeat(100))
+    tab.click("Change name")
+    expect name_of(ann) == "é".repeat(100)
+  })
+}
+
+test "a rename from a list that's out of date is refused" with scenarios {
+  play(() => {
+    ((ed, _), (_, ann_id), admin) = (invited("ed", :editor), invited("ann"), signed_in("admin"))
+    admin.send(Server.people.set_role(ann_id, :editor))
+    expect ed.send(Server.people.rename(ann_id, Edit.of("ann", "A"))) fails e
+      and e.kind is :forbidden
+
+    ed.send(Server.people.invite("bo", "bo@example.com", :player))
+    bo_id = id_of(ed, "bo")
+    admin.send(Server.people.withdraw(bo_id))
+    expect ed.send(Server.people.rename(bo_id, Edit.of("bo", "B"))) fails e and e.kind is :not_found
+  })
+}
+
+test "of three people who change one name at once, the one who isn't refused gets their way" (
+  n: Int,
+) with scenarios {
+  play(() => {
+    ((ed, _), (ann, id), admin) = (invited("ed", :editor), invited("ann"), signed_in("admin"))
+    simulate(only: [], () => {
+      replies = tasks.map_index(3, i => {
+        change = Edit<account.UserName>.of("ann", "{i} {n}")
+        match i {
+          0 => ann.post_call(Server.account.rename(change))
+          1 => ed.post_call(Server.people.rename(id, change))
+          else => admin.post_call(Server.people.rename(id, change))
+        }
+      })
+
+      name = name_of(ann)
+      expect name != "ann"
+      for i, reply in replies {
+        expect if name == "{i} {n}" {
+          reply.status() == 200
+        } else {
+          reply.contains("changed_elsewhere")
+        }
+      }
+    })
   })
 }

@@ -8,7 +8,13 @@ import ./roles { Role }
 import ./state { Solve, State }
 
 // This is about giving an account a name. One is only removed when its invitation is withdrawn.
-pub fn names_go_by_rank(before: State, after: State, accounts: Members, user_id: Str, role: Int) -> Bool {
+pub fn names_go_by_rank(
+  before: State,
+  after: State,
+  accounts: Members,
+  user_id: Str,
+  role: Int,
+) -> Bool {
   after.names.all_changes(before.names, (id, _, name) => {
     member = accounts.get(id) else return true
     name is none or id == user_id or member.role < role or role >= Role.admin.rank()

@@ -1,5 +1,7 @@
 // The staff's list of accounts. For anyone else the query is refused, and they get the error page.
-import ../../src/account
+import editing { Draft }
+import widgets/dialog
+import ../../src/account { UserName }
 import ../../src/people { Person }
 import ../../src/roles { Role }
 import ./layout { Field, Shell }
@@ -41,6 +43,8 @@ view PeopleScreen() at "/people" in Shell {
 }
 
 view PersonRow(person: Person, is_admin: Bool) {
+  var is_renaming = false
+
   <li tabindex="-1">
     <div>
       "{person.name} ({person.email})"
@@ -50,6 +54,7 @@ view PersonRow(person: Person, is_admin: Bool) {
       </small>
     </div>
     if person.may_change {
+      <button aria-label="Rename {person.email}" on.click={@is_renaming = true}>"Rename"</button>
       for role in Role.all.filter(it => is_admin and it != person.role) key role {
         <button
           aria-label="Make {person.email} {role.name}"
@@ -74,5 +79,30 @@ view PersonRow(person: Person, is_admin: Bool) {
         </button>
       }
     }
+    if @is_renaming {
+      <RenameDialog person={person} on.close={@is_renaming = false}/>
+    }
   </li>
+}
+
+view RenameDialog(person: Person, on.close) {
+  var draft = Draft<UserName>.of(person.name)
+
+  <dialog.Dialog aria-label="Change a name" on.close={on.close()}>
+    <h2>"Rename {person.email}"</h2>
+    <form
+      edits={edit @draft}
+      key={person.id}
+      on.submit={
+        await Server.people.rename(person.id, form)
+        on.close()
+      }
+    >
+      <div><label>"New name" <input value={edit @draft} required autocomplete="off"/></label></div>
+      <footer>
+        <button type="button" on.click={on.close()}>"Cancel"</button>
+        <button class="primary">"Change name"</button>
+      </footer>
+    </form>
+  </dialog.Dialog>
 }
