@@ -78,6 +78,9 @@ Scores:
 - Undo reaches back only to when the puzzle's screen was opened.
 - A puzzle has 2 to 4 lists, each with the same 3 to 5 items. No two items may share a name, even in
   different lists. A name has up to 16 characters, a wording 40, a title 60 and a story 300.
+- Besides a comma or Enter, a semicolon ends an item, and so does a pasted tab or line break, or
+  leaving the field. Quotation marks don't hold one together. An exact repeat in a list is dropped.
+- Enter in an empty field of items saves the form, except straight after a list was pasted there.
 - A puzzle is refused if two items, or an item and a choice of two, would read the same in a clue, as
   "cat or dog" does beside "cat" and "dog". Case, kinds of space and invisible characters don't make
   two names different.

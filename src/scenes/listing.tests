@@ -1,8 +1,11 @@
 // Entering a list's items.
 import test_tabs { BrowserTab, css }
 import server/scenarios
-import ../desk { editor }
+import ../account { joined }
+import ../desk { editor, march }
 import ../main { play }
+import ../playing
+import ./sight { Viewport }
 
 with scenarios, test_tabs
 
@@ -117,5 +120,40 @@ test "the keys reach each item, and Enter in the empty field saves the form" {
     expect items(tab) == ["Ann"] and tab.value(field) == "Cy"
     for _ in 0..2 { tab.press("enter") }
     expect items(tab) == ["Ann", "Cy"] and tab.is_visible("This is required.")
+  })
+}
+
+test "a price stays whole while it's corrected, and reaches the players" {
+  play(() => {
+    tab = new_puzzle()
+    tab.click("Maple Street")
+    tab.click("Add a list")
+    tab.type("Name of list 4", "Rents")
+    tab.type("Wording for list 4", "pays _")
+    tab.type("Items of list 4", "$9,000, $2,000, $3,000,")
+    tab.click("$9,000")
+    for key in ["left", "left", "left", "left", "backspace", "1", "enter"] { tab.press(key) }
+    tab.type("Items of list 4", "$4,000,")
+    tab.click("Publish now")
+    tab.click("Publish")
+    expect joined("ann").send(Server.playing.sheet(march(1))).theme.lists[3].items
+      == ["$1,000", "$2,000", "$3,000", "$4,000"]
+  })
+}
+
+test "a press that ends an item still lands, though the new chip moves its button" {
+  set_time_limit(5m)
+  play(() => {
+    tab = new_puzzle()
+    window = Viewport(tab, (1000, 1300))
+    for button in ["The Morning Rush", "Remove: 8:30"] { tab.click(button) }
+    tab.type("Items of list 3", "$1,000,000,000,")
+    tab.click("Items of list 3")
+    expect tab.value("Items of list 3") == "$1,000,000,000,"
+
+    top = tab.bounding_box(css("form footer")).y
+    window.press("Publish now")
+    expect tab.bounding_box(css("form footer")).y > top
+    expect tab.texts(css("dialog li")) == ["7:00", "7:30", "8:00", "$1,000,000,000"]
   })
 }

@@ -1,9 +1,9 @@
 // The fields for a puzzle's words.
 import editing { Draft }
 import icons { Icon }
-import widgets/combobox { MultiSelect, Option }
 import /share/grid { max_items, max_lists, min_items, min_lists }
 import /share/theme { Theme, ThemeList }
+import ./items_field { ItemsField }
 
 pub const blank_list = ThemeList { name: "", items: [], phrase: "has the _" }
 
@@ -29,7 +29,7 @@ pub view ThemeFields(edit theme: Draft<Theme>) {
 
 view ListFields(edit list: Draft<ThemeList>, position: Int, may_remove: Bool, on.remove) {
   live number = position + 1
-  live chips = (@list.items.value() else []).map(item => Option { value: item, label: item })
+  live items = @list.items.value() else []
 
   <div class="card stack list-card list-{position}" role="group" aria-label="List {@number}">
     <div class="row list-head">
@@ -51,15 +51,13 @@ view ListFields(edit list: Draft<ThemeList>, position: Int, may_remove: Bool, on
         </button>
       }
     </div>
-    <MultiSelect
+    <ItemsField
       aria-label="Items of list {@number}"
       placeholder={
-        if @chips.is_empty() { "{min_items} to {max_items} items, with commas between" } else { "" }
+        if @items.is_empty() { "{min_items} to {max_items} items, with commas between" } else { "" }
       }
-      allows_custom={true}
-      options={[]}
-      chosen={@chips}
-      on.change={@list.items.set(value.map(chip => chip.value))}
+      items={@items}
+      on.change={@list.items.set(value)}
     />
     if position > 0 {
       <div class="columns wordings">
