@@ -176,14 +176,13 @@ test "a save from another tab, while the question is up, never gives an unconfir
 }
 
 // In some browsers a tap on a button leaves the focus in its field, until a dialog takes it.
-test "a correction that only ends as the first question opens is asked about too" {
+test "a correction that only ends as the question opens is asked about too" {
   play(() => {
     ed = editor("ed")
     tab = ed.open_tab("/desk/new")
     for button in ["The Morning Rush", "7:00"] { tab.click(button) }
     tab.type("Items of list 3", "9:00")
     tab.fire_event(css("main form"), "submit")
-    if meanings(tab).is_empty() { tab.click("Publish") }
     expect bookings(ed).is_empty()
     expect meanings(tab) == ["Whoever arrives at 9:00 arrives earlier than all the others."]
     tab.click("Publish")

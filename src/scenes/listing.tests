@@ -146,13 +146,14 @@ test "a press that ends an item still lands, though the new chip moves its butto
   play(() => {
     tab = new_puzzle()
     window = Viewport(tab, (1000, 1300))
+    tab.type("Date", "2027-03-02")
     for button in ["The Morning Rush", "Remove: 8:30"] { tab.click(button) }
     tab.type("Items of list 3", "$1,000,000,000,")
     tab.click("Items of list 3")
     expect tab.value("Items of list 3") == "$1,000,000,000,"
 
     top = tab.bounding_box(css("form footer")).y
-    window.press("Publish now")
+    window.press("Schedule")
     expect tab.bounding_box(css("form footer")).y > top
     expect tab.texts(css("dialog li")) == ["7:00", "7:30", "8:00", "$1,000,000,000"]
   })

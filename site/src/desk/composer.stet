@@ -11,7 +11,7 @@ import /share/starter_themes { starter_themes }
 import /share/theme { Theme, ThemeList }
 import /src/desk { Recipe }
 import ../layout { Shell }
-import ./confirmation { OrderDialog, confirmation, is_sure }
+import ./confirmation { SaveDialog, confirmation, is_sure }
 import ./preview_pane { PreviewPane }
 import ./theme_fields { ThemeFields, blank_list }
 
@@ -78,7 +78,7 @@ view NewPuzzleScreen() at "/desk/new" in Shell {
         </button>
       </footer>
     </form>
-    <OrderDialog
+    <SaveDialog
       confirming={@confirming}
       on.reverse={reverse_items(edit @draft.theme.lists[value])}
     />
@@ -120,7 +120,7 @@ view RevisePuzzleScreen(date: Date) at "/desk/puzzles/{date}" in Shell {
         </button>
       </footer>
     </form>
-    <OrderDialog
+    <SaveDialog
       confirming={@confirming}
       on.reverse={reverse_items(edit @draft.theme.lists[value])}
     />

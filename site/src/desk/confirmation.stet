@@ -8,9 +8,6 @@ import /share/tidying { tidy_lists }
 import /src/desk { Recipe }
 import ./orderings { Ordering, to_confirm }
 
-const publish_title = "Publish today's puzzle?"
-const publish_warning = "Everyone can play it at once, and it can't be changed after that."
-
 // `recipe` is what the form holds, and `saved` is its puzzle's theme as that was last saved.
 pub helper confirmation(recipe: Recipe?, saved: Theme?, today: Date) {
   pub var is_asking = false
@@ -28,26 +25,27 @@ pub helper confirmation(recipe: Recipe?, saved: Theme?, today: Date) {
   pub fn answer(is_yes: Bool) { (@is_asking, @is_confirmed) = (false, is_yes) }
 }
 
-// Only a save from another tab can change the form while this waits, and the form then refuses to
-// send its Edit. So a yes is for the very lists that get saved.
+// The dialog follows the form, so a yes is for the very lists that get saved. If another tab saves
+// meanwhile, the form refuses to send its Edit.
 pub fn is_sure(confirming: confirmation) -> Bool {
-  if not confirming.lists.is_empty() { return await confirming.ask() }
-  if not confirming.opens_now { return true }
-  await dialog.confirm(publish_title, publish_warning, accept: "Publish")
+  (confirming.lists.is_empty() and not confirming.opens_now) or await confirming.ask()
 }
 
 // Draw this outside the form, which takes no presses while it waits. `on.reverse` gets a list's
 // position.
-pub view OrderDialog(confirming: confirmation, on.reverse: Int) {
+pub view SaveDialog(confirming: confirmation, on.reverse: Int) {
   if not confirming.is_asking { return }
 
-  title = if confirming.opens_now { publish_title } else { "Is this what you mean?" }
+  has_lists = not confirming.lists.is_empty()
+  title = if confirming.opens_now { "Publish today's puzzle?" } else { "Is this what you mean?" }
 
   <dialog.AlertDialog aria-label={title} on.close={confirming.answer(false)}>
     <div class="stack question">
       // With the focus here, a second Enter neither confirms nor reverses anything.
-      <h2 tabindex="-1" autofocus>{title}</h2>
-      <p class="muted">"If a sentence says the opposite of what you mean, reverse its list."</p>
+      <h2 tabindex="-1" autofocus={has_lists}>{title}</h2>
+      if has_lists {
+        <p class="muted">"If a sentence says the opposite of what you mean, reverse its list."</p>
+      }
       for ordering in confirming.lists {
         <Meaning
           ordering={ordering}
@@ -57,9 +55,13 @@ pub view OrderDialog(confirming: confirmation, on.reverse: Int) {
           }
         />
       }
-      if confirming.opens_now { <p>{publish_warning}</p> }
+      if confirming.opens_now {
+        <p>"Everyone can play it at once, and it can't be changed after that."</p>
+      }
       <div class="row">
-        <button class="end" on.click={confirming.answer(false)}>"Go back"</button>
+        <button class="end" autofocus={not has_lists} on.click={confirming.answer(false)}>
+          if has_lists { "Go back" } else { "Cancel" }
+        </button>
         <button class="primary" on.click={confirming.answer(true)}>
           if confirming.opens_now { "Publish" } else { "Confirm" }
         </button>
