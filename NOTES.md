@@ -1,13 +1,7 @@
 # Notes
 
 ## Open questions
-Each of these is a harm that the rules below permit. Please settle them before a release.
-1. **Should anyone be able to join?** A player can take hints on a second account, and then top the
-   scoreboard with none on their first. Setting `anyone_may_join` to false would leave that only to
-   editors, who can invite themselves.
-2. **Should marks outlast an outage?** A mark that can't be saved within 30 seconds leaves the grid,
-   with a notice. It could instead stay on the device and be sent later, when it might overwrite a
-   newer mark from another device.
+None.
 
 ## Rules that always hold
 Who may do what:
