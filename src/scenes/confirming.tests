@@ -212,7 +212,8 @@ fn apply(tab: BrowserTab, tweak: Tweak, turn: Int) {
     }
     :reorder => {
       tab.click("Remove: {first_time.trim()}")
-      tab.type("Items of list 3", "{first_time}, ")
+      tab.type("Items of list 3", first_time)
+      tab.press("enter")
     }
     :reword => tab.type("Wording for list 3", "leaves at _")
     :change_comparison => tab.type("Comparison for list 3", "is later than")
