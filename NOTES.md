@@ -10,7 +10,9 @@ Who may do what:
 - An **editor** can also set puzzles, change or withdraw their own until they open, see which dates
   are taken and by whom, see everyone's email address, and invite, disable or enable players. Editors
   may play, but stay off their own puzzle's scoreboard, and can't see each other's puzzles early.
-- An **admin** can also give out roles, and withdraw anyone's unopened puzzle without seeing it.
+  They keep themes of their own, put those in the rotation and take them out, and see whose turn is when.
+- An **admin** can also give out roles, withdraw anyone's unopened puzzle, and take anyone's theme out
+  of the rotation, without seeing either.
 - Only I, or staff who may disable me, can change my name. So an editor can rename players, and an
   admin anyone else, whether or not they're disabled.
 - Renaming changes nobody's grid, score, place, role or way of signing in.
@@ -19,14 +21,21 @@ Puzzles:
 - Every puzzle has exactly one answer.
 - That answer can be reached one deduction at a time, without guessing.
 - The English of each clue and hint says what its logic does.
-- The form never saves a new or changed ordered list of an editor's own until they've confirmed that
+- No form ever saves a new or changed ordered list of an editor's own until they've confirmed that
   very order and wording.
 - Nobody but its editor sees a puzzle before its date, and nobody at all can play it.
 - A date has at most one puzzle.
 - An open puzzle can't be changed or taken down, even for a typing mistake. Nor can one that anyone
   has played, even if the server's clock is set back.
-- An editor can always reach and press the button that saves a puzzle, in any window from a phone's
-  up, however long the preview is. Cancel, a refusal and all of the preview are within reach too.
+- An editor can always reach and press the button that saves a puzzle or a theme, in any window from a
+  phone's up, however long the preview is. Cancel, a refusal and all of the preview are within reach too.
+
+Themes and stand-ins:
+- Nobody else can read or rewrite my themes, not even an admin. They see one's words only in a puzzle
+  that has opened.
+- Changing or deleting a theme never changes a puzzle that was made from it.
+- A day that begins with a theme to use has exactly one puzzle, if the server runs that day.
+- A stand-in never replaces a puzzle, or fills a date that has passed.
 
 Grids and hints:
 - Nobody else sees or changes my grid, not even an admin.
@@ -82,8 +91,34 @@ Scores:
   about publishing today. The editor can confirm, reverse one list, or go back, and only confirming
   saves. If the save is then refused, they're asked again next time.
 - A list isn't asked about if its items, order, wording and comparison are those of any list in a
-  ready-made theme, or in this puzzle as last saved. Its name, its place and stray spaces don't matter.
+  ready-made theme, in one of the editor's saved themes, or in the puzzle that's being revised, as last
+  saved. Its name, its place and stray spaces don't matter.
 - A puzzle can be set for today, when it opens at once, but not for a day that has passed.
 - A puzzle has no clue that the app's deductions could do without.
-- An editor's unsaved puzzle stays on their device until they save it, cancel or sign out. "Continue
-  here" brings a new one back, with its date and its clues.
+- An editor's unsaved puzzle or theme stays on their device until they save it, cancel or sign out.
+  "Continue here" brings a new puzzle back, with its date and its clues.
+
+Themes:
+- An editor has up to 100 themes. Each has a title, story, lists and difficulty, with a puzzle's limits
+  and refusals. Titles needn't be unique. Its preview is only a sample.
+- "Keep this theme" opens the theme form, filled in from any puzzle that I set. It's on the desk, and on
+  an open puzzle's own screen. Saving asks about its ordered lists, though the puzzle had them too.
+- A new puzzle that starts from one of my themes takes its difficulty too, and gets fresh clues.
+
+The rotation:
+- It's one queue for all editors. A theme is only in it once its editor puts it there, and joins at the
+  back. Changing a theme keeps its place, and deleting it takes it out.
+- When a day begins with no puzzle, the first theme in the queue stands in, and goes to the back. Its
+  puzzle opens within a minute of midnight. On a day that has a puzzle, the queue doesn't move.
+- A theme is passed over, and keeps its place, while its editor is disabled or is no longer staff.
+- What counts is how things stood as the day began. A day that began with no theme to use stays free for
+  an editor, even after a restart.
+- If the server was down at midnight, today's stand-in opens within a minute of its start. Days that
+  passed meanwhile stay empty, and use no turn.
+- A day only begins when the server's date moves forward. If its clock or its time zone takes it back to
+  an earlier date, that date gets no stand-in, and the next midnight begins a day as usual.
+- Each stand-in has a fresh matching, which nobody can foresee. It never has the same answer as that
+  theme's last stand-in, unless its lists have changed since.
+- A stand-in is an ordinary open puzzle, set by its theme's editor. Only the desk marks it as one.
+- The desk shows staff the queue in order, with each theme's editor, which are being passed over, and
+  only their own titles. It says whether a stand-in will cover the next free day after today.
