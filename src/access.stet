@@ -7,7 +7,7 @@ import server/members { Member }
 import server/private_rows { Private }
 import ./attempt { Attempt }
 import ./roles { Role }
-import ./state { Puzzle, Slot, State }
+import ./state { KeptTheme, Puzzle, Slot, State }
 
 // Returns none if the row is someone else's.
 pub fn own<T>(user: User, stored: Private<T>) -> read T? {
@@ -115,6 +115,12 @@ pub fn slot(db: State, tx: Tx, date: Date, action: DeskAction) -> Slot {
 pub fn own_puzzle(db: State, editor: Staff, date: Date) -> Puzzle? {
   stored = try db.puzzles.get(date)
   own(User.of_staff(editor), stored)
+}
+
+// Someone else's theme gets the same refusal as one that has gone.
+pub fn own_theme(db: State, editor: Staff, id: Str) -> KeptTheme {
+  stored = db.themes.get((editor.id, id)) else fail calls.not_found("You have no such theme.")
+  own(User.of_staff(editor), stored) else panic("a theme is filed under its own editor")
 }
 
 // ## People

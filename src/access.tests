@@ -10,6 +10,7 @@ import ./desk { Recipe, bookings, editor, march, vet_recipe }
 import ./main { play }
 import ./people { invited }
 import ./playing { near_miss, pet_mark, progress_of, set_puzzles, vet_answer }
+import ./themes { Outline, auction, delete_theme, retitle, themes_of, titled }
 
 // This fails if a user can see or change what's another's, or use what's only for staff. It finds
 // each export by itself. What the app is meant to share is listed here.
@@ -26,34 +27,38 @@ test "each route keeps users apart" with scenarios {
 
 // The test above notes that it has no ids to try for someone who has left. Records here go by date
 // and have none, so this test tries those.
-test "a disabled editor loses their own puzzle and grid, which are kept for their return"
+test "a disabled editor loses their own puzzle, theme and grid, which are kept for their return"
     with scenarios {
   play_with_puzzle(() => {
     ((eve, eve_id), admin) = (invited("eve", :editor), signed_in("admin"))
     eve.send(Server.desk.schedule(vet_recipe(2)))
-    expect use_own_records(eve).all(status => status == 200)
-    seen = Seen.of(bookings(eve)[1])
+    id = eve.send(Server.themes.add(auction()))
+    expect use_own_records(eve, id).all(status => status == 200)
+    (seen, seen_theme) = (Seen.of(bookings(eve)[1]), Seen.of(themes_of(eve)[0]))
 
     admin.send(Server.people.set_disabled(eve_id, true))
-    expect use_own_records(eve).all(status => status == 401)
+    expect use_own_records(eve, id).all(status => status == 401)
+    expect eve.send(Server.themes.delete(seen_theme)) fails e and e.kind is :signed_out
     expect eve.send(Server.desk.withdraw(seen)) fails e and e.kind is :signed_out
     expect anonymous().send(Server.account.sign_in("eve@example.com", "a-password")) fails _
 
     admin.send(Server.people.set_disabled(eve_id, false))
     returned = signed_in("eve")
     expect progress_of(returned).hints == 1
-    expect use_own_records(returned).all(status => status == 200)
+    expect use_own_records(returned, id).all(status => status == 200)
   })
 }
 
-// Reads and changes an editor's puzzle for March 2 and their grid for March 1.
-fn use_own_records(owner: TestClient) -> List<Int> {
+// Reads and changes an editor's puzzle for March 2, their grid for March 1, and their auction.
+fn use_own_records(owner: TestClient, theme_id: Str) -> List<Int> {
   replies = [
     owner.post_call(Server.desk.recipe_for(march(2))),
     owner.post_call(Server.desk.revise(march(2), Edit.of(vet_recipe(2), vet_recipe(2)))),
     owner.post_call(Server.playing.mark(march(1), pet_mark(0, true))),
     owner.post_call(Server.playing.take_hint(march(1))),
     owner.post_call(Server.playing.progress(march(1))),
+    owner.post_call(Server.themes.outline_of(theme_id)),
+    owner.post_call(Server.themes.update(theme_id, Edit.of(auction(), auction()))),
   ]
 
   replies.map(reply => reply.status())
@@ -74,6 +79,7 @@ test "only staff can tell what a member's email address is" with scenarios {
 
     for outsider in [bo, anonymous()] {
       _ = outsider.post_call(Server.desk.schedule(vet_recipe(2)))
+      _ = outsider.post_call(Server.themes.add(auction()))
     }
   })
 }
@@ -94,6 +100,7 @@ test "nobody can tell that Ann has marks, hints or wrong answers" with scenarios
       outsider.send(Server.playing.strike_clue(march(1), 0, true))
       _ = outsider.send(Server.playing.progress(march(1)))
       outsider.send(Server.playing.submit(march(1), answer))
+      _ = outsider.post_call(Server.themes.add(auction()))
     }
   })
 }
@@ -124,12 +131,32 @@ test "another editor or an admin can't tell what tomorrow's puzzle is" with scen
   })
 }
 
+test "another editor or an admin can't tell what's in a theme" with scenarios {
+  set_time_limit(5m)
+  two_worlds.run(play_with_puzzle, worlds => {
+    (ed, outsiders) = (signed_in("ed"), [editor("eve"), signed_in("admin")])
+    _ = worlds.secretly_either(
+      owner: ed,
+      outsiders: outsiders,
+      () => ed.post_call(Server.themes.add(auction())),
+      () => ed.post_call(Server.themes.add(titled("Bakery"))),
+    )
+
+    for outsider in outsiders {
+      retitle(outsider, outsider.send(Server.themes.add(auction())), "Sale")
+      _ = outsider.send(Server.desk.preview(vet_recipe(2)))
+      pry_into_tomorrow(outsider, vet_answer(ed))
+    }
+  })
+}
+
 fn pry_into_tomorrow(outsider: TestClient, guess: Matching) {
   _ = outsider.post_call(Server.playing.sheet(march(2)))
   _ = outsider.post_call(Server.playing.mark(march(2), pet_mark(3, true)))
   _ = outsider.post_call(Server.playing.submit(march(2), guess))
   _ = outsider.post_call(Server.desk.schedule(vet_recipe(2)))
   _ = outsider.post_call(Server.desk.revise(march(2), Edit.of(vet_recipe(2), vet_recipe(3))))
+  _ = outsider.post_call(Server.themes.add(auction()))
 }
 
 // List what a lower role may use after `except`, so that a route that's added later is refused too.
@@ -159,6 +186,8 @@ fn set_up_users(name: Str) -> Customer {
   admin.send(Server.people.set_disabled(disabled_id, true))
   ((clerk, _), (leaver, leaver_id)) =
     (invited("clerk-{name}", :editor), invited("left-{name}", :editor))
+  solver = joined("solver-{name}")
+  solver.send(Server.playing.submit(march(1), vet_answer(clerk)))
   day = if name == access_test.names[0] { 10 } else { 20 }
   recipe = vet_recipe(day)
   for index, difficulty in Difficulty.all {
@@ -169,14 +198,22 @@ fn set_up_users(name: Str) -> Customer {
   clerk.send(Server.desk.schedule(recipe))
   clerk.send(Server.desk.withdraw(Seen.of(bookings(clerk).last() else panic("not booked"))))
   clerk.send(Server.desk.schedule(recipe))
+  for owner in [copy clerk, copy leaver] {
+    ids = Difficulty.all.map(it => owner.send(Server.themes.add(Outline {
+      ..auction(),
+      difficulty: it,
+    })))
+
+    for id in ids { retitle(owner, id, "Sale of {name}") }
+    delete_theme(owner, ids[1])
+  }
+
   user.send(Server.playing.mark(march(1), pet_mark(0, true)))
   leaver.send(Server.playing.mark(march(1), pet_mark(1, true)))
-  solver = joined("solver-{name}")
-  solver.send(Server.playing.submit(march(1), vet_answer(clerk)))
   Customer {
     people: [user, solver],
     staff: [copy admin, copy clerk],  // They may see every user's data.
-    staff_only: ["/_calls/desk/*", "/_calls/people/*"],
+    staff_only: ["/_calls/desk/*", "/_calls/people/*", "/_calls/themes/*"],
     refused: [
       (signed_out, only_for_members),
       (disabled, only_for_members),

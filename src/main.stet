@@ -18,8 +18,8 @@ import ./privacy  // so that a release proves it
 import ./routes
 import ./state { database }
 
-// Apart from the rules, only two functions can look inside a saved puzzle or grid, and each has a
-// claim about when it does.
+// Apart from the rules, only two functions can look inside a saved puzzle, theme or grid, and each
+// has a claim about when it does.
 claim never uses private_rows.read_as except [access.open_puzzle, access.own, state.State.rules]
 
 fn main() {

@@ -1,5 +1,5 @@
-// Proves that no reply gives away another's grid, or a puzzle before its date. Each proof makes a
-// call, changes the secret, and makes the call again. Nothing runs this code.
+// Proves that no reply gives away another's grid or theme, or a puzzle before its date. Each proof
+// makes a call, changes the secret, and makes the call again. Nothing runs this code.
 import time { Date }
 import server/backend { Now, ServerZone, Staff, Tx, User }
 import server/private_rows { Private }
@@ -11,7 +11,8 @@ import ./catalog { Shelf }
 import ./desk { Recipe, Schedule }
 import ./playing { Progress, Sheet }
 import ./scores
-import ./state { Puzzle, State }
+import ./state { KeptTheme, Puzzle, State }
+import ./themes { Outline, OwnTheme }
 
 // Every query that reads puzzles, grids or scores. Add a case for each new one.
 pub type Query =
@@ -22,7 +23,7 @@ pub type Query =
   | scoreboard(date: Date)
   | standings
 
-pub type DeskQuery = upcoming | recipe(date: Date)
+pub type DeskQuery = upcoming | recipe(date: Date) | themes | outline(id: Text)
 
 // Every mutation that a player makes to a puzzle.
 pub type Move =
@@ -40,12 +41,15 @@ type Reply =
   | standings(List<Standing>)
   | upcoming(Schedule)
   | recipe(Recipe)
+  | themes(List<OwnTheme>)
+  | outline(Outline)
 
 type Outcome<T, E> = replied(T) | refused(E)
 
 pub type Secret =
   | attempt(date: Date, player_id: Text, attempt: Attempt)
   | puzzle(date: Date, puzzle: Puzzle)
+  | theme(editor_id: Text, id: Text, theme: KeptTheme)
 
 pub fn no_query_tells(
   edit db: State,
@@ -115,6 +119,7 @@ fn is_kept_from(db: State, user_id: Str, now: Moment, zone: ServerZone, secret: 
     :puzzle(date, _) => db.calendar.get(date) is some(slot)
       and (zone.to_local(now).date < date or now < slot.opens_at)
       and db.puzzles.get(date)?.owner != user_id
+    :theme(editor_id, _, _) => editor_id != user_id
   }
 }
 
@@ -124,6 +129,9 @@ fn plant(edit db: State, secret: Secret) {
       db.attempts.put((date, player_id), Private(player_id, attempt))
     :puzzle(date, puzzle) => if db.puzzles.get(date) is some(stored) {
       db.puzzles.put(date, Private(stored.owner, puzzle))
+    }
+    :theme(editor_id, id, theme) => if db.themes.has((editor_id, id)) {
+      db.themes.put((editor_id, id), Private(editor_id, theme))
     }
   }
 }
@@ -143,6 +151,8 @@ fn desk_reply_to(db: State, editor: Staff, now: Now, zone: ServerZone, query: De
   match query {
     :upcoming => :upcoming(desk.upcoming(editor, db, now, zone))
     :recipe(date) => :recipe(desk.recipe_for(editor, db, date))
+    :themes => :themes(themes.list(editor, db))
+    :outline(id) => :outline(themes.outline_of(editor, db, id))
   }
 }
 

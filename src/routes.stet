@@ -10,6 +10,7 @@ import ./playing
 import ./reset
 import ./scores
 import ./state { database }
+import ./themes
 
 // To keep one user from filling the server, add `calls_per_tenant` (`stet doc OVERLOAD`).
 pub fn config() -> http.Config {
@@ -27,6 +28,7 @@ pub fn add(edit router: backend.Router) {
   playing.add_routes(edit router)
   reset.add_routes(edit router)
   scores.add_routes(edit router)
+  themes.add_routes(edit router)
   backend.add_sign_out(edit router, database)
   router.background(() => account_mail.send_codes(database))
   router.background(() => account_mail.send_links(database))

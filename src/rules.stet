@@ -44,6 +44,16 @@ pub fn played_puzzles_stay(before: State, after: State) -> Bool {
   })
 }
 
+pub fn themes_are_their_own(before: State, after: State, user_id: Str, role: Int) -> Bool {
+  words_are_own = after.themes.all_changes(before.themes, (key, _, theme) => {
+    role >= Role.editor.rank() and key.0 == user_id and (theme?.owner else user_id) == user_id
+  })
+
+  words_are_own and after.listings.all_changes(before.listings, (key, was, now) => {
+    (was is none) == (now is none) or (role >= Role.editor.rank() and key.0 == user_id)
+  })
+}
+
 pub fn players_keep_to_their_own(before: State, after: State, user_id: Str, now: Moment) -> Bool {
   after.attempts.all_changes(before.attempts, (key, _, attempt) => {
     (date, player_id) = key

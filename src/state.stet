@@ -24,6 +24,15 @@ pub data Slot { editor_id: Text, opens_at: Moment }
 pub data Puzzle { theme: Theme, difficulty: Difficulty, seed: Int, riddle: Frozen<Riddle> }
   where theme.shape() == riddle.shape
 
+// What an editor keeps of a puzzle, to use again.
+pub data KeptTheme { theme: Theme, difficulty: Difficulty } where theme.shape() is not none
+
+// What there is to know of a theme without reading it.
+pub data Listing {}
+
+// A theme's editor, and its id.
+pub type ThemeKey = (Text, Text)
+
 // A line on a puzzle's scoreboard. It's all that others learn of an Attempt.
 pub data Solve { hints: Int, wrong_answers: Int, at: Moment, is_late: Bool }
 
@@ -36,6 +45,11 @@ pub type State {
   // By date and player.
   pub attempts: store.Table<(Date, Text), Private<Attempt>> = store.Table(),
   pub solves: store.Table<(Date, Text), Solve> = store.Table(),
+
+  // These two have the same keys. Only the first is ever walked, so that privacy.stet's proofs can
+  // tell that a walk doesn't depend on anyone's words.
+  pub listings: store.Table<ThemeKey, Listing> = store.Table(),
+  pub themes: store.Table<ThemeKey, Private<KeptTheme>> = store.Table(),
 }
 
 pub State is store.Tables
@@ -62,7 +76,7 @@ pub State is saved_state.Stored {
   // nothing is saved.
   fn rules(before: State, after: State, edit tx: saved_state.Tx) {
     // A new table won't compile until it's listed here.
-    State { names, calendar: _, puzzles: _, attempts: _, solves } = after
+    State { names, calendar: _, puzzles: _, attempts: _, solves, listings: _, themes: _ } = after
 
     only_own_name = names.all_changes(before.names, (member_id, _, _) => member_id == tx.user_id)
     kept_names = tx.keeps_rule(
@@ -94,6 +108,12 @@ pub State is saved_state.Stored {
       rules.played_puzzles_stay(before, after),
     )
     proved require kept_played_puzzles
+
+    kept_own_themes = tx.keeps_rule(
+      "only its editor adds, changes or deletes a theme",
+      rules.themes_are_their_own(before, after, tx.user_id, tx.role),
+    )
+    proved require kept_own_themes
 
     kept_own_grids = tx.keeps_rule(
       "a grid is changed only by its player, once its puzzle has opened",

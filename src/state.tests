@@ -22,6 +22,11 @@ fn withdraw(edit state: State, day: Int) {
   state.puzzles.remove(march(day))
 }
 
+fn keep_theme(edit state: State, editor_id: Str, id: Str, difficulty: Difficulty = :medium) {
+  state.listings.put((editor_id, id), Listing {})
+  state.themes.put((editor_id, id), Private(editor_id, KeptTheme { theme: vet_theme, difficulty }))
+}
+
 // Di has made no mark since her hint.
 fn dis_attempt() -> Attempt {
   Attempt { hints: 2, last_hint: TakenHint { hint: :all_done, grid: Grid {} } }
@@ -34,13 +39,14 @@ fn anns_attempt() -> Attempt {
 }
 
 // Ed has set the puzzles for March 1 and 2. Ann and Di have each taken two hints on the first, and
-// Bo has solved it.
+// Bo has solved it. Ed has kept a theme.
 fn sample_state() -> State {
   var state = State {}
   for day in [1, 2] { set_puzzle(edit state, day, "ed") }
   put_attempt(edit state, "ann", anns_attempt())
   put_attempt(edit state, "di", dis_attempt())
   score(edit state, "bo", small_answer)
+  keep_theme(edit state, "ed", "vet")
   state
 }
 
@@ -93,6 +99,18 @@ test "a puzzle never changes once anyone has played it" {
   expect is_allowed_at(early, "ed", :editor, state => set_puzzle(edit state, 2, "ed", seed: 2))
   expect not is_allowed_at(early, "ed", :admin, state => set_puzzle(edit state, 1, "ed", seed: 2))
   expect not is_allowed_at(early, "ed", :admin, state => withdraw(edit state, 1))
+}
+
+test "only its editor adds, changes or deletes a theme" {
+  (user_id, role) = (each("ed", "eve"), each(Role.all))
+  may = user_id == "ed" and role is not :player
+  expect is_allowed(user_id, role, state => keep_theme(edit state, "ed", "new")) == may
+  expect is_allowed(user_id, role, state => keep_theme(edit state, "ed", "vet", :tricky)) == may
+  expect is_allowed(user_id, role, state => state.themes.remove(("ed", "vet"))) == may
+  expect is_allowed(user_id, role, state => state.listings.remove(("ed", "vet"))) == may
+
+  eves = Private("eve", KeptTheme { theme: vet_theme, difficulty: :medium })
+  expect not is_allowed(user_id, role, state => state.themes.put(("ed", "vet"), eves))
 }
 
 fn put_attempt(edit state: State, player_id: Str, take attempt: Attempt, day: Int = 1) {
