@@ -51,5 +51,18 @@ h2 { font-size: 1.35rem }
 .sign-in-again::backdrop { background: var(--background) }
 fieldset[name=code] { display: contents }
 
-/* Stet draws these buttons, so composer.css can't reach them. */
+/* The forms for puzzles and themes. */
+main.composer { max-width: 76rem }
+.composer > form { gap: 1.5rem; max-width: none; margin-top: 1.5rem }
+
+/* The preview is sticky, and slides over anything below it in its parent. So keep the buttons out of this. */
+.recipe {
+  display: grid;
+  grid-template-columns: repeat(auto-fit, minmax(min(24rem, 100%), 1fr));
+  gap: 1.5rem 2.5rem;
+  align-items: start;
+}
+
+.recipe .choices { --gap: .75rem; --column-width: 11rem }
+.autosave:empty { display: none }
 .autosave button + button { margin-inline-start: .5rem }

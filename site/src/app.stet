@@ -3,12 +3,14 @@
 import calls { CallError }
 import site
 import /src/desk
+import /src/themes
 import ./layout { Layout }
 import ./account_screen
 import ./archive_screen
 import ./desk/composer
 import ./desk/confirmation
 import ./desk/desk_screen
+import ./desk/theme_composer
 import ./home_screen
 import ./people_screen
 import ./play/puzzle_screen
@@ -16,12 +18,14 @@ import ./reset_screens
 import ./standings_screen
 import ./welcome { Welcome }
 
-// A draft of a puzzle is a secret, so it isn't left on a shared device.
+// A draft of a puzzle or a theme is a secret, so it isn't left on a shared device.
 const config = site.Config { erase_unsent_at_sign_out: true }
 
-// No screen saves a puzzle without a yes to whatever its editor had to be asked.
+// No screen saves a puzzle or a theme without a yes to whatever its editor had to be asked.
 claim before Server.desk.schedule(_) { confirmation.is_sure returned true }
 claim before Server.desk.revise(_, _) { confirmation.is_sure returned true }
+claim before Server.themes.add(_) { confirmation.is_sure returned true }
+claim before Server.themes.update(_, _) { confirmation.is_sure returned true }
 
 // This takes a screen's place if there's no such address, or if a query that the screen awaits is
 // refused.

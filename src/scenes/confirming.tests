@@ -34,7 +34,7 @@ fn backward_party(ed: TestClient) -> BrowserTab {
   tab
 }
 
-fn meanings(tab: BrowserTab) -> List<Text> { tab.texts(css("dialog .meaning")) }
+pub fn meanings(tab: BrowserTab) -> List<Text> { tab.texts(css("dialog .meaning")) }
 
 fn form_as_shown(tab: BrowserTab) -> Text {
   expect not previewed_clues(tab).is_empty()

@@ -6,20 +6,21 @@ import router
 import time { Date }
 import widgets/dialog
 import widgets/toasts
-import /share/difficulty { Difficulty }
 import /share/starter_themes { starter_themes }
 import /share/theme { Theme, ThemeList }
 import /src/desk { Recipe }
+import /src/themes
 import ../layout { Shell }
 import ./confirmation { SaveDialog, confirmation, is_sure }
 import ./preview_pane { PreviewPane }
-import ./theme_fields { ThemeFields, blank_list }
+import ./theme_fields { DifficultyField, ThemeFields, blank_theme }
 
 view NewPuzzleScreen() at "/desk/new" in Shell {
   live schedule = await Server.desk.upcoming()
+  live own = await Server.themes.list()
   var blank = Recipe {
     date: @schedule.first_free,
-    theme: Theme { title: "", lists: List.filled(3, blank_list) },
+    theme: blank_theme(),
     difficulty: :medium,
     // allow(needs-browser): A form that was drawn without a fresh seed would repeat an old answer.
     seed: new_seed(),
@@ -27,7 +28,8 @@ view NewPuzzleScreen() at "/desk/new" in Shell {
 
   // As a preset, the date and the seed are kept with a draft, though they differ at the next visit.
   var draft = Draft<Recipe>.blank().preset((edit new) => new.set(@blank))
-  live confirming = confirmation(@draft.value(), none, @schedule.today)
+  live confirming =
+    confirmation(@draft.theme.value(), @own, is_for_today: @draft.date.value() == @schedule.today)
 
   action start_from(theme: Theme) {
     skip if running
@@ -43,7 +45,7 @@ view NewPuzzleScreen() at "/desk/new" in Shell {
   }
 
   <title>"New puzzle"</title>
-  <main class="flow">
+  <main class="flow composer">
     <h1>"New puzzle"</h1>
     <div class="row">
       <span class="muted">"Enter your own lists, or start from"</span>
@@ -87,12 +89,18 @@ view NewPuzzleScreen() at "/desk/new" in Shell {
 
 view RevisePuzzleScreen(date: Date) at "/desk/puzzles/{date}" in Shell {
   live schedule = await Server.desk.upcoming()
+  live own = await Server.themes.list()
   live saved = await Server.desk.recipe_for(date)
   var draft = Draft.of(@saved)
-  live confirming = confirmation(@draft.value(), @saved.theme, @schedule.today)
+  live confirming = confirmation(
+    @draft.theme.value(),
+    @own,
+    saved: @saved.theme,
+    is_for_today: @draft.date.value() == @schedule.today,
+  )
 
   <title>"Revise a puzzle"</title>
-  <main class="flow">
+  <main class="flow composer">
     <h1>"Revise the puzzle for {locale.date(date, :month_and_day)}"</h1>
     <form
       edits={edit @draft}
@@ -136,26 +144,20 @@ view RecipeFields(edit recipe: Draft<Recipe>) {
           "Date"
           <input type="date" value={edit @recipe.date} required/>
         </label>
-        <label>
-          "Difficulty"
-          <select aria-label="Difficulty" value={edit @recipe.difficulty}>
-            for level in Difficulty.all { <option value={level.name}>{level.label}</option> }
-          </select>
-          <small>{@recipe.difficulty.value()?.description else ""}</small>
-        </label>
+        <DifficultyField difficulty={edit @recipe.difficulty}/>
       </div>
     </div>
     <PreviewPane recipe={@recipe.value()} on.reshuffle={@recipe.seed.set(new_seed())}/>
   </div>
 }
 
-fn new_seed() -> Int { Random.below(1 << 50) }
+pub fn new_seed() -> Int { Random.below(1 << 50) }
 
-fn reverse_items(edit list: Draft<ThemeList>) {
+pub fn reverse_items(edit list: Draft<ThemeList>) {
   list.items.set((list.items.value() else []).reversed())
 }
 
-fn finish(news: Str) {
+pub fn finish(news: Str) {
   toasts.show(news, kind: :success)
   router.push("/desk")
 }

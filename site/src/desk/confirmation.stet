@@ -1,20 +1,28 @@
-// The one question that an editor may be asked before a puzzle is saved.
+// The one question that an editor may be asked before a puzzle or a theme is saved.
 import icons { Icon }
-import time { Date }
 import widgets/dialog
 import /share/starter_themes { starter_themes }
 import /share/theme { Theme }
 import /share/tidying { tidy_lists }
-import /src/desk { Recipe }
+import /src/themes { OwnTheme }
 import ./orderings { Ordering, to_confirm }
 
-// `recipe` is what the form holds, and `saved` is its puzzle's theme as that was last saved.
-pub helper confirmation(recipe: Recipe?, saved: Theme?, today: Date) {
+// `typed` is what the form holds. If that's a puzzle, `saved` is its theme as that was last saved.
+pub helper confirmation(
+  typed: Theme?,
+  own: List<OwnTheme>,
+  saved: Theme? = none,
+  is_for_today: Bool = false,
+) {
   pub var is_asking = false
   var is_confirmed = false
-  live trusted = starter_themes.flat_map(theme => theme.lists) + (saved?.lists else [])
-  pub live lists = to_confirm(recipe.map(it => tidy_lists(it.theme)) else [], @trusted)
-  pub live opens_now = recipe?.date == today
+
+  live trusted = starter_themes.flat_map(theme => theme.lists)
+    + own.flat_map(it => it.outline.theme.lists)
+    + (saved?.lists else [])
+
+  pub live lists = to_confirm(typed.map(theme => tidy_lists(theme)) else [], @trusted)
+  pub live opens_now = is_for_today
 
   pub fn ask() -> Bool {
     @is_asking = true

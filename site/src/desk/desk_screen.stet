@@ -1,14 +1,17 @@
-// The editors' schedule.
+// The editors' schedule, and their own themes.
 import calls
 import icons { Icon }
 import locale
 import extra/data_table { column }
 import widgets/dialog
 import /src/desk { Booking }
+import /src/themes
 import ../layout { Shell }
+import ./own_themes { OwnThemes }
 
 view DeskScreen() at "/desk" in Shell {
   live schedule = await Server.desk.upcoming()
+  live own = await Server.themes.list()
   live columns = [
     column("date", "Date"),
     column("title", "Puzzle"),
@@ -41,6 +44,7 @@ view DeskScreen() at "/desk" in Shell {
       }
     </data_table.Table>
     if @table.page_count > 1 { <data_table.Footer table={@table}/> }
+    <OwnThemes themes={@own}/>
   </main>
 }
 

@@ -6,7 +6,7 @@ import ../solution { AnswerList, Walkthrough }
 const typing_pause = 300ms
 
 // `recipe` is none while the form has no date.
-pub view PreviewPane(recipe: Recipe?, on.reshuffle) {
+pub view PreviewPane(recipe: Recipe?, is_sample: Bool = false, on.reshuffle) {
   var preview: Preview? = none
   var problem = ""
 
@@ -27,11 +27,16 @@ pub view PreviewPane(recipe: Recipe?, on.reshuffle) {
 
   <div class="card stack preview">
     <div class="row">
-      <h2>"Preview"</h2>
+      <h2>
+        if is_sample { "Sample preview" } else { "Preview" }
+      </h2>
       <button type="button" class="small end" disabled={@preview is none} on.click={on.reshuffle()}>
         <Icon name={icons.shuffle}/>"Different clues"
       </button>
     </div>
+    if is_sample {
+      <p class="muted">"Each puzzle from this theme gets its own answer and clues."</p>
+    }
     if @preview is some(preview) {
       <Contents preview={preview}/>
     } else {

@@ -1,11 +1,14 @@
-// The fields for a puzzle's words.
+// The fields for a puzzle's words and its difficulty.
 import editing { Draft }
 import icons { Icon }
+import /share/difficulty { Difficulty }
 import /share/grid { max_items, max_lists, min_items, min_lists }
 import /share/theme { Theme, ThemeList }
 import ./items_field { ItemsField }
 
-pub const blank_list = ThemeList { name: "", items: [], phrase: "has the _" }
+const blank_list = ThemeList { name: "", items: [], phrase: "has the _" }
+
+pub fn blank_theme() -> Theme { Theme { title: "", lists: List.filled(3, blank_list) } }
 
 pub view ThemeFields(edit theme: Draft<Theme>) {
   <label>"Title" <input value={edit @theme.title} required/></label>
@@ -74,4 +77,14 @@ view ListFields(edit list: Draft<ThemeList>, position: Int, may_remove: Bool, on
       </div>
     }
   </div>
+}
+
+pub view DifficultyField(edit difficulty: Draft<Difficulty>) {
+  <label>
+    "Difficulty"
+    <select aria-label="Difficulty" value={edit @difficulty}>
+      for level in Difficulty.all { <option value={level.name}>{level.label}</option> }
+    </select>
+    <small>{@difficulty.value()?.description else ""}</small>
+  </label>
 }
