@@ -66,3 +66,6 @@ main.composer { max-width: 76rem }
 .recipe .choices { --gap: .75rem; --column-width: 11rem }
 .autosave:empty { display: none }
 .autosave button + button { margin-inline-start: .5rem }
+
+.theme-menu { max-width: min(28rem, 100vw - 2rem) }
+.theme-menu span { display: grid; white-space: normal; overflow-wrap: anywhere }

@@ -1,9 +1,11 @@
 // Keeping themes, through the page.
 import test_tabs { BrowserTab, css }
 import server/scenarios { TestClient, wait }
-import ../desk { editor }
+import ../account { joined, signed_in }
+import ../desk { Recipe, editor, march, vet_recipe }
 import ../main { play }
-import ../themes { auction, delete_theme, themes_of, titled, titles_of }
+import ../people { invited }
+import ../themes { Outline, auction, delete_theme, themes_of, titled, titles_of }
 import ./confirming { meanings }
 import ./setting { previewed_clues }
 
@@ -131,5 +133,109 @@ test "the desk lists just my themes, by title, and asks before it deletes one" {
     tab.click("Delete Bakery")
     tab.click("Delete")
     expect listed_themes(tab) == ["auction", "Circus"]
+  })
+}
+
+pub fn start_from(tab: BrowserTab, title: Str) {
+  tab.click("Your themes")
+  tab.click(css("[role=menuitem]", showing: title))
+}
+
+test "a puzzle that starts from a theme asks nothing, and outlives the theme unchanged" {
+  play(() => {
+    tab = typed_auction(editor("ed"))
+    for button in ["Save theme", "Confirm", "New puzzle"] { tab.click(button) }
+    start_from(tab, "Auction")
+    tab.type("Date", "2027-03-02")
+    clues = previewed_clues(tab)
+    expect tab.value("Difficulty") == "tricky" and not clues.is_empty()
+    for button in ["Schedule", "Change Auction"] { tab.click(button) }
+    tab.type("Title", "Sale")
+    for button in ["Save theme", "Delete Sale", "Delete"] { tab.click(button) }
+    expect listed_themes(tab).is_empty()
+    tab.close()
+
+    wait(24h)
+    puzzle = joined("ann").open_tab("/puzzles/2027-03-02")
+    expect puzzle.texts(css("h1")) == ["Auction"] and puzzle.texts(css(".clue")) == clues
+    expect puzzle.has_text(css(".kicker"), "Tricky")
+  })
+}
+
+test "each start from my theme has fresh clues, and only typed words are asked about" {
+  play(() => {
+    ed = editor("ed")
+    for outline in [titled("Bakery"), auction()] { _ = ed.send(Server.themes.add(outline)) }
+    tab = ed.open_tab("/desk/new")
+    start_from(tab, "Auction")
+    first = previewed_clues(tab)
+    tab.click("Maple Street")
+    for title in ["Bakery", "Auction"] { start_from(tab, title) }
+    expect tab.value("Title") == "Auction" and previewed_clues(tab) != first
+
+    tab.type("Title", "Hats")
+    start_from(tab, "Bakery")
+    tab.press("escape")
+    expect (tab.value("Title"), tab.value("Difficulty")) == ("Hats", "tricky")
+    start_from(tab, "Bakery")
+    tab.click("Replace")
+    expect (tab.value("Title"), tab.value("Difficulty")) == ("Bakery", "medium")
+  })
+}
+
+test "revising a puzzle doesn't ask about a list that's in one of my themes" {
+  play(() => {
+    ed = editor("ed")
+    _ = ed.send(Server.themes.add(auction()))
+    var theme = auction().theme
+    theme.lists[1].comparison = "outbids"
+    ed.send(Server.desk.schedule(Recipe { ..vet_recipe(2), theme }))
+    tab = ed.open_tab("/desk/puzzles/2027-03-02")
+    tab.type("Comparison for list 2", "bids more than")
+    tab.click("Save")
+    expect ed.send(Server.desk.recipe_for(march(2))).theme == auction().theme
+  })
+}
+
+fn schedule_auction(ed: TestClient, day: Int) -> Outline {
+  var outline = auction()
+  outline.theme.story = "Who bid what?"
+  ed.send(Server.desk.schedule(Recipe {
+    ..vet_recipe(day),
+    theme: outline.theme,
+    difficulty: :tricky,
+  }))
+
+  outline
+}
+
+test "an editor keeps the theme of a past or a scheduled puzzle, and confirms its list again" {
+  play(() => {
+    (ed, is_past) = (editor("ed"), each(true, false))
+    outline = schedule_auction(ed, if is_past { 1 } else { 5 })
+    wait(48h)
+    tab = ed.open_tab(if is_past { "/puzzles/2027-03-01" } else { "/desk" })
+    tab.click(if is_past { "Keep this theme" } else { "Keep this theme, from Mar 5" })
+    expect ["Title", "Story (optional)", "Difficulty"].map(field => tab.value(field))
+      == ["Auction", "Who bid what?", "tricky"]
+    tab.click("Save theme")
+    expect meanings(tab) == [highest_bid] and themes_of(ed).is_empty()
+    tab.click("Confirm")
+    expect themes_of(ed).map(it => it.outline) == [outline]
+  })
+}
+
+test "only a puzzle's own editor is offered its theme to keep, while they're an editor" {
+  play(() => {
+    ((ed, ed_id), flo, admin) = (invited("ed", :editor), editor("flo"), signed_in("admin"))
+    for day in [1, 2] { _ = schedule_auction(ed, day) }
+    expect not flo.open_tab("/desk").screen().contains("Keep this theme")
+    admin.send(Server.people.set_role(ed_id, :player))
+    for other in [flo, joined("ann"), admin, ed] {
+      tab = other.open_tab("/puzzles/2027-03-01")
+      expect tab.is_visible("Auction") and not tab.is_visible("Keep this theme")
+      tab.visit("/desk/puzzles/2027-03-02/keep")
+      expect not tab.is_visible("Title")
+    }
   })
 }

@@ -1,17 +1,21 @@
 // The screens on which an editor sets a new puzzle, or revises one.
 import drafts
 import editing { Draft }
+import icons { Icon }
 import locale
 import router
 import time { Date }
 import widgets/dialog
+import widgets/menus
 import widgets/toasts
+import /share/difficulty { Difficulty }
 import /share/starter_themes { starter_themes }
 import /share/theme { Theme, ThemeList }
 import /src/desk { Recipe }
-import /src/themes
+import /src/themes { OwnTheme }
 import ../layout { Shell }
 import ./confirmation { SaveDialog, confirmation, is_sure }
+import ./own_themes { contents_of }
 import ./preview_pane { PreviewPane }
 import ./theme_fields { DifficultyField, ThemeFields, blank_theme }
 
@@ -31,17 +35,23 @@ view NewPuzzleScreen() at "/desk/new" in Shell {
   live confirming =
     confirmation(@draft.theme.value(), @own, is_for_today: @draft.date.value() == @schedule.today)
 
-  action start_from(theme: Theme) {
+  // Only an editor's own theme has a difficulty.
+  action start_from(theme: Theme, difficulty: Difficulty?) {
     skip if running
 
     typed = @draft.theme.value() else @blank.theme
     has_own_words = typed != @blank.theme and not starter_themes.has(typed)
+      and not @own.any(it => it.outline.theme == typed)
     if has_own_words
         and not await dialog.confirm("Replace what you've entered?", accept: "Replace") {
       return
     }
 
     @draft.theme.set(theme)
+    if difficulty is some(level) {
+      @draft.difficulty.set(level)
+      @draft.seed.set(new_seed())
+    }
   }
 
   <title>"New puzzle"</title>
@@ -49,8 +59,11 @@ view NewPuzzleScreen() at "/desk/new" in Shell {
     <h1>"New puzzle"</h1>
     <div class="row">
       <span class="muted">"Enter your own lists, or start from"</span>
+      if not @own.is_empty() {
+        <ThemeMenu own={@own} on.pick={start_from(value.outline.theme, value.outline.difficulty)}/>
+      }
       for theme in starter_themes key theme.title {
-        <button class="small" on.click={start_from(theme)}>{theme.title}</button>
+        <button class="small" on.click={start_from(theme, none)}>{theme.title}</button>
       }
     </div>
     <form
@@ -85,6 +98,24 @@ view NewPuzzleScreen() at "/desk/new" in Shell {
       on.reverse={reverse_items(edit @draft.theme.lists[value])}
     />
   </main>
+}
+
+// There may be a hundred, so they don't get a button each.
+view ThemeMenu(own: List<OwnTheme>, on.pick: OwnTheme) {
+  live by_title = {
+    var sorted = copy own
+    locale.sort_by(edit sorted, it => it.outline.theme.title)
+    sorted
+  }
+
+  <menus.Menu class="small" popup_label="Your themes" popup_class="theme-menu">
+    view label() { "Your themes" <Icon name={icons.chevron_down}/> }
+    for kept in @by_title {
+      <menus.MenuItem on.click={on.pick(kept)}>
+        <span>{kept.outline.theme.title} <small class="muted">{contents_of(kept)}</small></span>
+      </menus.MenuItem>
+    }
+  </menus.Menu>
 }
 
 view RevisePuzzleScreen(date: Date) at "/desk/puzzles/{date}" in Shell {

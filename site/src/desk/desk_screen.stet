@@ -16,7 +16,7 @@ view DeskScreen() at "/desk" in Shell {
     column("date", "Date"),
     column("title", "Puzzle"),
     column("editor", "Set by"),
-    data_table.actions_column("Actions", width: 190),
+    data_table.actions_column("Actions", width: 320),
   ]
   live table = data_table.table(@schedule.bookings, booking => "{booking.date}", @columns)
 
@@ -64,6 +64,11 @@ view Actions(booking: Booking) {
   live decision = calls.deciding_on(booking)
   live day = locale.date(booking.date, :month_and_day)
 
+  if booking.title is not none {
+    <a class="button ghost small" aria-label="Keep this theme, from {@day}" href="/desk/puzzles/{booking.date}/keep">
+      "Keep this theme"
+    </a>
+  }
   if booking.may_revise {
     <a class="button ghost small" aria-label="Revise {@day}" href="/desk/puzzles/{booking.date}">
       "Revise"

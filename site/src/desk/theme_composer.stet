@@ -4,7 +4,7 @@ import editing { Draft }
 import router
 import time { Date }
 import /src/desk { Recipe }
-import /src/themes { Outline }
+import /src/themes { Outline, OwnTheme }
 import ../layout { Shell }
 import ./composer { finish, new_seed, reverse_items }
 import ./confirmation { SaveDialog, confirmation, is_sure }
@@ -13,9 +13,20 @@ import ./theme_fields { DifficultyField, ThemeFields, blank_theme }
 
 view NewThemeScreen() at "/desk/themes/new" in Shell {
   live own = await Server.themes.list()
-  var draft = Draft<Outline>.blank()
-    .preset((edit new) => new.set(Outline { theme: blank_theme(), difficulty: :medium }))
-  live confirming = confirmation(@draft.theme.value(), @own)
+
+  <NewTheme start={Outline { theme: blank_theme(), difficulty: :medium }} own={@own}/>
+}
+
+view KeepThemeScreen(date: Date) at "/desk/puzzles/{date}/keep" in Shell {
+  live own = await Server.themes.list()
+  live puzzle = await Server.desk.recipe_for(date)
+
+  <NewTheme start={Outline { theme: @puzzle.theme, difficulty: @puzzle.difficulty }} own={@own}/>
+}
+
+view NewTheme(start: Outline, own: List<OwnTheme>) {
+  var draft = Draft<Outline>.blank().preset((edit new) => new.set(start))
+  live confirming = confirmation(@draft.theme.value(), own)
 
   <title>"New theme"</title>
   <main class="flow composer">

@@ -2,6 +2,7 @@
 import locale
 import time { Date }
 import widgets/shortcuts
+import /src/account
 import /src/playing { Sheet }
 import /src/scores
 import ../layout { Shell }
@@ -77,6 +78,16 @@ view Heading(sheet: Sheet) {
       <p class="alert">
         "You set this puzzle, so you can play it, but you'll stay off its scoreboard."
       </p>
+      <KeepTheme date={sheet.date}/>
     }
   </div>
+}
+
+// Whoever set the puzzle may no longer be an editor.
+view KeepTheme(date: Date) {
+  live is_editor = Server.account.is_staff()
+
+  if @is_editor == true {
+    <div><a class="button small" href="/desk/puzzles/{date}/keep">"Keep this theme"</a></div>
+  }
 }
