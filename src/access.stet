@@ -3,11 +3,11 @@
 import calls
 import time { Date }
 import server/backend { ServerZone, Staff, Tx, User }
-import server/members { Member }
+import server/members { Member, Members }
 import server/private_rows { Private }
 import ./attempt { Attempt }
 import ./roles { Role }
-import ./state { KeptTheme, Puzzle, Slot, State }
+import ./state { KeptTheme, Puzzle, Slot, State, ThemeKey }
 
 // Returns none if the row is someone else's.
 pub fn own<T>(user: User, stored: Private<T>) -> read T? {
@@ -119,8 +119,24 @@ pub fn own_puzzle(db: State, editor: Staff, date: Date) -> Puzzle? {
 
 // Someone else's theme gets the same refusal as one that has gone.
 pub fn own_theme(db: State, editor: Staff, id: Str) -> KeptTheme {
-  stored = db.themes.get((editor.id, id)) else fail calls.not_found("You have no such theme.")
-  own(User.of_staff(editor), stored) else panic("a theme is filed under its own editor")
+  theme_if_own(db, editor, (editor.id, id)) else fail calls.not_found("You have no such theme.")
+}
+
+pub fn theme_if_own(db: State, editor: Staff, key: ThemeKey) -> KeptTheme? {
+  if key.0 != editor.id { return none }
+  stored = try db.themes.get(key)
+  own(User.of_staff(editor), stored)
+}
+
+pub fn may_take_out(user_id: Str, role: Int, editor_id: Str) -> Bool {
+  user_id == editor_id or role >= Role.admin.rank()
+}
+
+// Otherwise that editor's themes are passed over.
+pub fn may_stand_in(accounts: Members, editor_id: Str) -> Bool {
+  accounts.get(editor_id) is some(member)
+    and not member.disabled
+    and member.role >= Role.editor.rank()
 }
 
 // ## People

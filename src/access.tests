@@ -10,6 +10,7 @@ import ./desk { Recipe, bookings, editor, march, vet_recipe }
 import ./main { play }
 import ./people { invited }
 import ./playing { near_miss, pet_mark, progress_of, set_puzzles, vet_answer }
+import ./rotation { queue_seen_by }
 import ./themes { Outline, auction, delete_theme, retitle, themes_of, titled }
 
 // This fails if a user can see or change what's another's, or use what's only for staff. It finds
@@ -142,8 +143,12 @@ test "another editor or an admin can't tell what's in a theme" with scenarios {
       () => ed.post_call(Server.themes.add(titled("Bakery"))),
     )
 
+    ed.send(Server.rotation.put_in(themes_of(ed)[0].id))
     for outsider in outsiders {
-      retitle(outsider, outsider.send(Server.themes.add(auction())), "Sale")
+      ids = [auction(), auction()].map(it => outsider.send(Server.themes.add(it)))
+      retitle(outsider, ids[0], "Sale")
+      delete_theme(outsider, ids[1])
+      expect queue_seen_by(outsider) == ["ed"]
       _ = outsider.send(Server.desk.preview(vet_recipe(2)))
       pry_into_tomorrow(outsider, vet_answer(ed))
     }
@@ -184,7 +189,7 @@ fn set_up_users(name: Str) -> Customer {
   expect signed_out.post("/_calls/sign_out", "").status() == 204
   (disabled, disabled_id) = invited("gone-{name}", :admin)
   admin.send(Server.people.set_disabled(disabled_id, true))
-  ((clerk, _), (leaver, leaver_id)) =
+  ((clerk, clerk_id), (leaver, leaver_id)) =
     (invited("clerk-{name}", :editor), invited("left-{name}", :editor))
   solver = joined("solver-{name}")
   solver.send(Server.playing.submit(march(1), vet_answer(clerk)))
@@ -198,13 +203,15 @@ fn set_up_users(name: Str) -> Customer {
   clerk.send(Server.desk.schedule(recipe))
   clerk.send(Server.desk.withdraw(Seen.of(bookings(clerk).last() else panic("not booked"))))
   clerk.send(Server.desk.schedule(recipe))
-  for owner in [copy clerk, copy leaver] {
+  for (owner, owner_id) in [(copy clerk, copy clerk_id), (copy leaver, copy leaver_id)] {
     ids = Difficulty.all.map(it => owner.send(Server.themes.add(Outline {
       ..auction(),
       difficulty: it,
     })))
 
     for id in ids { retitle(owner, id, "Sale of {name}") }
+    for id in ids { owner.send(Server.rotation.put_in(id)) }
+    owner.send(Server.rotation.take_out(owner_id, ids[2]))
     delete_theme(owner, ids[1])
   }
 
@@ -213,7 +220,7 @@ fn set_up_users(name: Str) -> Customer {
   Customer {
     people: [user, solver],
     staff: [copy admin, copy clerk],  // They may see every user's data.
-    staff_only: ["/_calls/desk/*", "/_calls/people/*", "/_calls/themes/*"],
+    staff_only: ["/_calls/desk/*", "/_calls/people/*", "/_calls/rotation/*", "/_calls/themes/*"],
     refused: [
       (signed_out, only_for_members),
       (disabled, only_for_members),

@@ -2,6 +2,7 @@
 // makes a call, changes the secret, and makes the call again. Nothing runs this code.
 import time { Date }
 import server/backend { Now, ServerZone, Staff, Tx, User }
+import server/members { Members }
 import server/private_rows { Private }
 import /share/grid { Change }
 import /share/matching { Matching }
@@ -10,6 +11,7 @@ import ./attempt { Attempt }
 import ./catalog { Shelf }
 import ./desk { Recipe, Schedule }
 import ./playing { Progress, Sheet }
+import ./rotation { Turn }
 import ./scores
 import ./state { KeptTheme, Puzzle, State }
 import ./themes { Outline, OwnTheme }
@@ -23,7 +25,7 @@ pub type Query =
   | scoreboard(date: Date)
   | standings
 
-pub type DeskQuery = upcoming | recipe(date: Date) | themes | outline(id: Text)
+pub type DeskQuery = upcoming | recipe(date: Date) | themes | outline(id: Text) | rotation(accounts: Members)
 
 // Every mutation that a player makes to a puzzle.
 pub type Move =
@@ -43,6 +45,7 @@ type Reply =
   | recipe(Recipe)
   | themes(List<OwnTheme>)
   | outline(Outline)
+  | rotation(List<Turn>)
 
 type Outcome<T, E> = replied(T) | refused(E)
 
@@ -153,6 +156,7 @@ fn desk_reply_to(db: State, editor: Staff, now: Now, zone: ServerZone, query: De
     :recipe(date) => :recipe(desk.recipe_for(editor, db, date))
     :themes => :themes(themes.list(editor, db))
     :outline(id) => :outline(themes.outline_of(editor, db, id))
+    :rotation(accounts) => :rotation(rotation.turns(editor, db, accounts))
   }
 }
 

@@ -8,6 +8,7 @@ import ./desk
 import ./people
 import ./playing
 import ./reset
+import ./rotation
 import ./scores
 import ./state { database }
 import ./themes
@@ -27,6 +28,7 @@ pub fn add(edit router: backend.Router) {
   people.add_routes(edit router)
   playing.add_routes(edit router)
   reset.add_routes(edit router)
+  rotation.add_routes(edit router)
   scores.add_routes(edit router)
   themes.add_routes(edit router)
   backend.add_sign_out(edit router, database)

@@ -54,6 +54,17 @@ pub fn themes_are_their_own(before: State, after: State, user_id: Str, role: Int
   })
 }
 
+pub fn places_are_kept(before: State, after: State, user_id: Str, role: Int) -> Bool {
+  after.listings.all_changes(before.listings, (key, was, now) => {
+    is_own = role >= Role.editor.rank() and key.0 == user_id
+    match (was?.place, now?.place) {
+      (none, some(_)) => is_own
+      (some(_), none) => is_own or role >= Role.admin.rank()
+      (old_place, new_place) => old_place == new_place
+    }
+  })
+}
+
 pub fn players_keep_to_their_own(before: State, after: State, user_id: Str, now: Moment) -> Bool {
   after.attempts.all_changes(before.attempts, (key, _, attempt) => {
     (date, player_id) = key

@@ -27,8 +27,11 @@ pub data Puzzle { theme: Theme, difficulty: Difficulty, seed: Int, riddle: Froze
 // What an editor keeps of a puzzle, to use again.
 pub data KeptTheme { theme: Theme, difficulty: Difficulty } where theme.shape() is not none
 
-// What there is to know of a theme without reading it.
-pub data Listing {}
+// What there is to know of a theme without reading it. It has a place while it's in the rotation,
+// and the lowest is at the front.
+pub data Listing { place: Int? = none }
+
+pub type Listings = store.Table<ThemeKey, Listing>
 
 // A theme's editor, and its id.
 pub type ThemeKey = (Text, Text)
@@ -48,7 +51,7 @@ pub type State {
 
   // These two have the same keys. Only the first is ever walked, so that privacy.stet's proofs can
   // tell that a walk doesn't depend on anyone's words.
-  pub listings: store.Table<ThemeKey, Listing> = store.Table(),
+  pub listings: Listings = store.Table(),
   pub themes: store.Table<ThemeKey, Private<KeptTheme>> = store.Table(),
 }
 
@@ -114,6 +117,12 @@ pub State is saved_state.Stored {
       rules.themes_are_their_own(before, after, tx.user_id, tx.role),
     )
     proved require kept_own_themes
+
+    kept_places = tx.keeps_rule(
+      "a theme keeps its place in the rotation until its editor or an admin takes it out",
+      rules.places_are_kept(before, after, tx.user_id, tx.role),
+    )
+    proved require kept_places
 
     kept_own_grids = tx.keeps_rule(
       "a grid is changed only by its player, once its puzzle has opened",

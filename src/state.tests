@@ -27,6 +27,10 @@ fn keep_theme(edit state: State, editor_id: Str, id: Str, difficulty: Difficulty
   state.themes.put((editor_id, id), Private(editor_id, KeptTheme { theme: vet_theme, difficulty }))
 }
 
+fn set_place(edit state: State, id: Str, place: Int?) {
+  state.listings.put(("ed", id), Listing { place })
+}
+
 // Di has made no mark since her hint.
 fn dis_attempt() -> Attempt {
   Attempt { hints: 2, last_hint: TakenHint { hint: :all_done, grid: Grid {} } }
@@ -39,14 +43,15 @@ fn anns_attempt() -> Attempt {
 }
 
 // Ed has set the puzzles for March 1 and 2. Ann and Di have each taken two hints on the first, and
-// Bo has solved it. Ed has kept a theme.
+// Bo has solved it. Ed has kept two themes, and the first is in the rotation.
 fn sample_state() -> State {
   var state = State {}
   for day in [1, 2] { set_puzzle(edit state, day, "ed") }
   put_attempt(edit state, "ann", anns_attempt())
   put_attempt(edit state, "di", dis_attempt())
   score(edit state, "bo", small_answer)
-  keep_theme(edit state, "ed", "vet")
+  for id in ["queued", "vet"] { keep_theme(edit state, "ed", id) }
+  set_place(edit state, "queued", 1)
   state
 }
 
@@ -111,6 +116,15 @@ test "only its editor adds, changes or deletes a theme" {
 
   eves = Private("eve", KeptTheme { theme: vet_theme, difficulty: :medium })
   expect not is_allowed(user_id, role, state => state.themes.put(("ed", "vet"), eves))
+}
+
+test "a theme keeps its place in the rotation until its editor or an admin takes it out" {
+  (user_id, role) = (each("ed", "eve"), each(Role.all))
+  is_own = user_id == "ed" and role is not :player
+  expect is_allowed(user_id, role, state => set_place(edit state, "vet", 2)) == is_own
+  expect is_allowed(user_id, role, state => set_place(edit state, "queued", none))
+    == (is_own or role is :admin)
+  expect not is_allowed(user_id, role, state => set_place(edit state, "queued", 2))
 }
 
 fn put_attempt(edit state: State, player_id: Str, take attempt: Attempt, day: Int = 1) {

@@ -14,7 +14,7 @@ const max_themes = 100
 // A puzzle's recipe, without a date or a seed.
 pub data Outline { theme: Theme, difficulty: Difficulty }
 
-pub data OwnTheme { key id: Text, outline: Outline }
+pub data OwnTheme { key id: Text, outline: Outline, is_in_rotation: Bool }
 
 pub OwnTheme is fields.Fields
 
@@ -25,7 +25,8 @@ export query list(editor: Staff, db: State) -> List<OwnTheme> {
 }
 
 fn own_theme(editor: Staff, db: State, id: Str) -> OwnTheme {
-  OwnTheme { id, outline: outline_of(editor, db, id) }
+  is_in_rotation = db.listings.get((editor.id, id))?.place is not none
+  OwnTheme { id, outline: outline_of(editor, db, id), is_in_rotation }
 }
 
 export query outline_of(editor: Staff, db: State, id: Text) -> Outline {

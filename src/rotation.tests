@@ -1,0 +1,91 @@
+import tasks
+import server/scenarios { TestClient }
+import ./account { joined, signed_in }
+import ./main { play }
+import ./people { invited }
+import ./themes { auction, delete_theme, retitle, themes_of, titled, titles_of }
+
+with scenarios
+
+// Two editors, with their accounts' ids and their themes' ids.
+pub data Office {
+  ed: TestClient,
+  flo: TestClient,
+  admin: TestClient,
+  ed_id: Text,
+  flo_id: Text,
+  auction: Text,
+  bakery: Text,
+  circus: Text,
+}
+
+// Ed's Auction, Ed's Bakery and Flo's Circus. They aren't saved in that order.
+pub fn usual_queue() -> Office {
+  ((ed, ed_id), (flo, flo_id)) = (invited("ed", :editor), invited("flo", :editor))
+  circus = flo.send(Server.themes.add(titled("Circus")))
+  bakery = ed.send(Server.themes.add(titled("Bakery")))
+  auction_id = ed.send(Server.themes.add(auction()))
+  for id in [copy auction_id, copy bakery] { ed.send(Server.rotation.put_in(id)) }
+  flo.send(Server.rotation.put_in(circus))
+  Office { ed, flo, admin: signed_in("admin"), ed_id, flo_id, auction: auction_id, bakery, circus }
+}
+
+// Each theme's title, or else its editor's name.
+pub fn queue_seen_by(staff: TestClient) -> List<Text> {
+  staff.send(Server.rotation.list()).map(it => it.title else it.editor)
+}
+
+test "a theme joins at the back, keeps its place when changed, and leaves when deleted" {
+  play(() => {
+    Office { ed, flo, admin, ed_id, auction: first, bakery, .. } = usual_queue()
+    retitle(ed, first, "Sale")
+    ed.send(Server.rotation.put_in(first))
+    expect queue_seen_by(ed) == ["Sale", "Bakery", "flo"]
+
+    ed.send(Server.rotation.take_out(ed_id, bakery))
+    expect themes_of(ed).map(it => it.is_in_rotation) == [false, true]
+    ed.send(Server.rotation.put_in(bakery))
+    expect queue_seen_by(ed) == ["Sale", "flo", "Bakery"]
+    expect queue_seen_by(flo) == ["ed", "Circus", "ed"]
+    expect queue_seen_by(admin) == ["ed", "flo", "ed"]
+
+    delete_theme(ed, first)
+    expect ed.send(Server.rotation.put_in(first)) fails e and e.kind is :not_found
+    expect ed.send(Server.rotation.take_out(ed_id, first)) fails e and e.kind is :not_found
+    expect queue_seen_by(ed) == ["flo", "Bakery"]
+  })
+}
+
+test "only its editor puts a theme in, and only they or an admin take it out" {
+  play(() => {
+    Office { ed, flo, admin, ed_id, flo_id, auction: first, .. } = usual_queue()
+    ann = joined("ann")
+    for other in [copy flo, copy ann] {
+      expect other.send(Server.rotation.take_out(ed_id, first)) fails e and e.kind is :forbidden
+      expect other.send(Server.rotation.take_out(flo_id, first)) fails _
+    }
+
+    expect queue_seen_by(ann) fails e and e.kind is :forbidden
+    expect flo.send(Server.rotation.list()).map(it => it.may_take_out) == [false, false, true]
+    expect admin.send(Server.rotation.list()).all(it => it.may_take_out)
+
+    admin.send(Server.rotation.take_out(ed_id, first))
+    for other in [flo, ann, admin] { expect other.send(Server.rotation.put_in(first)) fails _ }
+    expect queue_seen_by(ed) == ["Bakery", "flo"] and titles_of(ed) == ["Bakery", "Auction"]
+  })
+}
+
+test "themes that are put in at once each get one place, behind the rest" (order: [Bool; 4]) {
+  play(() => {
+    Office { ed, flo, admin, .. } = usual_queue()
+    owners = order.map(is_eds => if is_eds { copy ed } else { copy flo })
+    ids = owners.map(owner => owner.send(Server.themes.add(titled("New"))))
+    before = admin.send(Server.rotation.list()).map(it => it.id)
+    simulate(only: [], () => {
+      _ = tasks.map_index(8, i => owners[i % 4].send(Server.rotation.put_in(ids[i % 4])))
+    })
+
+    after = admin.send(Server.rotation.list()).map(it => it.id)
+    expect after[..3] == before and after[3..].sorted() == ids.sorted()
+  })
+}
