@@ -140,8 +140,10 @@ export mutation withdraw(
 }
 
 pub fn puzzle_from(recipe: Recipe) -> Puzzle {
-  Recipe { difficulty, seed, .. } = recipe
-  theme = proofread(recipe.theme)
+  invent_puzzle(proofread(recipe.theme), recipe.difficulty, recipe.seed)
+}
+
+pub fn invent_puzzle(theme: Theme, difficulty: Difficulty, seed: Int) -> Puzzle {
   shape = theme.shape() else panic("a proofread theme makes a grid")
   var ordered = List<ListIndex>()
   for position, list in theme.lists {

@@ -1,11 +1,12 @@
 // The one queue, for all editors, of the themes that can stand in on a day with no puzzle.
 import calls
 import fields
-import server/backend { Staff, Tx }
+import server/backend { ServerZone, Staff, Tx }
 import server/members { Members }
 import ./access
 import ./account
-import ./state { Listing, State, ThemeKey, database }
+import ./stand_ins
+import ./state { Listing, Listings, State, ThemeKey, database }
 
 // A theme in the queue. Only its own editor is told the title.
 pub data Turn {
@@ -41,13 +42,14 @@ fn turn(editor: Staff, db: State, accounts: Members, key: ThemeKey) -> Turn {
   }
 }
 
-pub fn queue(listings: state.Listings) -> List<ThemeKey> {
+pub fn queue(listings: Listings) -> List<ThemeKey> {
   queued = listings.all().to_list().filter(((_, listing)) => listing.place is not none)
   queued.sorted_by(((_, listing)) => listing.place else 0).map(((key, _)) => key)
 }
 
 // A theme that's already there keeps its place.
-export mutation put_in(editor: Staff, edit db: State, edit tx: Tx, id: Text) {
+export mutation put_in(editor: Staff, edit db: State, edit tx: Tx, zone: ServerZone, id: Text) {
+  stand_ins.begin_day(edit db, edit tx, zone)
   _ = access.own_theme(db, editor, id)
   key = (tx.user_id, id)
   if db.listings.get(key) is some(listing) and listing.place is none {
@@ -55,7 +57,15 @@ export mutation put_in(editor: Staff, edit db: State, edit tx: Tx, id: Text) {
   }
 }
 
-export mutation take_out(_editor: Staff, edit db: State, edit tx: Tx, editor_id: Text, id: Text) {
+export mutation take_out(
+  _editor: Staff,
+  edit db: State,
+  edit tx: Tx,
+  zone: ServerZone,
+  editor_id: Text,
+  id: Text,
+) {
+  stand_ins.begin_day(edit db, edit tx, zone)
   if not access.may_take_out(tx.user_id, tx.role, editor_id) {
     fail calls.forbidden("That's another editor's theme.")
   }
@@ -65,7 +75,7 @@ export mutation take_out(_editor: Staff, edit db: State, edit tx: Tx, editor_id:
   }
 }
 
-pub fn send_to_back(edit listings: state.Listings, key: ThemeKey) {
+pub fn send_to_back(edit listings: Listings, key: ThemeKey) {
   last = listings.all().values().filter_map(listing => listing.place).max() else 0
   listings.put(key, Listing { place: last + 1 })
 }

@@ -10,6 +10,7 @@ import ./playing
 import ./reset
 import ./rotation
 import ./scores
+import ./stand_ins
 import ./state { database }
 import ./themes
 
@@ -34,6 +35,7 @@ pub fn add(edit router: backend.Router) {
   backend.add_sign_out(edit router, database)
   router.background(() => account_mail.send_codes(database))
   router.background(() => account_mail.send_links(database))
+  router.background(() => stand_ins.watch_the_date())
 }
 
 // Says who sent each request.

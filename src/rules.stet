@@ -5,7 +5,7 @@ import server/private_rows { Reader }
 import ./attempt { Attempt }
 import ./logic/riddle { Riddle }
 import ./roles { Role }
-import ./state { Solve, State }
+import ./state { Solve, State, ThemeKey }
 
 // This is about giving an account a name. One is only removed when its invitation is withdrawn.
 pub fn names_go_by_rank(
@@ -21,9 +21,19 @@ pub fn names_go_by_rank(
   })
 }
 
-// An admin may also withdraw someone else's puzzle.
+// The theme that this change has stand in on that date. That takes a free date, which the same
+// change begins.
+pub fn new_stand_in(before: State, after: State, date: Date) -> ThemeKey? {
+  is_begun = before.today is some(last) and last < date and after.today == date
+  if not is_begun or before.calendar.has(date) { return none }
+  slot = try after.calendar.get(date)
+  (slot.editor_id, try slot.stand_in)
+}
+
+// An admin may also withdraw someone else's puzzle. Stand-ins have a rule of their own.
 pub fn editors_keep_to_their_own(before: State, after: State, user_id: Str, role: Int) -> Bool {
   all_changed_dates(before, after, date => {
+    if new_stand_in(before, after, date) is not none { return true }
     was_own = (before.calendar.get(date)?.editor_id else user_id) == user_id
     role >= Role.editor.rank() and match after.calendar.get(date) {
       some(slot) =>
@@ -61,6 +71,7 @@ pub fn places_are_kept(before: State, after: State, user_id: Str, role: Int) -> 
       (none, some(_)) => is_own
       (some(_), none) => is_own or role >= Role.admin.rank()
       (old_place, new_place) => old_place == new_place
+        or (after.today is some(date) and new_stand_in(before, after, date) == key)
     }
   })
 }

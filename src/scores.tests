@@ -18,7 +18,7 @@ pub fn solve(player: TestClient, day: Int, hints: Int = 0, misses_once: Bool = f
   player.send(Server.playing.submit(date, answer))
 }
 
-fn streak_of(player: TestClient) -> Int? {
+pub fn streak_of(player: TestClient) -> Int? {
   player.send(Server.scores.standings()).first_where(row => row.is_me)?.streak
 }
 

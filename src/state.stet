@@ -16,8 +16,9 @@ import ./rules
 pub type UserName = Text
   where not it.is_blank() and it.char_count() <= 100, "Enter a name of up to 100 characters."
 
-// A date that has a puzzle. `opens_at` is the midnight at which that date begins.
-pub data Slot { editor_id: Text, opens_at: Moment }
+// A date that has a puzzle. `opens_at` is the midnight at which that date begins. If the puzzle
+// came from the rotation, `stand_in` is its theme's id.
+pub data Slot { editor_id: Text, opens_at: Moment, stand_in: Text? = none }
 
 // The seed is kept so that rewording a puzzle doesn't give it new clues. A large table packs its
 // rows into bytes unless they hold a Frozen, and unpacking a Riddle would solve it at every read.
@@ -53,6 +54,9 @@ pub type State {
   // tell that a walk doesn't depend on anyone's words.
   pub listings: Listings = store.Table(),
   pub themes: store.Table<ThemeKey, Private<KeptTheme>> = store.Table(),
+
+  // The date that the server last saw. A day only gets a stand-in as this moves on to it.
+  pub today: Date? = none,
 }
 
 pub State is store.Tables
@@ -79,7 +83,16 @@ pub State is saved_state.Stored {
   // nothing is saved.
   fn rules(before: State, after: State, edit tx: saved_state.Tx) {
     // A new table won't compile until it's listed here.
-    State { names, calendar: _, puzzles: _, attempts: _, solves, listings: _, themes: _ } = after
+    State {
+      names,
+      calendar: _,
+      puzzles: _,
+      attempts: _,
+      solves,
+      listings: _,
+      themes: _,
+      today: _,
+    } = after
 
     only_own_name = names.all_changes(before.names, (member_id, _, _) => member_id == tx.user_id)
     kept_names = tx.keeps_rule(
@@ -95,10 +108,20 @@ pub State is saved_state.Stored {
     proved require kept_ranks
 
     kept_own_puzzles = tx.keeps_rule(
-      "only editors set puzzles, and each changes only their own",
+      "apart from stand-ins, only editors set puzzles, and each changes only their own",
       rules.editors_keep_to_their_own(before, after, tx.user_id, tx.role),
     )
     proved require kept_own_puzzles
+
+    stand_ins_are_queued_themes = after.calendar.all_changes(before.calendar, (date, _, slot) => {
+      slot?.stand_in is none or is_from_rotation(before, after, date)
+    })
+
+    kept_stand_ins = tx.keeps_rule(
+      "a stand-in is a theme from the rotation, set by that theme's editor",
+      stand_ins_are_queued_themes,
+    )
+    proved require kept_stand_ins
 
     kept_open_puzzles = tx.keeps_rule(
       "a puzzle never changes once it has opened",
@@ -119,7 +142,7 @@ pub State is saved_state.Stored {
     proved require kept_own_themes
 
     kept_places = tx.keeps_rule(
-      "a theme keeps its place in the rotation until its editor or an admin takes it out",
+      "a theme keeps its place in the rotation until it stands in, or its editor or an admin takes it out",
       rules.places_are_kept(before, after, tx.user_id, tx.role),
     )
     proved require kept_places
@@ -179,7 +202,19 @@ pub State is saved_state.Stored {
   }
 }
 
-// This opens any puzzle, so the claim in main.stet lets only the rules call it.
+// These open any puzzle or theme, so the claim in main.stet lets only the rules call them.
+fn is_from_rotation(before: State, after: State, date: Date) -> Bool {
+  key = rules.new_stand_in(before, after, date) else return false
+  editor = private_rows.read_as(key.0)
+  (some(stored_theme), some(stored_puzzle)) =
+    (before.themes.get(key), after.puzzles.get(date)) else return false
+  (some(kept), some(puzzle)) =
+    (stored_theme.read(editor), stored_puzzle.read(editor)) else return false
+  before.listings.get(key)?.place is not none
+    and puzzle.theme == kept.theme
+    and puzzle.difficulty == kept.difficulty
+}
+
 fn riddle_on(state: State, date: Date) -> Frozen<Riddle>? {
   stored = try state.puzzles.get(date)
   stored.read(private_rows.read_as(stored.owner))?.riddle

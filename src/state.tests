@@ -52,6 +52,7 @@ fn sample_state() -> State {
   score(edit state, "bo", small_answer)
   for id in ["queued", "vet"] { keep_theme(edit state, "ed", id) }
   set_place(edit state, "queued", 1)
+  state.today = march(1)
   state
 }
 
@@ -118,13 +119,65 @@ test "only its editor adds, changes or deletes a theme" {
   expect not is_allowed(user_id, role, state => state.themes.put(("ed", "vet"), eves))
 }
 
-test "a theme keeps its place in the rotation until its editor or an admin takes it out" {
+test "a theme keeps its place in the rotation until it stands in, or its editor or an admin takes it out" {
   (user_id, role) = (each("ed", "eve"), each(Role.all))
   is_own = user_id == "ed" and role is not :player
   expect is_allowed(user_id, role, state => set_place(edit state, "vet", 2)) == is_own
   expect is_allowed(user_id, role, state => set_place(edit state, "queued", none))
     == (is_own or role is :admin)
   expect not is_allowed(user_id, role, state => set_place(edit state, "queued", 2))
+}
+
+// Begins that day, with one of Ed's themes standing in.
+fn stand_in(edit state: State, day: Int, id: Str = "queued", editor_id: Str = "ed") {
+  state.today = march(day)
+  set_puzzle(edit state, day, editor_id)
+  _ = state.calendar.update(march(day), slot => { slot.stand_in = id })
+  if id == "queued" { set_place(edit state, id, 2) }
+}
+
+fn may_server(make_edit: fn(edit State)) -> Bool { is_allowed("", :player, make_edit) }
+
+test "a stand-in only takes a free date, as that begins" {
+  expect may_server(state => stand_in(edit state, 3))
+  expect not may_server(state => stand_in(edit state, 2))
+  expect not may_server(state => {
+    stand_in(edit state, 3)
+    state.today = march(each(1, 4))
+  })
+
+  var before = sample_state(), tx = saved_state.fake_tx("", march(4).start_of_day())
+  before.today = march(each(3, 4))
+  var after = copy before
+  stand_in(edit after, 3)
+  saved_state.run_rules(before, after, edit tx)
+  expect tx.broken_rule is not none
+}
+
+test "a stand-in is a theme from the rotation, set by that theme's editor" {
+  expect not may_server(state => stand_in(edit state, 3, id: each("vet", "gone")))
+  expect not may_server(state => {
+    stand_in(edit state, 3, editor_id: "eve")
+    set_place(edit state, "queued", 1)
+  })
+
+  (title, difficulty, owner) = each(
+    ("Other", Difficulty.medium, "ed"),
+    ("At the vet", Difficulty.tricky, "ed"),
+    ("At the vet", Difficulty.medium, "eve"),
+  )
+
+  expect not may_server(state => {
+    stand_in(edit state, 3)
+    puzzle = Puzzle {
+      theme: Theme { ..vet_theme, title },
+      difficulty,
+      seed: 1,
+      riddle: Frozen.of(small_riddle()),
+    }
+
+    state.puzzles.put(march(3), Private(owner, puzzle))
+  })
 }
 
 fn put_attempt(edit state: State, player_id: Str, take attempt: Attempt, day: Int = 1) {

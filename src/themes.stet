@@ -1,12 +1,13 @@
 // Each editor's own themes, which are kept to be used again.
 import calls { Edit, Seen }
 import fields
-import server/backend { Staff, Tx }
+import server/backend { ServerZone, Staff, Tx }
 import server/private_rows { Private }
 import /share/difficulty { Difficulty }
 import /share/theme { Theme }
 import ./access
 import ./proofreading { proofread }
+import ./stand_ins
 import ./state { KeptTheme, Listing, State }
 
 const max_themes = 100
@@ -52,14 +53,23 @@ export mutation update(
   editor: Staff,
   edit db: State,
   edit tx: Tx,
+  zone: ServerZone,
   id: Text,
   change: Edit<Outline>,
 ) -> Outline {
+  stand_ins.begin_day(edit db, edit tx, zone)
   outline = change.over(outline_of(editor, db, id))
   save(edit db, tx, id, outline)
 }
 
-export mutation delete(editor: Staff, edit db: State, edit tx: Tx, seen: Seen<OwnTheme>) {
+export mutation delete(
+  editor: Staff,
+  edit db: State,
+  edit tx: Tx,
+  zone: ServerZone,
+  seen: Seen<OwnTheme>,
+) {
+  stand_ins.begin_day(edit db, edit tx, zone)
   id = seen.value.id
   seen.check_unchanged(own_theme(editor, db, id))
   db.listings.remove((tx.user_id, id))
