@@ -155,6 +155,16 @@ test "another editor or an admin can't tell what's in a theme" with scenarios {
   })
 }
 
+test "a player can't tell what's in the rotation" with scenarios {
+  set_time_limit(5m)
+  two_worlds.run(play_with_puzzle, worlds => {
+    (ed, ann) = (signed_in("ed"), joined("ann"))
+    putting_in = Server.rotation.put_in(ed.send(Server.themes.add(auction())))
+    _ = worlds.secretly(owner: ed, outsiders: [ann, anonymous()], () => ed.post_call(putting_in))
+    pry_into_tomorrow(ann, vet_answer(ed))
+  })
+}
+
 fn pry_into_tomorrow(outsider: TestClient, guess: Matching) {
   _ = outsider.post_call(Server.playing.sheet(march(2)))
   _ = outsider.post_call(Server.playing.mark(march(2), pet_mark(3, true)))
