@@ -34,23 +34,26 @@ pub data Booking {
   editor: Text,
   title: Text?,
   is_open: Bool,
+  is_stand_in: Bool,
   may_revise: Bool,
   may_withdraw: Bool,
 }
 
 pub Booking is fields.Fields
 
-pub data Schedule { today: Date, first_free: Date, bookings: List<Booking> }
+// `first_free` may be today, and `next_free` is always later.
+pub data Schedule { today: Date, first_free: Date, next_free: Date, bookings: List<Booking> }
 
 export query upcoming(editor: Staff, db: State, now: Now, zone: ServerZone) -> Schedule {
   today = zone.to_local(now).date
   slots = db.calendar.all().from(today).to_list()
   bookings = slots.map(((date, slot)) => booking(db, editor, now, zone, date, slot))
-  Schedule { today, first_free: first_free_date(db.calendar, today), bookings }
+  tomorrow = today.plus_days(1) else today
+  Schedule { today, first_free: first_free_date(db.calendar, today), next_free: first_free_date(db.calendar, tomorrow), bookings }
 }
 
-fn first_free_date(calendar: store.Table<Date, Slot>, today: Date) -> Date {
-  var date = today
+fn first_free_date(calendar: store.Table<Date, Slot>, earliest: Date) -> Date {
+  var date = earliest
   while calendar.has(date) { date = date.plus_days(1) else break }
   date
 }
@@ -68,6 +71,7 @@ fn booking(
     editor: account.name_of(db, slot.editor_id),
     title: access.own_puzzle(db, editor, date)?.theme.title,
     is_open: access.is_open(date, slot, now, zone),
+    is_stand_in: slot.stand_in is not none,
     may_revise: access.desk_refusal(editor.id, editor.role, now, slot, :revise) is none,
     may_withdraw: access.desk_refusal(editor.id, editor.role, now, slot, :withdraw) is none,
   }

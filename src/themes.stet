@@ -1,6 +1,5 @@
 // Each editor's own themes, which are kept to be used again.
 import calls { Edit, Seen }
-import fields
 import server/backend { ServerZone, Staff, Tx }
 import server/private_rows { Private }
 import /share/difficulty { Difficulty }
@@ -15,9 +14,7 @@ const max_themes = 100
 // A puzzle's recipe, without a date or a seed.
 pub data Outline { theme: Theme, difficulty: Difficulty }
 
-pub data OwnTheme { key id: Text, outline: Outline, is_in_rotation: Bool }
-
-pub OwnTheme is fields.Fields
+pub data OwnTheme { key id: Text, editor_id: Text, outline: Outline, is_in_rotation: Bool }
 
 export query list(editor: Staff, db: State) -> List<OwnTheme> {
   db.listings.all().under(editor.id).keys().map(key => {
@@ -27,7 +24,7 @@ export query list(editor: Staff, db: State) -> List<OwnTheme> {
 
 fn own_theme(editor: Staff, db: State, id: Str) -> OwnTheme {
   is_in_rotation = db.listings.get((editor.id, id))?.place is not none
-  OwnTheme { id, outline: outline_of(editor, db, id), is_in_rotation }
+  OwnTheme { id, editor_id: editor.id, outline: outline_of(editor, db, id), is_in_rotation }
 }
 
 export query outline_of(editor: Staff, db: State, id: Text) -> Outline {

@@ -222,6 +222,7 @@ test "an editor keeps the theme of a past or a scheduled puzzle, and confirms it
     expect meanings(tab) == [highest_bid] and themes_of(ed).is_empty()
     tab.click("Confirm")
     expect themes_of(ed).map(it => it.outline) == [outline]
+    expect tab.is_visible("No theme is in the rotation.")
   })
 }
 

@@ -1,17 +1,21 @@
-// The editors' schedule, and their own themes.
+// The editors' schedule, their own themes and the rotation.
 import calls
 import icons { Icon }
 import locale
 import extra/data_table { column }
 import widgets/dialog
 import /src/desk { Booking }
+import /src/rotation
 import /src/themes
 import ../layout { Shell }
 import ./own_themes { OwnThemes }
+import ./rotation_queue { RotationQueue }
 
 view DeskScreen() at "/desk" in Shell {
   live schedule = await Server.desk.upcoming()
   live own = await Server.themes.list()
+  live turns = await Server.rotation.list()
+  live is_covered = @turns.any(turn => not turn.is_passed_over)
   live columns = [
     column("date", "Date"),
     column("title", "Puzzle"),
@@ -27,13 +31,19 @@ view DeskScreen() at "/desk" in Shell {
         <h1>"Editor's desk"</h1>
         if @schedule.first_free == @schedule.today {
           <p>"Today has no puzzle yet."</p>
-        } else {
-          <p>"The next day without a puzzle is {locale.date(@schedule.first_free, :full)}."</p>
         }
       </hgroup>
       <a class="button primary" href="/desk/new"><Icon name={icons.plus}/>"New puzzle"</a>
     </header>
-    <data_table.Table table={@table} label="Schedule" empty="Nothing is scheduled.">
+    <div class="row outlook">
+      <p>"The next day without a puzzle is {locale.date(@schedule.next_free, :full)}."</p>
+      if @is_covered {
+        <p class="status success">"A stand-in will cover it."</p>
+      } else {
+        <p class="status warning">"No stand-in will cover it, so it will have no puzzle."</p>
+      }
+    </div>
+    <data_table.Table table={@table} class="schedule" label="Schedule" empty="Nothing is scheduled.">
       view cell(booking, field) {
         match field {
           "date" => "{locale.date(booking.date, :short_weekday)}, {locale.date(booking.date)}"
@@ -45,6 +55,7 @@ view DeskScreen() at "/desk" in Shell {
     </data_table.Table>
     if @table.page_count > 1 { <data_table.Footer table={@table}/> }
     <OwnThemes themes={@own}/>
+    <RotationQueue turns={@turns}/>
   </main>
 }
 
@@ -53,6 +64,7 @@ view Title(booking: Booking) {
     <a href="/puzzles/{booking.date}">{booking.title else "Today's puzzle"}</a>
     " "
     <span class="badge success">"Open"</span>
+    if booking.is_stand_in { " " <span class="badge">"Stand-in"</span> }
   } else if booking.title is some(title) {
     {title}
   } else {

@@ -4,6 +4,7 @@ import fields
 import icons { Icon }
 import extra/data_table { Query, column }
 import widgets/dialog
+import /src/rotation
 import /src/themes { OwnTheme }
 
 data Row { title: Text, contents: Text, own: OwnTheme }
@@ -23,7 +24,7 @@ pub view OwnThemes(themes: List<OwnTheme>) {
   live columns = [
     column("title", "Theme", cell_class: "wrap"),
     column("contents", "Lists", sortable: false, cell_class: "wrap"),
-    data_table.actions_column("Actions", width: 190),
+    data_table.actions_column("Actions", width: 290),
   ]
   live table = data_table.table(
     @rows,
@@ -40,14 +41,17 @@ pub view OwnThemes(themes: List<OwnTheme>) {
       <a class="button" href="/desk/themes/new"><Icon name={icons.plus}/>"New theme"</a>
     </header>
     if themes.is_empty() {
-      <p class="muted">"Type a theme once, and start any number of puzzles from it."</p>
+      <p class="muted">"Type a theme once, and start puzzles from it, or put it in the rotation."</p>
     } else {
       is_long = themes.size > 10 or @query.is_filtered()
       if is_long { <data_table.Search table={@table}/> }
       <data_table.Table table={@table} label="Your themes">
         view cell(row, field) {
           match field {
-            "title" => "{row.title}"
+            "title" => {
+              <span>{row.title}</span>
+              if row.own.is_in_rotation { " " <span class="badge">"In rotation"</span> }
+            }
             "contents" => "{row.contents}"
             else => <Actions own={row.own}/>
           }
@@ -64,6 +68,15 @@ view Actions(own: OwnTheme) {
   live decision = calls.deciding_on(own)
   live title = own.outline.theme.title
 
+  if own.is_in_rotation {
+    <button class="ghost small" aria-label="Take out {@title}" on.click={await Server.rotation.take_out(own.editor_id, own.id)}>
+      "Take out"
+    </button>
+  } else {
+    <button class="ghost small" aria-label="Put in rotation: {@title}" on.click={await Server.rotation.put_in(own.id)}>
+      "Put in rotation"
+    </button>
+  }
   <a class="button ghost small" aria-label="Change {@title}" href="/desk/themes/{own.id}">
     "Change"
   </a>
