@@ -68,4 +68,14 @@ main.composer { max-width: 76rem }
 .autosave button + button { margin-inline-start: .5rem }
 
 .theme-menu { max-width: min(28rem, 100vw - 2rem) }
-.theme-menu span { display: grid; white-space: normal; overflow-wrap: anywhere }
+.theme-menu [role=menu] { overscroll-behavior: contain }
+.theme-menu span { display: grid; padding-block: .35rem; white-space: normal; overflow-wrap: anywhere }
+.theme-menu small { overflow: hidden; text-overflow: ellipsis; white-space: nowrap }
+
+/* A title may be one long word, which would push a row's buttons out of sight. */
+:is(.schedule, .themes, .rotation) td.wrap, dialog.confirm { overflow-wrap: anywhere }
+
+@media (max-width: 40rem) {
+  .themes td { flex-basis: 100% }
+  .themes td:last-child { order: 9 }
+}

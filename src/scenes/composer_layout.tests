@@ -12,7 +12,7 @@ import ./sight { Viewport }
 
 with scenarios, test_tabs
 
-fn unfold_preview(tab: BrowserTab) {
+pub fn unfold_preview(tab: BrowserTab) {
   for title in ["The answer", "One way to solve it"] { tab.click(css("summary", showing: title)) }
 }
 
@@ -61,7 +61,7 @@ test "an editor reads that a date is taken, and cancels with the pointer" {
 }
 
 // From a small phone up, including both sides of the widths at which the layout changes.
-const windows = [
+pub const windows = [
   (320, 568), (390, 800), (844, 390), (895, 700), (896, 500), (1280, 800), (2560, 1440),
 ]
 

@@ -18,7 +18,7 @@ view DeskScreen() at "/desk" in Shell {
   live is_covered = @turns.any(turn => not turn.is_passed_over)
   live columns = [
     column("date", "Date"),
-    column("title", "Puzzle"),
+    column("title", "Puzzle", cell_class: "wrap"),
     column("editor", "Set by"),
     data_table.actions_column("Actions", width: 320),
   ]
