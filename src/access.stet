@@ -123,9 +123,10 @@ pub fn own_theme(db: State, editor: Staff, id: Str) -> KeptTheme {
 }
 
 pub fn theme_if_own(db: State, editor: Staff, key: ThemeKey) -> KeptTheme? {
-  if key.0 != editor.id { return none }
+  user = User.of_staff(editor)
+  if key.0 != user.id { return none }
   stored = try db.themes.get(key)
-  own(User.of_staff(editor), stored)
+  own(user, stored)
 }
 
 pub fn may_take_out(user_id: Str, role: Int, editor_id: Str) -> Bool {

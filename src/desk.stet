@@ -49,7 +49,12 @@ export query upcoming(editor: Staff, db: State, now: Now, zone: ServerZone) -> S
   slots = db.calendar.all().from(today).to_list()
   bookings = slots.map(((date, slot)) => booking(db, editor, now, zone, date, slot))
   tomorrow = today.plus_days(1) else today
-  Schedule { today, first_free: first_free_date(db.calendar, today), next_free: first_free_date(db.calendar, tomorrow), bookings }
+  Schedule {
+    today,
+    first_free: first_free_date(db.calendar, today),
+    next_free: first_free_date(db.calendar, tomorrow),
+    bookings,
+  }
 }
 
 fn first_free_date(calendar: store.Table<Date, Slot>, earliest: Date) -> Date {

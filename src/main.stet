@@ -21,7 +21,12 @@ import ./state { database }
 
 // Apart from the rules, only two functions can look inside a saved puzzle, theme or grid, and each
 // has a claim about when it does. `begin_day` looks too, but returns nothing.
-claim never uses private_rows.read_as except [access.open_puzzle, access.own, stand_ins.begin_day, state.State.rules]
+claim never uses private_rows.read_as except [
+  access.open_puzzle,
+  access.own,
+  stand_ins.begin_day,
+  state.State.rules,
+]
 
 fn main() {
   system.private_file_modes()  // so that this machine's other users can't read what it saves

@@ -25,7 +25,12 @@ pub type Query =
   | scoreboard(date: Date)
   | standings
 
-pub type DeskQuery = upcoming | recipe(date: Date) | themes | outline(id: Text) | rotation(accounts: Members)
+pub type DeskQuery =
+  | upcoming
+  | recipe(date: Date)
+  | themes
+  | outline(id: Text)
+  | rotation(accounts: Members)
 
 // Every mutation that a player makes to a puzzle.
 pub type Move =

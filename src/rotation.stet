@@ -42,7 +42,7 @@ fn turn(editor: Staff, db: State, accounts: Members, key: ThemeKey) -> Turn {
   }
 }
 
-pub fn queue(listings: Listings) -> List<ThemeKey> {
+fn queue(listings: Listings) -> List<ThemeKey> {
   queued = listings.all().to_list().filter(((_, listing)) => listing.place is not none)
   queued.sorted_by(((_, listing)) => listing.place else 0).map(((key, _)) => key)
 }
@@ -76,6 +76,16 @@ export mutation take_out(
 }
 
 pub fn send_to_back(edit listings: Listings, key: ThemeKey) {
+  claim went_to_back(old listings, listings, key)
+
   last = listings.all().values().filter_map(listing => listing.place).max() else 0
   listings.put(key, Listing { place: last + 1 })
+}
+
+pub spec fn went_to_back(before: Listings, after: Listings, key: ThemeKey) -> Bool {
+  after.differs_only_at(before, key)
+    and after.row(key)?.place is some(back)
+    and every other: ThemeKey {
+      if before.row(other)?.place is some(place) { place < back }
+    }
 }

@@ -7,6 +7,7 @@ import server/rules
 import /share/matching { Matching }
 import ./access
 import ./desk
+import ./roles { Role }
 import ./rotation
 import ./state { KeptTheme, Listings, Puzzle, Slot, State, ThemeKey, database }
 
@@ -31,6 +32,41 @@ pub fn watch_the_date() {
 // Does nothing if today has been begun. A mutation that could change which theme is next calls this
 // first, in case it comes just after midnight and before `watch_the_date` has had its turn.
 pub fn begin_day(edit db: State, edit tx: Tx, zone: ServerZone) {
+  spec was = old db
+  spec date = zone.to_local((old tx).now).date
+
+  // A stand-in is due when a day begins with no puzzle, and with a theme to use.
+  spec is_due = was.today is some(last)
+    and last < date
+    and not was.calendar.has(date)
+    and any key: ThemeKey { is_usable(was.listings, (old tx).members, key) }
+
+  // The first such theme then stands in, and that one alone moves in the queue, to the back.
+  claim if is_due {
+    db.calendar.row(date) is some(slot)
+      and slot.stand_in is some(id)
+      and slot.opens_at == zone.start_of_day(date)
+      and state.is_from_rotation(was, db, date)
+      and is_next(was.listings, tx.members, (slot.editor_id, id))
+      and rotation.went_to_back(was.listings, db.listings, (slot.editor_id, id))
+  } else {
+    identical(db, State { ..was, today: date })
+  }
+
+  // No puzzle is replaced, no other date is filled, and no theme or account changes.
+  claim has_same_puzzles(was, db)
+  claim db.calendar.differs_only_at(was.calendar, date)
+    and db.puzzles.differs_only_at(was.puzzles, date)
+  claim identical(db, State {
+    ..was,
+    today: date,
+    calendar: db.calendar,
+    puzzles: db.puzzles,
+    listings: db.listings,
+  })
+
+  claim identical(tx.members, (old tx).members)
+
   today = zone.to_local(tx.now).date
 
   // If the clock or the time zone has taken the date back, this one may have passed.
@@ -47,10 +83,47 @@ pub fn begin_day(edit db: State, edit tx: Tx, zone: ServerZone) {
   db.calendar.put(today, Slot { editor_id, opens_at: zone.start_of_day(today), stand_in: id })
   db.puzzles.put(today, Private(editor_id, puzzle))
   rotation.send_to_back(edit db.listings, key)
+  prove db.puzzles.get(today)?.read(private_rows.read_as(editor_id))?.theme == kept.theme
+  prove state.is_from_rotation(old db, db, today)
+}
+
+// Each date that had a puzzle still has that very one.
+pub spec fn has_same_puzzles(before: State, after: State) -> Bool {
+  every date: Date {
+    if before.calendar.has(date) {
+      after.calendar.row(date) == before.calendar.row(date)
+        and identical(after.puzzles.row(date), before.puzzles.row(date))
+    }
+  }
+}
+
+// This doesn't ask access.stet, or a slip there would change the claims along with the code.
+spec fn is_usable(listings: Listings, accounts: Members, key: ThemeKey) -> Bool {
+  listings.row(key)?.place is not none
+    and accounts.get(key.0) is some(editor)
+    and not editor.disabled
+    and editor.role >= Role.editor.rank()
+}
+
+spec fn is_next(listings: Listings, accounts: Members, key: ThemeKey) -> Bool {
+  is_usable(listings, accounts, key) and every other: ThemeKey {
+    if is_usable(listings, accounts, other) {
+      (listings.row(key)?.place else 0) <= (listings.row(other)?.place else 0)
+    }
+  }
 }
 
 fn next_up(listings: Listings, accounts: Members) -> ThemeKey? {
-  rotation.queue(listings).first_where(key => access.may_stand_in(accounts, key.0))
+  claim match result {
+    some(key) => is_next(listings, accounts, key)
+    none => every key: ThemeKey { not is_usable(listings, accounts, key) }
+  }
+
+  usable = listings.all()
+    .to_list()
+    .filter(((key, listing)) => listing.place is not none and access.may_stand_in(accounts, key.0))
+  (key, _) = try usable.min_by(((_, listing)) => listing.place else 0)
+  key
 }
 
 // The answer to that theme's last stand-in, if it has had one.
@@ -63,6 +136,9 @@ fn last_answer(db: State, theme_id: Str, today: Date) -> Matching? {
 
 // Even the smallest theme has six answers, so this seldom takes more than two tries.
 fn fresh_puzzle(kept: KeptTheme, stale: Matching?) -> Puzzle {
+  claim result.riddle.answer != stale
+  claim result.theme == kept.theme and result.difficulty == kept.difficulty
+
   loop {
     puzzle = desk.invent_puzzle(kept.theme, kept.difficulty, Random.below(1 << 50))
     if puzzle.riddle.answer != stale { return puzzle }

@@ -202,8 +202,8 @@ pub State is saved_state.Stored {
   }
 }
 
-// These open any puzzle or theme, so the claim in main.stet lets only the rules call them.
-fn is_from_rotation(before: State, after: State, date: Date) -> Bool {
+// These open any puzzle or theme, so the claim in main.stet limits who may call them.
+pub fn is_from_rotation(before: State, after: State, date: Date) -> Bool {
   key = rules.new_stand_in(before, after, date) else return false
   editor = private_rows.read_as(key.0)
   (some(stored_theme), some(stored_puzzle)) =

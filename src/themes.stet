@@ -54,6 +54,8 @@ export mutation update(
   id: Text,
   change: Edit<Outline>,
 ) -> Outline {
+  claim stand_ins.has_same_puzzles(old db, db)
+
   stand_ins.begin_day(edit db, edit tx, zone)
   outline = change.over(outline_of(editor, db, id))
   save(edit db, tx, id, outline)
@@ -66,6 +68,9 @@ export mutation delete(
   zone: ServerZone,
   seen: Seen<OwnTheme>,
 ) {
+  claim stand_ins.has_same_puzzles(old db, db)
+  claim if succeeds { not db.listings.has((tx.user_id, seen.value.id)) }
+
   stand_ins.begin_day(edit db, edit tx, zone)
   id = seen.value.id
   seen.check_unchanged(own_theme(editor, db, id))

@@ -40,7 +40,8 @@ view NewPuzzleScreen() at "/desk/new" in Shell {
     skip if running
 
     typed = @draft.theme.value() else @blank.theme
-    has_own_words = typed != @blank.theme and not starter_themes.has(typed)
+    has_own_words = typed != @blank.theme
+      and not starter_themes.has(typed)
       and not @own.any(it => it.outline.theme == typed)
     if has_own_words
         and not await dialog.confirm("Replace what you've entered?", accept: "Replace") {

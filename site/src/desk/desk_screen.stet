@@ -43,7 +43,12 @@ view DeskScreen() at "/desk" in Shell {
         <p class="status warning">"No stand-in will cover it, so it will have no puzzle."</p>
       }
     </div>
-    <data_table.Table table={@table} class="schedule" label="Schedule" empty="Nothing is scheduled.">
+    <data_table.Table
+      table={@table}
+      class="schedule"
+      label="Schedule"
+      empty="Nothing is scheduled."
+    >
       view cell(booking, field) {
         match field {
           "date" => "{locale.date(booking.date, :short_weekday)}, {locale.date(booking.date)}"
@@ -77,7 +82,11 @@ view Actions(booking: Booking) {
   live day = locale.date(booking.date, :month_and_day)
 
   if booking.title is not none {
-    <a class="button ghost small" aria-label="Keep this theme, from {@day}" href="/desk/puzzles/{booking.date}/keep">
+    <a
+      class="button ghost small"
+      aria-label="Keep this theme, from {@day}"
+      href="/desk/puzzles/{booking.date}/keep"
+    >
       "Keep this theme"
     </a>
   }

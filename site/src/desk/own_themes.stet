@@ -41,7 +41,9 @@ pub view OwnThemes(themes: List<OwnTheme>) {
       <a class="button" href="/desk/themes/new"><Icon name={icons.plus}/>"New theme"</a>
     </header>
     if themes.is_empty() {
-      <p class="muted">"Type a theme once, and start puzzles from it, or put it in the rotation."</p>
+      <p class="muted">
+        "Type a theme once, and start puzzles from it, or put it in the rotation."
+      </p>
     } else {
       is_long = themes.size > 10 or @query.is_filtered()
       if is_long { <data_table.Search table={@table}/> }
@@ -69,11 +71,19 @@ view Actions(own: OwnTheme) {
   live title = own.outline.theme.title
 
   if own.is_in_rotation {
-    <button class="ghost small" aria-label="Take out {@title}" on.click={await Server.rotation.take_out(own.editor_id, own.id)}>
+    <button
+      class="ghost small"
+      aria-label="Take out {@title}"
+      on.click={await Server.rotation.take_out(own.editor_id, own.id)}
+    >
       "Take out"
     </button>
   } else {
-    <button class="ghost small" aria-label="Put in rotation: {@title}" on.click={await Server.rotation.put_in(own.id)}>
+    <button
+      class="ghost small"
+      aria-label="Put in rotation: {@title}"
+      on.click={await Server.rotation.put_in(own.id)}
+    >
       "Put in rotation"
     </button>
   }

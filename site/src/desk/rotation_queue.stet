@@ -17,7 +17,8 @@ pub view RotationQueue(turns: List<Turn>) {
     column("turn.editor", "Editor", sortable: false, cell_class: "wrap"),
     data_table.actions_column("Actions", width: 120),
   ]
-  live table = data_table.table(@rows, row => row.turn.id, @columns, @query, on.query: @query = value)
+  live table =
+    data_table.table(@rows, row => row.turn.id, @columns, @query, on.query: @query = value)
 
   <section class="rotation">
     <h2>"The rotation"</h2>
@@ -39,7 +40,9 @@ pub view RotationQueue(turns: List<Turn>) {
           }
         }
       </data_table.Table>
-      if turns.size > 10 { <data_table.Footer table={@table} label="Pages of the rotation"/> }
+      if turns.size > 10 {
+        <data_table.Footer table={@table} label="Pages of the rotation"/>
+      }
     }
   </section>
 }
@@ -61,7 +64,8 @@ view TakeOut(row: Row) {
     on.click={
       Turn { id, editor_id, editor, title, .. } = row.turn
       question = "Take {editor}'s theme out of the rotation?"
-      if title is some(_) or await dialog.confirm(question, "Only they can put it back.", accept: "Take out") {
+      if title is not none
+          or await dialog.confirm(question, "Only they can put it back.", accept: "Take out") {
         await Server.rotation.take_out(editor_id, id)
       }
     }
