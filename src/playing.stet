@@ -160,6 +160,14 @@ export mutation take_hint(user: User, edit db: State, edit tx: Tx, zone: ServerZ
       }
   }
 
+  // It's no answer, right or wrong. Stating that keeps the proof of `State.rules` short.
+  claim if succeeds {
+    (was, now) = (attempt_of(old db, user, date), attempt_of(db, user, date))
+    not now.is_solved
+      and now.last_answer == was.last_answer
+      and now.wrong_answers == was.wrong_answers
+  }
+
   var (riddle, attempt) = resume(db, user, tx.now, zone, date)
   attempt.take_hint(riddle)
   save(edit db, user, date, attempt)
