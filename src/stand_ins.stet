@@ -1,4 +1,5 @@
 // Gives a day that begins with no puzzle one from the rotation.
+import tasks
 import time { Date }
 import server/backend { ServerZone, Tx }
 import server/members { Members }
@@ -25,7 +26,8 @@ pub fn watch_the_date() {
     }
 
     tomorrow = today.plus_days(1) else return
-    _ = Timer.sleep(min(zone.start_of_day(tomorrow) - Clock.now(), longest_wait))
+    until_midnight = zone.start_of_day(tomorrow) - Clock.now()
+    if tasks.sleep(min(until_midnight, longest_wait)) is not :woke { return }
   }
 }
 
