@@ -148,6 +148,8 @@ test "another editor or an admin can't tell what's in a theme" with scenarios {
       ids = [auction(), auction()].map(it => outsider.send(Server.themes.add(it)))
       retitle(outsider, ids[0], "Sale")
       delete_theme(outsider, ids[1])
+      name = outsider.send(Server.account.my_name())
+      _ = outsider.send(Server.account.rename(Edit.of(name, name)))
       expect queue_seen_by(outsider) == ["ed"]
       _ = outsider.send(Server.desk.preview(vet_recipe(2)))
       pry_into_tomorrow(outsider, vet_answer(ed))
