@@ -1,7 +1,9 @@
 # Notes
 
 ## Open questions
-None.
+- If the owners' rows hold the whole right answer, but another mark is wrong, should the hint still say
+  that the answer is right? For now it points out the wrong mark, since that rule always holds. "Submit
+  answer" takes the answer all the same, if that mark isn't a second yes in an owner's row.
 
 ## Rules that always hold
 Who may do what:
@@ -42,7 +44,11 @@ Grids and hints:
 - A hint says only what's true.
 - If any of my marks is wrong, a hint points out a wrong mark, and does nothing else.
 - Otherwise a hint tells me something true and new, which follows from the clues and my own marks.
-  There is always such a hint until my grid is full.
+  There is always such a hint until my answer is whole, which is when every owner has a yes in each of
+  the other lists.
+- A hint never calls a wrong or unfinished answer right.
+- Nothing tells me that my answer is right until I take a hint or submit it.
+- Following hints from an empty grid always ends in the right answer, ready to submit.
 
 Scores:
 - I only get on a scoreboard by giving the right answer, and never for a puzzle that I set.
@@ -63,8 +69,15 @@ Scores:
   it highlights and their row and column names into view together.
 - In any window, "Show me" goes from a hint to the first cell that it would change. That marks nothing
   and costs nothing.
-- Every hint counts, including one that points out a wrong mark or says that the grid is done. Asking
-  again with the same marks as for the last hint is free.
+- Once my answer is whole and no mark is wrong, the next hint says "Your answer is right. Submit it.",
+  however many cells are blank. It highlights no cells, offers no marks and doesn't solve the puzzle.
+  Its "Submit it" button does just what "Submit answer" does.
+- That hint and its button go as soon as I change a mark, even before the change is saved. They're back
+  if I return to the very marks that I took it for, and have taken no other hint since.
+- "One way to solve it" ends with the step that makes the answer whole, in a preview and after a solve.
+- Every hint counts, including one that points out a wrong mark or says that the answer is right. Asking
+  again with the same marks as for the last hint is free, and gives the same hint. But if an earlier
+  version gave me a deduction for a whole right answer, asking again tells me that it's right, for free.
 - A wrong answer weighs as much as a hint.
 - A wrong answer isn't told which part is wrong. The same one twice in a row counts once, and one that
   doesn't use every item once isn't counted.
