@@ -144,3 +144,22 @@ pub fn Grid.is_full(self, shape: Shape) -> Bool {
 
   shape.cells().all(cell => @marks.has(cell))
 }
+
+// Whether every owner has a yes in each of the other lists.
+pub fn Grid.has_whole_answer(self, shape: Shape) -> Bool {
+  claim result == every owner: Item {
+    every list in 1..shape.lists {
+      if owner.list == 0 and shape.has_item(owner) {
+        any index in 0..shape.items { @mark(Cell.of(owner, Item { list, index })) == true }
+      }
+    }
+  }
+
+  for owner in shape.items_in(0) {
+    for list in 1..shape.lists {
+      if not shape.items_in(list).any(item => @mark(Cell.of(owner, item)) == true) { return false }
+    }
+  }
+
+  true
+}

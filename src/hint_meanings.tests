@@ -6,7 +6,7 @@ import /share/grid { Cell, Change, Grid, Shape }
 import ./clue_meanings { drawn_puzzle, reader_of }
 import ./logic/hints { next_hint, walkthrough }
 import ./logic/steps { Fact, Reason, Step, all_steps }
-import ./playing { advice_from }
+import ./playing { Advice, advice_from }
 import ./reading { Meaning, Reader, fillings, halves }
 import ./state { Puzzle }
 import ./wording
@@ -173,5 +173,25 @@ test "a warning names the mark that's wrong, and offers to put it right" (shape:
       and reader.item(row) == cell.first
       and reader.item(column) == cell.second
     expect advice.is_warning and advice.changes == [Change { cell, mark: is_match }]
+  }
+}
+
+test "a hint calls an answer right just when it is, and then points at nothing" (
+  shape: Shape,
+  seed: Int,
+) {
+  puzzle = drawn_puzzle(shape, :gentle, seed)
+  yeses = shape.cells()
+    .filter(cell => cell.first.list == 0 and puzzle.riddle.answer.pairs(cell.first, cell.second))
+
+  var grid = partly_solved(puzzle, seed)
+  for cell in yeses {
+    grid.marks[cell] = true
+    advice = advice_from(puzzle, next_hint(puzzle.riddle, grid))
+    if yeses.all(other => grid.mark(other) == true) {
+      expect advice == Advice { text: "Your answer is right. Submit it." }
+    } else {
+      expect Player(puzzle).arguments(advice.text).size == 1
+    }
   }
 }

@@ -22,12 +22,13 @@ def plain_theme(lists, items):
 
 
 def follow_hints(date, walkthrough):
-    """Returns the player's progress once a hint says that the grid is done."""
+    """Returns the player's progress once a hint says that the answer is right."""
     for step in range(151):
         call("playing/take_hint", date=date)
         progress = call("playing/progress", date=date)
         changes = progress["advice"].get("changes")
         if not changes:
+            assert progress["advice"]["text"] == "Your answer is right. Submit it."
             return progress
         assert progress["advice"]["text"] == walkthrough[step], "a hint reads as its step does"
         call("playing/mark", date=date, changes=changes)

@@ -5,6 +5,7 @@ import ./riddle { Riddle }
 import ./solver { can_take, is_blank, is_marked, is_settled, solve }
 import ./steps { Fact, Step, all_hold_for, all_steps }
 
+// `all_done` says that the owners' rows hold the whole right answer. Other cells may be blank.
 pub type Hint = wrong_mark(cell: Cell, mark: Bool) | deduction(step: Step) | all_done
 
 pub fn next_hint(riddle: Riddle, grid: Grid) -> Hint {
@@ -16,8 +17,14 @@ pub fn next_hint(riddle: Riddle, grid: Grid) -> Hint {
       grid.mark(cell) == mark and mark != riddle.answer.pairs(cell.first, cell.second)
     :deduction(step) => is_useful(step, riddle, grid.crossed_out(riddle.shape))
     // Nobody is ever stuck, whichever right marks they've made.
-    :all_done => grid.crossed_out(riddle.shape).is_full(riddle.shape)
+    :all_done => grid.has_whole_answer(riddle.shape)
   }
+
+  // Nobody pays for a deduction once their answer is whole.
+  claim if grid.has_whole_answer(riddle.shape) { result is not :deduction(_) }
+
+  // No hint calls a wrong or unfinished answer right.
+  claim if result is :all_done { shows_answer(grid, riddle) }
 
   // No hint leads a player to a wrong mark.
   claim if result is :deduction(step) {
@@ -34,6 +41,15 @@ pub fn next_hint(riddle: Riddle, grid: Grid) -> Hint {
   }
 }
 
+// The yeses in the owners' rows are just those of the answer.
+spec fn shows_answer(grid: Grid, riddle: Riddle) -> Bool {
+  every cell: Cell {
+    if riddle.shape.has_cell(cell) and cell.first.list == 0 {
+      (grid.mark(cell) == true) == riddle.answer.pairs(cell.first, cell.second)
+    }
+  }
+}
+
 // The step builds only on marks that the player can see, and fills only blank cells.
 spec fn is_useful(step: Step, riddle: Riddle, shown: Grid) -> Bool {
   step.is_sound(riddle.shape, riddle.clues)
@@ -45,10 +61,11 @@ spec fn is_useful(step: Step, riddle: Riddle, shown: Grid) -> Bool {
 fn next_step(riddle: Riddle, shown: Grid) -> Step? {
   proved require agrees(shown, riddle.answer)
   claim match result {
-    some(step) => is_useful(step, riddle, shown)
-    none => shown.is_full(riddle.shape)
+    some(step) => is_useful(step, riddle, shown) and not shown.has_whole_answer(riddle.shape)
+    none => shown.has_whole_answer(riddle.shape)
   }
 
+  if shown.has_whole_answer(riddle.shape) { return none }
   steps = all_steps(riddle.shape, riddle.clues)
   open = steps.filter(step => can_take(step, shown))
   prove if open.is_empty() { is_settled(shown, steps) }
@@ -69,7 +86,7 @@ fn blanks_in_row(fact: Fact, shape: Shape, grid: Grid) -> Int {
   shape.items_in(fact.other.list).count(other => is_blank(Fact { ..fact, other }, grid))
 }
 
-// The steps that hints alone would take from an empty grid to the answer.
+// The steps that hints alone would take from an empty grid, until the answer is whole.
 pub fn walkthrough(riddle: Riddle) -> List<Step> {
   var grid = Grid {}, taken = List<Step>()
   while next_hint(riddle, grid) is :deduction(step) {

@@ -1,7 +1,7 @@
 import /share/difficulty { Difficulty }
 import /share/grid { grid_of }
-import ./clues { ann, bo, cat, cy, dog, eleven, small, ten }
-import ./generator { Plan, invent }
+import ./clues { ann, bo, cat, cy, dog, eleven, fish, nine, small, ten }
+import ./generator { Plan, all_matchings, invent }
 import ./riddle { small_riddle }
 import ./steps { no, yes }
 
@@ -32,9 +32,48 @@ test "a hint builds on right marks that the player only guessed" {
   })
 }
 
-test "hints alone reach the answer" (seed: Int, difficulty: Difficulty) {
-  riddle = invent(Plan { shape: small, ordered: [2], difficulty }, seed)
-  yeses = walkthrough(riddle).flat_map(step => step.found).filter(fact => fact.is_yes)
-  expect yeses.size == 9 and yeses.all(fact => fact.is_true_of(riddle.answer))
-  expect next_hint(riddle, grid_of(yeses.map(fact => (fact.cell(), true)))) == :all_done
+// The owners' rows of `small_riddle`.
+pub fn whole_answer() -> List<Fact> {
+  [yes(ann, dog), yes(ann, ten), yes(bo, fish), yes(bo, nine), yes(cy, cat), yes(cy, eleven)]
+}
+
+test "the whole right answer is ready, with the lower block blank or marked" {
+  lower: List<Fact> = [no(cat, ten), yes(dog, ten), yes(fish, nine), yes(cat, eleven)]
+  expect hint_for(whole_answer() + lower[..each(0..=4)]) == :all_done
+}
+
+test "an answer that lacks any one yes isn't ready, though the lower block has all of its own" {
+  var marks = whole_answer()
+  _ = marks.remove(each(0..6))
+  expect hint_for(marks + [yes(dog, ten), yes(fish, nine), yes(cat, eleven)]) is :deduction(_)
+}
+
+test "a wrong mark is pointed out, though the owners' rows hold the whole right answer" {
+  wrong = each(yes(cat, nine), no(dog, ten), yes(ann, cat))
+  expect hint_for(whole_answer() + [wrong]) == :wrong_mark(wrong.cell(), wrong.is_yes)
+}
+
+test "of all the whole answers, only the right one is ready" {
+  riddle = small_riddle()
+  for matching in all_matchings(small) {
+    rows = small.cells().filter(it => it.first.list == 0 and matching.pairs(it.first, it.second))
+    hint = next_hint(riddle, grid_of(rows.map(cell => (cell, true))))
+    expect if matching == riddle.answer { hint is :all_done } else { hint is :wrong_mark(_, _) }
+  }
+}
+
+fn is_owners_yes(fact: Fact) -> Bool { fact.is_yes and fact.cell().first.list == 0 }
+
+test "hints alone reach the answer, and stop at its last yes" (
+  shape: Shape,
+  seed: Int,
+  difficulty: Difficulty,
+) {
+  riddle = invent(Plan { shape, ordered: [1], difficulty }, seed)
+  taken = walkthrough(riddle)
+  found = taken.flat_map(step => step.found)
+  expect found.all(fact => fact.is_true_of(riddle.answer))
+  expect found.count(is_owners_yes) == shape.items * (shape.lists - 1)
+  expect taken[taken.size - 1].found.any(is_owners_yes)
+  expect next_hint(riddle, grid_of(found.map(fact => (fact.cell(), fact.is_yes)))) == :all_done
 }

@@ -105,14 +105,14 @@ test "a player gives a wrong answer, and then the right one" with test_tabs {
 test "hints alone take a player all the way" with test_tabs {
   play(() => {
     tab = open_vet_puzzle()
-    for _ in 0..10 {
+    for _ in 0..9 {
       tab.click("Next deduction")
       tab.click("Mark it")
     }
 
     tab.click("Submit answer")
-    expect tab.is_visible("You got it on the first try, with 10 hints.")
-    tab.click("One way to solve it, in 10 steps")
+    expect tab.is_visible("You got it on the first try, with 9 hints.")
+    tab.click("One way to solve it, in 9 steps")
     expect tab.texts(css(".walkthrough li"))[0] == "Clue 2 says that Ann owns the cat."
   })
 }
