@@ -189,9 +189,9 @@ test "a hint calls an answer right just when it is, and then points at nothing" 
     grid.marks[cell] = true
     advice = advice_from(puzzle, next_hint(puzzle.riddle, grid))
     if yeses.all(other => grid.mark(other) == true) {
-      expect advice == Advice { text: "Your answer is right. Submit it." }
+      expect advice == Advice { text: "Your answer is right. Submit it.", is_ready: true }
     } else {
-      expect Player(puzzle).arguments(advice.text).size == 1
+      expect Player(puzzle).arguments(advice.text).size == 1 and not advice.is_ready
     }
   }
 }

@@ -27,10 +27,12 @@ pub data Sheet {
   order_notes: List<Text>,
 }
 
-// `given` has the cells that the hint builds on, and `changes` would act on it.
+// `given` has the cells that the hint builds on, and `changes` would act on it. `is_ready` is for
+// the hint that says to submit.
 pub data Advice {
   text: Text,
   is_warning: Bool = false,
+  is_ready: Bool = false,
   clue: Int? = none,
   given: List<Cell> = [],
   changes: List<Change> = [],
@@ -95,7 +97,7 @@ pub fn advice_from(puzzle: Puzzle, hint: Hint) -> Advice {
       given: step.given.map(fact => fact.cell()),
       changes: step.found.map(fact => Change { cell: fact.cell(), mark: fact.is_yes }),
     }
-    :all_done => Advice { text }
+    :all_done => Advice { text, is_ready: true }
   }
 }
 

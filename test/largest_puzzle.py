@@ -29,6 +29,7 @@ def follow_hints(date, walkthrough):
         changes = progress["advice"].get("changes")
         if not changes:
             assert progress["advice"]["text"] == "Your answer is right. Submit it."
+            assert progress["advice"]["is_ready"]
             return progress
         assert progress["advice"]["text"] == walkthrough[step], "a hint reads as its step does"
         call("playing/mark", date=date, changes=changes)

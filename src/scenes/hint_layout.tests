@@ -13,7 +13,7 @@ import ./sight { Viewport }
 
 with scenarios, test_tabs
 
-fn open_puzzle(recipe: Recipe) -> BrowserTab {
+pub fn open_puzzle(recipe: Recipe) -> BrowserTab {
   editor("ed").send(Server.desk.schedule(recipe))
   joined("ann").open_tab(todays_puzzle)
 }

@@ -1,13 +1,14 @@
 // Asking for a hint, and acting on it.
 import icons { Icon }
-import /share/grid { Change }
+import /share/grid { Change, Grid }
 import /src/playing { Progress, Sheet }
 import ./grid_view
+import ./picks
 
 // The windows in which puzzle_screen.css puts the hint level with the grid.
 const wide_window = "(min-width: 1200px)"
 
-pub view HintPanel(sheet: Sheet, progress: Progress, on.apply: List<Change>) {
+pub view HintPanel(sheet: Sheet, progress: Progress, grid: Grid, on.apply: List<Change>) {
   live advice = progress.advice
   live unmade = (@advice?.changes else []).filter(it => progress.grid.mark(it.cell) != it.mark)
 
@@ -49,6 +50,11 @@ pub view HintPanel(sheet: Sheet, progress: Progress, on.apply: List<Change>) {
         <button on.click={on.apply(advice.changes)}>
           <Icon name={icons.pencil}/>
           if advice.is_warning { "Fix it" } else { "Mark it" }
+        </button>
+      }
+      if @advice?.is_ready == true and picks.answer_in(grid, sheet.shape) is some(answer) {
+        <button on.click={await Server.playing.submit(sheet.date, answer)}>
+          <Icon name={icons.check}/>"Submit it"
         </button>
       }
     </div>
