@@ -11,6 +11,7 @@ import ../proofreading { vet_theme }
 import ./hint_layout { open_puzzle }
 import ./marking { todays_puzzle }
 import ./scoreboards { score_rows }
+import ./sight { Viewport }
 
 with scenarios, test_tabs
 
@@ -147,5 +148,55 @@ test "so do the three right yeses of the smallest puzzle" {
     expect ask(tab) == ready
     tab.click("Submit it")
     expect tab.is_visible("Solved!")
+  })
+}
+
+test "on a phone, the hint and its button are in view together, until a mark changes" {
+  set_time_limit(2m)
+  play(() => {
+    tab = open_regatta(right_picks)
+    window = Viewport(tab, (390, 800))
+    window.scroll_to_bottom()
+    expect ask(tab) == ready
+    for target in [css(".advice"), "Submit it"] { window.see(target) }
+    tab.reload()
+    expect tab.is_visible(ready)
+    for target in [css(".advice"), "Submit it"] { window.see(target) }
+
+    tab.click("Rosa and fifth: yes")
+    expect shows_nothing_ready(tab)
+    tab.press("y")
+    expect ask(tab) == ready and tab.is_visible("1 hint taken")
+    window.press("Submit it")
+    window.see(css(".verdict h2"))
+  })
+}
+
+test "the hint and its button go at once, without waiting for a mark to be saved" {
+  set_time_limit(2m)
+  play(() => {
+    tab = open_regatta(right_picks)
+    expect ask(tab) == ready
+    tab.set_network(each(:late_request(5s), :lost_reply(1), :offline))
+    tab.click(each("Rosa and fifth: yes", "Osprey and black: blank"))
+    for _ in 0..10 {
+      expect shows_nothing_ready(tab)
+      wait(1s)
+    }
+  })
+}
+
+test "a hint that arrives late doesn't call an answer right that has changed since" {
+  play(() => {
+    tab = open_regatta(right_picks)
+    tab.set_network(:late_request(2s))
+    tab.click("Next deduction")
+    pick(tab, swapped_boats)
+    for _ in 0..20 {
+      expect shows_nothing_ready(tab)
+      wait(500ms)
+    }
+
+    expect tab.is_visible("1 hint taken")
   })
 }

@@ -8,8 +8,10 @@ import ./picks
 // The windows in which puzzle_screen.css puts the hint level with the grid.
 const wide_window = "(min-width: 1200px)"
 
+// `grid` also has the marks that are still being saved.
 pub view HintPanel(sheet: Sheet, progress: Progress, grid: Grid, on.apply: List<Change>) {
-  live advice = progress.advice
+  live is_outdated = progress.advice?.is_ready == true and grid != progress.grid
+  live advice = if @is_outdated { none } else { progress.advice }
   live unmade = (@advice?.changes else []).filter(it => progress.grid.mark(it.cell) != it.mark)
 
   fn take_hint() {
