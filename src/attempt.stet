@@ -23,10 +23,15 @@ pub data Attempt {
 // the same, since it then also shows that the new marks are right.
 pub fn Attempt.take_hint(edit self, riddle: Riddle) {
   spec is_repeat = (old @last_hint)?.grid == old @grid
-  claim if is_repeat { identical(self, old self) }
-  claim if not is_repeat {
-    @last_hint?.hint == next_hint(riddle, old @grid) and @hints == old @hints + 1
+  spec is_outdated =
+    (old @last_hint)?.hint is some(:deduction(_)) and next_hint(riddle, old @grid) is :all_done
+  claim if is_repeat and not is_outdated {
+    identical(self, old self)
+  } else {
+    @last_hint?.hint == next_hint(riddle, old @grid)
   }
+
+  claim @hints == old @hints + (if is_repeat { 0 } else { 1 })
 
   // Nobody is left with a hint for other marks, and asking changes nothing else.
   claim @last_hint?.grid == old @grid
@@ -35,7 +40,16 @@ pub fn Attempt.take_hint(edit self, riddle: Riddle) {
   // This follows from the claims above. Stating it keeps the proof of `State.rules` short.
   claim rules.hints_are_counted(old self, self)
 
-  if @last_hint is some(taken) and taken.grid == @grid { return }
+  if edit @last_hint is some(taken) and taken.grid == @grid {
+    // An earlier version went on deducing after the answer was whole. No other hint is worked out
+    // again, since the same marks in another order could point out a second wrong one for free.
+    if taken.hint is :deduction(_) and next_hint(riddle, @grid) is :all_done {
+      taken.hint = :all_done
+    }
+
+    return
+  }
+
   @last_hint = TakenHint { hint: next_hint(riddle, @grid), grid: @grid }
   @hints += 1
 }

@@ -155,7 +155,7 @@ export mutation take_hint(user: User, edit db: State, edit tx: Tx, zone: ServerZ
     (was, now) = (attempt_of(old db, user, date), attempt_of(db, user, date))
     riddle_on(db, date) is some(asked)
       and now.grid == was.grid
-      and if was.last_hint?.grid == was.grid {
+      and if was.last_hint?.grid == was.grid and not has_needless_deduction(was, asked) {
         now == was
       } else {
         now.last_hint?.hint == next_hint(asked, was.grid)
@@ -244,6 +244,10 @@ spec fn can_play(db: State, user: User, now: Moment, zone: ServerZone, date: Dat
     and slot.opens_at <= now
     and date <= zone.to_local(now).date
     and not attempt_of(db, user, date).is_solved
+}
+
+spec fn has_needless_deduction(attempt: Attempt, riddle: Riddle) -> Bool {
+  attempt.last_hint?.hint is some(:deduction(_)) and next_hint(riddle, attempt.grid) is :all_done
 }
 
 spec fn attempt_of(db: State, user: User, date: Date) -> Attempt {

@@ -86,8 +86,17 @@ pub fn players_keep_to_their_own(before: State, after: State, user_id: Str, now:
 // A new hint is for the marks as they were saved, which the last hint wasn't. A hint that's been
 // paid for is never just dropped, or asking again would cost another.
 pub fn hints_are_counted(was: Attempt, now: Attempt) -> Bool {
-  if now.last_hint == was.last_hint { return now.hints == was.hints }
+  if now.last_hint == was.last_hint or is_hint_updated(was, now) { return now.hints == was.hints }
   now.hints == was.hints + 1 and now.last_hint?.grid == was.grid and was.last_hint?.grid != was.grid
+}
+
+// Whether a deduction for the saved marks gives way to the hint that they're ready to submit.
+fn is_hint_updated(was: Attempt, now: Attempt) -> Bool {
+  (some(earlier), some(later)) = (was.last_hint, now.last_hint) else return false
+  earlier.hint is :deduction(_)
+    and later.hint is :all_done
+    and earlier.grid == was.grid
+    and later.grid == was.grid
 }
 
 // A new answer is judged by the clues, and nothing else ends a game or counts as a wrong answer.

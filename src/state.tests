@@ -2,7 +2,7 @@
 // would notice if a rule were weakened or removed.
 import /share/grid { Grid, cell_at, grid_of }
 import /share/matching { Matching }
-import ./attempt { TakenHint }
+import ./attempt { TakenHint, outdated_attempt }
 import ./desk { march }
 import ./logic/clues { small_answer }
 import ./logic/riddle { small_riddle }
@@ -229,6 +229,23 @@ test "the same marks don't get a second hint" {
   var again = dis_attempt()
   give_hint(edit again, Grid {}, each(0, 1))
   expect not is_allowed("di", :player, state => put_attempt(edit state, "di", again))
+}
+
+test "a deduction gives way for free only to the hint that the same marks are ready" {
+  was = outdated_attempt()
+  ready = Attempt { ..was, last_hint: TakenHint { hint: :all_done, grid: was.grid } }
+  expect rules.hints_are_counted(was, ready)
+  expect not rules.hints_are_counted(was, Attempt { ..ready, hints: each(0, 2) })
+  expect not rules.hints_are_counted(ready, was)
+
+  var warned = copy was
+  give_hint(edit warned, was.grid, 0)
+  expect not rules.hints_are_counted(was, warned) and not rules.hints_are_counted(warned, ready)
+
+  // Ready for other marks than the deduction's, or than the saved ones.
+  elsewhere = Attempt { ..dis_attempt(), hints: was.hints }
+  expect not rules.hints_are_counted(Attempt { ..was, grid: Grid {} }, elsewhere)
+  expect not rules.hints_are_counted(was, elsewhere)
 }
 
 fn may_ann_answer(answer: Matching?, cost: Int) -> Bool {
