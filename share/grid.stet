@@ -147,19 +147,20 @@ pub fn Grid.is_full(self, shape: Shape) -> Bool {
 
 // Whether every owner has a yes in each of the other lists.
 pub fn Grid.has_whole_answer(self, shape: Shape) -> Bool {
-  claim result == every owner: Item {
-    every list in 1..shape.lists {
-      if owner.list == 0 and shape.has_item(owner) {
-        any index in 0..shape.items { @mark(Cell.of(owner, Item { list, index })) == true }
-      }
-    }
+  claim result == every owner in 0..shape.items {
+    every list in 1..shape.lists { @has_yes(shape, owner, list) }
   }
 
-  for owner in shape.items_in(0) {
+  for owner in 0..shape.items {
     for list in 1..shape.lists {
-      if not shape.items_in(list).any(item => @mark(Cell.of(owner, item)) == true) { return false }
+      if not @has_yes(shape, owner, list) { return false }
     }
   }
 
   true
+}
+
+pub fn Grid.has_yes(self, shape: Shape, owner: ItemIndex, list: ListIndex) -> Bool {
+  first = Item { list: 0, index: owner }
+  shape.items_in(list).any(second => @mark(Cell { first, second }) == true)
 }

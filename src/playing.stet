@@ -70,6 +70,13 @@ export query progress(user: User, db: State, now: Now, zone: ServerZone, date: D
       == (saved.grid, saved.hints, saved.wrong_answers, saved.last_answer, saved.is_solved)
   }
 
+  // A player is only told to submit by a hint that they took, and for just the marks that it saw.
+  claim if succeeds and result.advice is some(advice) {
+    attempt_of(db, user, date).last_hint is some(taken)
+      and advice.is_ready == (taken.hint is :all_done)
+      and if advice.is_ready { taken.grid == result.grid }
+  }
+
   puzzle = access.open_puzzle(db, now, zone, date)
   attempt = access.own_attempt(db, user, date) else Attempt {}
   Progress {

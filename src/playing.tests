@@ -145,6 +145,26 @@ pub fn near_miss(take answer: Matching) -> Matching {
   answer
 }
 
+test "marking the right answer looks just like marking a wrong one, until a hint is taken" {
+  play(() => {
+    (answer, has_earlier_hint) = (vet_answer(set_puzzles([1])), each(false, true))
+
+    // Both answers follow that hint, which gives Ann the cat.
+    var miss = copy answer
+    miss.owners[1].swap(1, 2)
+    seen = [("ann", answer), ("bo", miss)].map(((name, marked)) => {
+      player = joined(name)
+      if has_earlier_hint { player.send(Server.playing.take_hint(march(1))) }
+      yeses = Shape { lists: 3, items: 3 }.cells()
+        .filter(cell => cell.first.list == 0 and marked.pairs(cell.first, cell.second))
+      player.send(Server.playing.mark(march(1), yeses.map(cell => Change { cell, mark: true })))
+      Progress { ..progress_of(player), grid: Grid {} }
+    })
+
+    expect seen[0] == seen[1]
+  })
+}
+
 test "a wrong answer counts once, and one that isn't complete doesn't count" {
   play(() => {
     (answer, ann) = (vet_answer(set_puzzles([1])), joined("ann"))

@@ -31,14 +31,55 @@ pub fn next_hint(riddle: Riddle, grid: Grid) -> Hint {
     every fact in step.found { fact.is_true_of(riddle.answer) }
   }
 
+  // Each deduction fills a blank, which is why they come to an end.
+  claim if result is :deduction(step) {
+    step.found.first() is some(fact) and riddle.shape.has_cell(fact.cell()) and is_blank(fact, grid)
+  }
+
   for cell, mark in grid.marks {
     if mark != riddle.answer.pairs(cell.first, cell.second) { return :wrong_mark(cell, mark) }
   }
 
+  proof is_whole_when_right(riddle, grid)
+  if grid.has_whole_answer(riddle.shape) { return :all_done }
   match next_step(riddle, grid.crossed_out(riddle.shape)) {
     some(step) => :deduction(step)
-    none => :all_done
+    none => :all_done  // The claims show that this takes a whole answer too.
   }
+}
+
+// Right marks make a whole answer just when they have all of its yeses, as a full grid does.
+proof fn is_whole_when_right(riddle: Riddle, grid: Grid) {
+  require agrees(grid, riddle.answer)
+  claim grid.has_whole_answer(riddle.shape) == shows_answer(grid, riddle)
+  claim if grid.crossed_out(riddle.shape).is_full(riddle.shape) { shows_answer(grid, riddle) }
+
+  prove every cell: Cell {
+    if grid.has_whole_answer(riddle.shape) and is_owners_match(cell, riddle) {
+      grid.mark(cell) == true
+    }
+  } by {
+    yes_is_the_match(riddle, grid, cell)
+  }
+}
+
+// An owner has only one match in a list, so a right yes there is for that one.
+proof fn yes_is_the_match(riddle: Riddle, grid: Grid, cell: Cell) {
+  require agrees(grid, riddle.answer)
+  claim if grid.has_whole_answer(riddle.shape) and is_owners_match(cell, riddle) {
+    grid.mark(cell) == true
+  }
+
+  if grid.has_whole_answer(riddle.shape) and is_owners_match(cell, riddle) {
+    prove grid.has_yes(riddle.shape, cell.first.index, cell.second.list)
+    prove riddle.answer.nothing_is_shared(riddle.shape)
+  }
+}
+
+spec fn is_owners_match(cell: Cell, riddle: Riddle) -> Bool {
+  riddle.shape.has_cell(cell)
+    and cell.first.list == 0
+    and riddle.answer.pairs(cell.first, cell.second)
 }
 
 // The yeses in the owners' rows are just those of the answer.
@@ -61,11 +102,10 @@ spec fn is_useful(step: Step, riddle: Riddle, shown: Grid) -> Bool {
 fn next_step(riddle: Riddle, shown: Grid) -> Step? {
   proved require agrees(shown, riddle.answer)
   claim match result {
-    some(step) => is_useful(step, riddle, shown) and not shown.has_whole_answer(riddle.shape)
-    none => shown.has_whole_answer(riddle.shape)
+    some(step) => is_useful(step, riddle, shown)
+    none => shown.is_full(riddle.shape)
   }
 
-  if shown.has_whole_answer(riddle.shape) { return none }
   steps = all_steps(riddle.shape, riddle.clues)
   open = steps.filter(step => can_take(step, shown))
   prove if open.is_empty() { is_settled(shown, steps) }
@@ -88,11 +128,48 @@ fn blanks_in_row(fact: Fact, shape: Shape, grid: Grid) -> Int {
 
 // The steps that hints alone would take from an empty grid, until the answer is whole.
 pub fn walkthrough(riddle: Riddle) -> List<Step> {
+  // Following hints always ends, with only right marks, and with every yes of the owners' rows.
+  claim terminates
+  claim every step in result {
+    every fact in step.found { fact.is_true_of(riddle.answer) }
+  }
+
+  claim every cell: Cell {
+    if is_owners_match(cell, riddle) { is_found(cell, result) }
+  }
+
+  spec cells = riddle.shape.cells()
   var grid = Grid {}, taken = List<Step>()
   while next_hint(riddle, grid) is :deduction(step) {
+    invariant agrees(grid, riddle.answer)
+    invariant every cell, _ in grid.marks { is_found(cell, taken) }
+    decreases blanks_among(cells, grid)
+
+    spec earlier = grid
     for fact in step.found { grid.marks[fact.cell()] = fact.is_yes }
+    proof fewer_blanks(cells, earlier, grid, step.found[0].cell())
     taken.push(step)
   }
 
   taken
+}
+
+spec fn is_found(cell: Cell, taken: [Step]) -> Bool {
+  any step in taken {
+    any fact in step.found { fact.cell() == cell }
+  }
+}
+
+spec fn blanks_among(cells: [Cell], grid: Grid) -> Int {
+  cells.count(cell => not grid.marks.has(cell))
+}
+
+proof fn fewer_blanks(cells: [Cell], earlier: Grid, later: Grid, filled: Cell) {
+  require every cell, _ in earlier.marks { later.marks.has(cell) }
+  require later.marks.has(filled) and not earlier.marks.has(filled)
+  claim blanks_among(cells, later) + Int(cells.has(filled)) <= blanks_among(cells, earlier)
+
+  if cells.size > 0 {
+    fewer_blanks(cells[..cells.size - 1], earlier, later, filled)
+  }
 }

@@ -39,7 +39,12 @@ view PuzzleScreen(date: Date) at "/puzzles/{date}" in Shell {
       <div class="stack reading">
         <ClueList sheet={@sheet} progress={@progress}/>
         if not @progress.is_solved {
-          <HintPanel sheet={@sheet} progress={@progress} grid={@marks.grid} on.apply={@marks.make(value)}/>
+          <HintPanel
+            sheet={@sheet}
+            progress={@progress}
+            grid={@marks.grid}
+            on.apply={@marks.make(value)}
+          />
         }
       </div>
       <div class="stack working">
