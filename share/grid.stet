@@ -160,6 +160,7 @@ pub fn Grid.has_whole_answer(self, shape: Shape) -> Bool {
   true
 }
 
+// Whether an owner has a yes for some item of that list.
 pub fn Grid.has_yes(self, shape: Shape, owner: ItemIndex, list: ListIndex) -> Bool {
   first = Item { list: 0, index: owner }
   shape.items_in(list).any(second => @mark(Cell { first, second }) == true)

@@ -48,49 +48,6 @@ pub fn next_hint(riddle: Riddle, grid: Grid) -> Hint {
   }
 }
 
-// Right marks make a whole answer just when they have all of its yeses, as a full grid does.
-proof fn is_whole_when_right(riddle: Riddle, grid: Grid) {
-  require agrees(grid, riddle.answer)
-  claim grid.has_whole_answer(riddle.shape) == shows_answer(grid, riddle)
-  claim if grid.crossed_out(riddle.shape).is_full(riddle.shape) { shows_answer(grid, riddle) }
-
-  prove every cell: Cell {
-    if grid.has_whole_answer(riddle.shape) and is_owners_match(cell, riddle) {
-      grid.mark(cell) == true
-    }
-  } by {
-    yes_is_the_match(riddle, grid, cell)
-  }
-}
-
-// An owner has only one match in a list, so a right yes there is for that one.
-proof fn yes_is_the_match(riddle: Riddle, grid: Grid, cell: Cell) {
-  require agrees(grid, riddle.answer)
-  claim if grid.has_whole_answer(riddle.shape) and is_owners_match(cell, riddle) {
-    grid.mark(cell) == true
-  }
-
-  if grid.has_whole_answer(riddle.shape) and is_owners_match(cell, riddle) {
-    prove grid.has_yes(riddle.shape, cell.first.index, cell.second.list)
-    prove riddle.answer.nothing_is_shared(riddle.shape)
-  }
-}
-
-spec fn is_owners_match(cell: Cell, riddle: Riddle) -> Bool {
-  riddle.shape.has_cell(cell)
-    and cell.first.list == 0
-    and riddle.answer.pairs(cell.first, cell.second)
-}
-
-// The yeses in the owners' rows are just those of the answer.
-spec fn shows_answer(grid: Grid, riddle: Riddle) -> Bool {
-  every cell: Cell {
-    if riddle.shape.has_cell(cell) and cell.first.list == 0 {
-      (grid.mark(cell) == true) == riddle.answer.pairs(cell.first, cell.second)
-    }
-  }
-}
-
 // The step builds only on marks that the player can see, and fills only blank cells.
 spec fn is_useful(step: Step, riddle: Riddle, shown: Grid) -> Bool {
   step.is_sound(riddle.shape, riddle.clues)
@@ -154,6 +111,50 @@ pub fn walkthrough(riddle: Riddle) -> List<Step> {
   taken
 }
 
+// ## For the claims
+
+// The yeses in the owners' rows are just those of the answer.
+spec fn shows_answer(grid: Grid, riddle: Riddle) -> Bool {
+  every cell: Cell {
+    if riddle.shape.has_cell(cell) and cell.first.list == 0 {
+      (grid.mark(cell) == true) == riddle.answer.pairs(cell.first, cell.second)
+    }
+  }
+}
+
+spec fn is_owners_match(cell: Cell, riddle: Riddle) -> Bool {
+  riddle.shape.has_cell(cell)
+    and cell.first.list == 0
+    and riddle.answer.pairs(cell.first, cell.second)
+}
+
+// Right marks make a whole answer just when they have all of its yeses, as a full grid does.
+proof fn is_whole_when_right(riddle: Riddle, grid: Grid) {
+  require agrees(grid, riddle.answer)
+  claim grid.has_whole_answer(riddle.shape) == shows_answer(grid, riddle)
+  claim if grid.crossed_out(riddle.shape).is_full(riddle.shape) { shows_answer(grid, riddle) }
+
+  prove every cell: Cell {
+    if grid.has_whole_answer(riddle.shape) and is_owners_match(cell, riddle) {
+      grid.mark(cell) == true
+    }
+  } by {
+    yes_is_the_match(riddle, grid, cell)
+  }
+}
+
+// An owner has only one match in a list, so a right yes there is for that one.
+proof fn yes_is_the_match(riddle: Riddle, grid: Grid, cell: Cell) {
+  require agrees(grid, riddle.answer)
+  claim if grid.has_whole_answer(riddle.shape) and is_owners_match(cell, riddle) {
+    grid.mark(cell) == true
+  }
+
+  if grid.has_whole_answer(riddle.shape) and is_owners_match(cell, riddle) {
+    prove grid.has_yes(riddle.shape, cell.first.index, cell.second.list)
+  }
+}
+
 spec fn is_found(cell: Cell, taken: [Step]) -> Bool {
   any step in taken {
     any fact in step.found { fact.cell() == cell }
@@ -164,6 +165,7 @@ spec fn blanks_among(cells: [Cell], grid: Grid) -> Int {
   cells.count(cell => not grid.marks.has(cell))
 }
 
+// A grid that only gains marks, and gains one for these cells, has fewer of them blank.
 proof fn fewer_blanks(cells: [Cell], earlier: Grid, later: Grid, filled: Cell) {
   require every cell, _ in earlier.marks { later.marks.has(cell) }
   require later.marks.has(filled) and not earlier.marks.has(filled)
