@@ -1,10 +1,5 @@
 # Notes
 
-## Open questions
-- If the owners' rows hold the whole right answer, but another mark is wrong, should the hint still say
-  that the answer is right? For now it points out the wrong mark, since that rule always holds. "Submit
-  answer" takes the answer all the same, if that mark isn't a second yes in an owner's row.
-
 ## Rules that always hold
 Who may do what:
 - A **visitor** can only join, sign in and reset a password.
@@ -42,7 +37,8 @@ Themes and stand-ins:
 Grids and hints:
 - Nobody else sees or changes my grid, not even an admin.
 - A hint says only what's true.
-- If any of my marks is wrong, a hint points out a wrong mark, and does nothing else.
+- If any of my marks is wrong, a hint points out a wrong mark, and does nothing else, even if the owners'
+  rows hold the whole right answer.
 - Otherwise a hint tells me something true and new, which follows from the clues and my own marks.
   There is always such a hint until my answer is whole, which is when every owner has a yes in each of
   the other lists.
