@@ -104,7 +104,7 @@ export query preview(_editor: Staff, recipe: Recipe) -> Preview {
 }
 
 export mutation schedule(
-  _editor: Staff,
+  editor: Staff,
   edit db: State,
   edit tx: Tx,
   zone: ServerZone,
@@ -113,6 +113,9 @@ export mutation schedule(
   claim if succeeds {
     db.calendar.row(recipe.date)?.opens_at == zone.start_of_day(recipe.date)
   }
+
+  // It has the draw that was previewed, and none of that editor's other puzzles does.
+  claim if succeeds { has_own_draw(db, editor, recipe) }
 
   book(edit db, tx, zone, recipe.date, puzzle_from(recipe))
 }
@@ -126,6 +129,9 @@ export mutation revise(
   date: Date,
   change: Edit<Recipe>,
 ) -> Recipe {
+  // It keeps the draw that it had, or else gets one of its own.
+  claim if succeeds { seed_on(old db, editor, date) == result.seed or has_own_draw(db, editor, result) }
+
   _ = access.slot(db, tx, date, :revise)
   recipe = change.over(recipe_for(editor, db, date))
   puzzle = puzzle_from(recipe)
@@ -146,6 +152,14 @@ export mutation withdraw(
     booking(db, editor, tx.now, zone, date, access.slot(db, tx, date, :withdraw))
   )
   unbook(edit db, date)
+}
+
+spec fn has_own_draw(db: State, editor: Staff, recipe: Recipe) -> Bool {
+  every date: Date { (seed_on(db, editor, date) == recipe.seed) == (date == recipe.date) }
+}
+
+spec fn seed_on(db: State, editor: Staff, date: Date) -> Int? {
+  access.own_puzzle(db, editor, date)?.seed
 }
 
 pub fn puzzle_from(recipe: Recipe) -> Puzzle {

@@ -76,3 +76,58 @@ test "two unsaved puzzles have a draw each, which rewording and moving keep" {
     expect saved_draw(ed, 4) == later
   })
 }
+
+type Tab = first | second
+type Act = pick_theme | type_lists | take_over | reload | cancel | save
+type Acts = List<(Tab, Act)> where it.size <= 6
+
+fn type_lists(tab: BrowserTab) {
+  tab.type("Title", "Hats")
+  tab.click("Remove list 3")
+  for (number, name, items) in [(1, "Guests", "Ann, Bo, Cy,"), (2, "Hats", "cap, fez, beret,")] {
+    tab.type("Name of list {number}", name)
+    tab.type("Items of list {number}", items)
+  }
+}
+
+// Each act leaves the tab at New puzzle. `days` has those that are taken.
+fn act_in(ed: TestClient, tab: BrowserTab, act: Act, edit days: List<Int>) {
+  is_blank = tab.value("Title").is_empty()
+  last_offer = css(".autosave > :last-child button", text: "Continue here")
+  match act {
+    :pick_theme => {
+      tab.click("Maple Street")
+      if tab.is_visible("Replace") { tab.click("Replace") }
+    }
+    :type_lists => if is_blank { type_lists(tab) }
+    :take_over => if tab.is_visible(last_offer) { tab.click(last_offer) }
+    :reload => tab.reload()
+    :cancel => tab.click("Cancel")
+    :save => {
+      if is_blank { type_lists(tab) }
+      days.push(days.size + 2)
+      _ = schedule(ed, tab, days.size + 1)
+    }
+  }
+
+  if tab.address() == "/desk" { tab.click("New puzzle") }
+  wait(1s)
+}
+
+// Such small puzzles often have one answer by chance, so this compares their seeds.
+test "whatever an editor does in two tabs, each puzzle is as previewed and has its own draw" (
+  acts: Acts,
+) {
+  set_time_limit(5m)
+  play(() => {
+    ed = editor("ed")
+    tabs = Tab.all.map(_ => ed.open_tab("/desk/new"))
+    var days = List<Int>()
+    act_in(ed, tabs[0], :pick_theme, edit days)
+    act_in(ed, tabs[1], :take_over, edit days)
+    for (tab, act) in acts { act_in(ed, tabs[Int(tab)], act, edit days) }
+    for tab in tabs { act_in(ed, tab, :save, edit days) }
+    seeds = days.map(day => ed.send(Server.desk.recipe_for(march(day))).seed)
+    expect Set.of(seeds).size == days.size
+  })
+}
