@@ -1,6 +1,7 @@
 // The screens on which an editor sets a new puzzle, or revises one.
 import drafts
 import editing { Draft }
+import form_state
 import icons { Icon }
 import locale
 import router
@@ -35,6 +36,13 @@ view NewPuzzleScreen() at "/desk/new" in Shell {
   live confirming =
     confirmation(@draft.theme.value(), @own, is_for_today: @draft.date.value() == @schedule.today)
 
+  // The form goes back to its preset when its draft moves to another tab, seed and all.
+  task draw_afresh {
+    run while not form_state.is_dirty("new-puzzle")
+
+    @blank.seed = new_seed()
+  }
+
   // Only an editor's own theme has a difficulty.
   action start_from(theme: Theme, difficulty: Difficulty?) {
     skip if running
@@ -68,6 +76,7 @@ view NewPuzzleScreen() at "/desk/new" in Shell {
       }
     </div>
     <form
+      id="new-puzzle"
       edits={edit @draft}
       key={1}
       on.submit={
