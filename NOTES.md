@@ -17,6 +17,8 @@ Who may do what:
 Puzzles:
 - Every puzzle has exactly one answer.
 - That answer can be reached one deduction at a time, without guessing.
+- Every new puzzle has a draw of its own, so no other puzzle gives away its answer. It's saved with the
+  clues that were previewed, and rewording or moving it keeps its draw.
 - The English of each clue and hint says what its logic does.
 - No form ever saves a new or changed ordered list of an editor's own until they've confirmed that
   very order and wording.
@@ -105,7 +107,10 @@ Scores:
 - A puzzle can be set for today, when it opens at once, but not for a day that has passed.
 - A puzzle has no clue that the app's deductions could do without.
 - An editor's unsaved puzzle or theme stays on their device until they save it, cancel or sign out.
-  "Continue here" brings a new puzzle back, with its date and its clues.
+  "Continue here" brings a new puzzle back, with its date and its clues. The tab that it came from then
+  starts over, with a new draw.
+- A save is refused if it would give a puzzle the draw of another of that editor's, and they're told to
+  press "Different clues". Two that an earlier version saved with one draw keep it until then.
 
 Themes:
 - An editor has up to 100 themes. Each has a title, story, lists and difficulty, with a puzzle's limits

@@ -115,9 +115,12 @@ export mutation schedule(
   }
 
   // It has the draw that was previewed, and none of that editor's other puzzles does.
-  claim if succeeds { has_own_draw(db, editor, recipe) }
+  claim if succeeds {
+    seed_on(db, recipe.date) == recipe.seed and has_own_draw(db, editor, recipe)
+  }
 
   book(edit db, tx, zone, recipe.date, puzzle_from(recipe))
+  check_own_draw(db, editor, recipe)
 }
 
 // This can also move the puzzle to another date.
@@ -130,13 +133,18 @@ export mutation revise(
   change: Edit<Recipe>,
 ) -> Recipe {
   // It keeps the draw that it had, or else gets one of its own.
-  claim if succeeds { seed_on(old db, editor, date) == result.seed or has_own_draw(db, editor, result) }
+  claim if succeeds {
+    seed_on(db, result.date) == result.seed
+      and (seed_on(old db, date) == result.seed or has_own_draw(db, editor, result))
+  }
 
   _ = access.slot(db, tx, date, :revise)
-  recipe = change.over(recipe_for(editor, db, date))
+  saved = recipe_for(editor, db, date)
+  recipe = change.over(saved)
   puzzle = puzzle_from(recipe)
   unbook(edit db, date)
   book(edit db, tx, zone, recipe.date, puzzle)
+  if recipe.seed != saved.seed { check_own_draw(db, editor, recipe) }
   Recipe(recipe.date, puzzle)
 }
 
@@ -154,15 +162,37 @@ export mutation withdraw(
   unbook(edit db, date)
 }
 
-spec fn has_own_draw(db: State, editor: Staff, recipe: Recipe) -> Bool {
-  every date: Date { (seed_on(db, editor, date) == recipe.seed) == (date == recipe.date) }
+// A page can still send a seed twice, as from a draft that an earlier version left. Drawing another
+// here would save clues that nobody had previewed. A draft stays with its account, so this needn't
+// look at other editors' puzzles, which would tell of their secrets.
+fn check_own_draw(db: State, editor: Staff, recipe: Recipe) {
+  claim succeeds == has_own_draw(db, editor, recipe)
+
+  is_shared = db.puzzles.all().keys().any(date => {
+    date != recipe.date and access.own_puzzle(db, editor, date)?.seed == recipe.seed
+  })
+
+  if is_shared {
+    fail calls.invalid(
+      "Another of your puzzles has this draw, and would give its answer away. Press “Different clues”."
+    )
+  }
 }
 
-spec fn seed_on(db: State, editor: Staff, date: Date) -> Int? {
-  access.own_puzzle(db, editor, date)?.seed
+spec fn has_own_draw(db: State, editor: Staff, recipe: Recipe) -> Bool {
+  every date: Date {
+    date == recipe.date or access.own_puzzle(db, editor, date)?.seed != recipe.seed
+  }
+}
+
+spec fn seed_on(db: State, date: Date) -> Int? {
+  stored = try db.puzzles.row(date)
+  stored.read(private_rows.read_as(stored.owner))?.seed
 }
 
 pub fn puzzle_from(recipe: Recipe) -> Puzzle {
+  claim if succeeds { result.seed == recipe.seed }
+
   invent_puzzle(proofread(recipe.theme), recipe.difficulty, recipe.seed)
 }
 
@@ -184,6 +214,7 @@ pub fn invent_puzzle(theme: Theme, difficulty: Difficulty, seed: Int) -> Puzzle 
 fn book(edit db: State, tx: Tx, zone: ServerZone, date: Date, take puzzle: Puzzle) {
   claim succeeds == (date >= zone.to_local(tx.now).date and not (old db).calendar.has(date))
   claim if succeeds { db.calendar.row(date)?.opens_at == zone.start_of_day(date) }
+  claim if succeeds { seed_on(db, date) == puzzle.seed }
 
   if date < zone.to_local(tx.now).date {
     fail calls.invalid("That date has passed. Pick today or a later one.")

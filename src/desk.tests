@@ -14,8 +14,9 @@ pub fn march(day: Int) -> Date { Date.of(2027, 3, day) else panic("not a day in 
 
 pub fn editor(name: Str) -> TestClient { invited(name, :editor).0 }
 
-pub fn vet_recipe(day: Int, seed: Int = 1) -> Recipe {
-  Recipe { date: march(day), theme: vet_theme, difficulty: :medium, seed }
+// Unless a seed is given, each day has its own.
+pub fn vet_recipe(day: Int, seed: Int? = none) -> Recipe {
+  Recipe { date: march(day), theme: vet_theme, difficulty: :medium, seed: seed else day }
 }
 
 pub fn regatta_recipe(day: Int) -> Recipe { Recipe { ..vet_recipe(day), theme: starter_themes[2] } }
@@ -28,7 +29,7 @@ test "a date that has passed is refused" {
       and e.message == "That date has passed. Pick today or a later one."
     ed.send(Server.desk.schedule(vet_recipe(2)))
     ed.send(Server.desk.schedule(Recipe {
-      ..vet_recipe(2),
+      ..vet_recipe(3),
       date: Date { year: 9999, month: 12, day: 31 },
     }))
   })
@@ -49,6 +50,33 @@ test "of three editors who pick one date at once, exactly one gets it" (seed: In
   })
 }
 
+const shared_draw =
+  "Another of your puzzles has this draw, and would give its answer away. Press “Different clues”."
+
+test "an editor can't save the draw of another of their puzzles, past or future, under any words" {
+  play(() => {
+    ed = editor("ed")
+    for day in [1, 3, 4] { ed.send(Server.desk.schedule(vet_recipe(day))) }
+    scenarios.wait(24h)
+    (before, seed) = (bookings(ed), each(1, 3))
+    again = Recipe { ..vet_recipe(5, seed), theme: each(vet_theme, starter_themes[0]) }
+    expect ed.send(Server.desk.schedule(again)) fails e and e.message == shared_draw
+    expect ed.send(Server.desk.revise(march(4), Edit.of(vet_recipe(4), again))) fails e
+      and e.message == shared_draw
+    expect bookings(ed) == before and ed.send(Server.desk.recipe_for(march(4))) == vet_recipe(4)
+  })
+}
+
+test "of three dates that are sent one draw at once, exactly one gets it" (seed: Int) {
+  play(() => {
+    ed = editor("ed")
+    simulate(only: [], () => {
+      replies = tasks.map_index(3, i => ed.post_call(Server.desk.schedule(vet_recipe(i + 1, seed))))
+      expect replies.count(reply => reply.contains(shared_draw)) == 2 and bookings(ed).size == 1
+    })
+  })
+}
+
 test "a player can't preview or schedule a puzzle" {
   play(() => {
     ann = joined("ann")
@@ -62,7 +90,8 @@ pub fn bookings(editor: TestClient) -> List<Booking> {
 }
 
 fn move(editor: TestClient, from: Int, to: Int) {
-  _ = editor.send(Server.desk.revise(march(from), Edit.of(vet_recipe(from), vet_recipe(to))))
+  moved = Recipe { ..vet_recipe(from), date: march(to) }
+  _ = editor.send(Server.desk.revise(march(from), Edit.of(vet_recipe(from), moved)))
 }
 
 test "a puzzle can move to a free date, and stays put if the date is taken" {

@@ -151,7 +151,7 @@ test "five days of play give the model's counts, scoreboards and standings" (day
   play(() => {
     (ed, players) = (set_puzzles(eds_days), [joined("ann"), joined("bo"), editor("eve")])
     players[Int(Person.eve)].send(Server.desk.schedule(vet_recipe(eves_day)))
-    answer = vet_answer(ed)
+    answers = List.filled_by(days.size, index => vet_answer(ed, day: index + 1))
     var games = Map<(Person, Int), Game>(), solved = List<Solved>()
     for today in 1..=days.size {
       for visit in days[today - 1] {
@@ -160,7 +160,7 @@ test "five days of play give the model's counts, scoreboards and standings" (day
         edit game = games.get_or_insert((person, day), Game {})
         for move in moves_of(visit) {
           is_allowed = game.make(move)
-          expect send_move(players[Int(person)], day, move, answer) == is_allowed
+          expect send_move(players[Int(person)], day, move, answers[day - 1]) == is_allowed
           expect shows(players[Int(person)], day, game)
           if is_allowed and game.is_solved and not (person is :eve and day == eves_day) {
             solved.push(Solved {

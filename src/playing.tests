@@ -111,7 +111,9 @@ test "a cell or a clue that the puzzle doesn't have is refused" {
 }
 
 // The answer to the puzzles that `set_puzzles` sets.
-pub fn vet_answer(ed: TestClient) -> Matching { ed.send(Server.desk.preview(vet_recipe(1))).answer }
+pub fn vet_answer(ed: TestClient, day: Int = 1) -> Matching {
+  ed.send(Server.desk.preview(vet_recipe(day))).answer
+}
 
 pub fn anns_pet(ed: TestClient) -> Int {
   vet_answer(ed).owners[1].find(0) else panic("she has one")

@@ -8,7 +8,7 @@ with scenarios
 
 // Solves one of the puzzles from `set_puzzles`, with up to three hints.
 pub fn solve(player: TestClient, day: Int, hints: Int = 0, misses_once: Bool = false) {
-  (date, answer) = (march(day), vet_answer(signed_in("admin")))
+  (date, answer) = (march(day), vet_answer(signed_in("admin"), day))
   for pet in 0..hints {
     player.send(Server.playing.mark(date, pet_mark(pet, false)))
     player.send(Server.playing.take_hint(date))
