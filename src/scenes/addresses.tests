@@ -1,8 +1,8 @@
 // Whatever anyone calls themselves, staff can read their true address under People.
 import calls { Edit }
-import test_tabs { css }
+import test_tabs { BrowserTab, css }
 import server/scenarios { anonymous, checkpoint, kill, start }
-import ../account { code_mailed_to, joined, signed_in }
+import ../account { UserName, code_mailed_to, joined, signed_in }
 import ../main { play }
 import ./sight { Viewport }
 
@@ -53,5 +53,62 @@ test "a name that has an address in it isn't shown as one, and a name in Hebrew 
     expect tab.texts(css(".address")) == emails
     expect tab.texts(css(".person-name")) == ["Admin", "Ed Smith (ed.smith@example.com)", "שרה"]
     for email in emails { see_address(Viewport(tab, (390, 800)), email) }
+  })
+}
+
+// What a name could use to turn an address round, to push it aside, to cover it or to pass for it.
+table Piece      | text: Str {
+  address        | "ed.smith@example.com"
+  hebrew         | "שרה"
+  arabic         | "سارة"
+  override       | "\u{202e}"
+  embedding      | "\u{202b}"
+  isolate        | "\u{2067}"
+  end_of_isolate | "\u{2069}"
+  line_break     | "\n"
+  wide_spaces    | "\u{2003}\u{2003}\u{2003}\u{2003}\u{2003}\u{2003}\u{2003}\u{2003}\u{2003}"
+  blank_braille  | "\u{2800}\u{2800}\u{2800}\u{2800}\u{2800}\u{2800}\u{2800}\u{2800}\u{2800}"
+  piled_accents  | "a\u{30d}\u{30d}\u{30d}\u{30d}\u{30d}\u{30d}\u{30d}\u{30d}\u{30d}"
+  long_word      | "WWWWWWWWWWWWWWWWWWWW"
+}
+
+type Pieces = List<Piece> where it.size <= 4
+
+// Where the address is within its row, and its size.
+fn place_of(tab: BrowserTab, email: Str) -> List<F64> {
+  row = tab.bounding_box(css("li", showing: email))
+  address = tab.bounding_box(css(".address", text: email))
+  [address.x - row.x, address.y - row.y, address.width, address.height].map(it => it.round()).list()
+}
+
+test "no name makes any difference to its account's address, as that's drawn" (names: [Pieces; 6]) {
+  set_time_limit(5m)
+  play(() => {
+    (email, mallory) = ("mallory@example.com", joined("mallory"))
+    tab = signed_in("admin").open_tab("/people")
+    widths = [320, 390, 1280]
+    usual = widths.map(width => place_of(Viewport(tab, (width, 800)).tab, email))
+    for pieces in names {
+      name =
+        UserName.of("Ed" + pieces.map(piece => Text(piece.text)).join("")) else panic("it fits")
+      _ = mallory.send(Server.account.rename(Edit.of(mallory.send(Server.account.my_name()), name)))
+      tab.reload()
+      for index, width in widths {
+        see_address(Viewport(tab, (width, 800)), email)
+        expect place_of(tab, email) == usual[index] and not tab.overflows_horizontally(css("html"))
+      }
+    }
+  })
+}
+
+test "the longest address can be read whole on a narrow phone" {
+  play(() => {
+    email: Text = "{"w".repeat(64)}@{"w".repeat(60)}.{"w".repeat(60)}.{"w".repeat(60)}.com"
+    join("W".repeat(100), email)
+    tab = signed_in("admin").open_tab("/people")
+    see_address(Viewport(tab, (320, 800)), email)
+    expect not tab.overflows_horizontally(css("html, .address"))
+    tab.click("Rename {email}")
+    expect not tab.overflows_horizontally(css("dialog"))
   })
 }
