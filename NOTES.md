@@ -12,6 +12,8 @@ Who may do what:
   of the rotation, without seeing either.
 - Only I, or staff who may disable me, can change my name. So an editor can rename players, and an
   admin anyone else, whether or not they're disabled.
+- Whatever anyone calls themselves, staff can read their true address under People. It heads their row,
+  on lines of its own, and reads from left to right. The name is below it.
 - Renaming changes nobody's grid, score, place, role or way of signing in.
 
 Puzzles:

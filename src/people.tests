@@ -1,6 +1,6 @@
 import calls { Edit }
 import tasks
-import test_tabs { BrowserTab, css, open_tab }
+import test_tabs { BrowserTab, css, in_row, open_tab }
 import server/scenarios { TestClient, anonymous, checkpoint, wait }
 import ./account { joined, mailed_code, signed_in }
 import ./main { play }
@@ -92,6 +92,8 @@ test "an editor renames a disabled player, who keeps their score and stays disab
   })
 }
 
+fn name_beside(email: Str, name: Str) -> Text { in_row(email, css(".person-name", text: name)) }
+
 test "under People, staff can rename just those whom they can disable" with scenarios, test_tabs {
   play(() => {
     for role in Role.all {
@@ -104,11 +106,11 @@ test "under People, staff can rename just those whom they can disable" with scen
     for person in ann.send(Server.people.list()) {
       is_offered = tab.is_visible("Rename {person.email}")
       if is_offered { rename_by_form(tab, person.email, "Active") }
-      expect tab.has_text(css("li"), "Active ({person.email})") == is_offered
+      expect tab.is_visible(name_beside(person.email, "Active")) == is_offered
       expect is_offered
         == (ann.post_call(Server.people.set_disabled(person.id, true)).status() == 200)
       if is_offered { rename_by_form(tab, person.email, "Gone") }
-      expect tab.has_text(css("li"), "Gone ({person.email})") == is_offered
+      expect tab.is_visible(name_beside(person.email, "Gone")) == is_offered
     }
   })
 }

@@ -46,8 +46,11 @@ view PersonRow(person: Person, is_admin: Bool) {
   var is_renaming = false
 
   <li tabindex="-1">
-    <div>
-      "{person.name} ({person.email})"
+    // A name can hold anything. So the address comes first, in a block that the name can't turn
+    // round or move.
+    <div class="person">
+      <div class="address" dir="ltr">{person.email}</div>
+      <div class="person-name">{person.name}</div>
       <small>
         {person.role.name}
         if person.is_invited { ", invited" }
@@ -89,7 +92,7 @@ view RenameDialog(person: Person, on.close) {
   var draft = Draft<UserName>.of(person.name)
 
   <dialog.Dialog aria-label="Change a name" on.close={on.close()}>
-    <h2>"Rename {person.email}"</h2>
+    <h2 class="rename-title">"Rename {person.email}"</h2>
     <form
       edits={edit @draft}
       key={person.id}

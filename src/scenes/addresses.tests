@@ -1,9 +1,10 @@
 // Whatever anyone calls themselves, staff can read their true address under People.
 import calls { Edit }
-import test_tabs { BrowserTab, css }
+import test_tabs { BoundingBox, css }
 import server/scenarios { anonymous, checkpoint, kill, start }
-import ../account { UserName, code_mailed_to, joined, signed_in }
+import ../account { code_mailed_to, joined, signed_in }
 import ../main { play }
+import ../people
 import ./sight { Viewport }
 
 with scenarios, test_tabs
@@ -72,31 +73,36 @@ table Piece      | text: Str {
   long_word      | "WWWWWWWWWWWWWWWWWWWW"
 }
 
-type Pieces = List<Piece> where it.size <= 4
-
-// Where the address is within its row, and its size.
-fn place_of(tab: BrowserTab, email: Str) -> List<F64> {
-  row = tab.bounding_box(css("li", showing: email))
-  address = tab.bounding_box(css(".address", text: email))
-  [address.x - row.x, address.y - row.y, address.width, address.height].map(it => it.round()).list()
+// Where an address is within its row, and its size, in whole pixels.
+fn place_of(address: BoundingBox, row: BoundingBox) -> List<F64> {
+  measures: List<F64> = [address.x - row.x, address.y - row.y, address.width, address.height]
+  measures.map(it => it.round())
 }
 
-test "no name makes any difference to its account's address, as that's drawn" (names: [Pieces; 6]) {
+test "no name makes any difference to its account's address, as that's drawn" {
   set_time_limit(5m)
   play(() => {
-    (email, mallory) = ("mallory@example.com", joined("mallory"))
-    tab = signed_in("admin").open_tab("/people")
-    widths = [320, 390, 1280]
-    usual = widths.map(width => place_of(Viewport(tab, (width, 800)).tab, email))
-    for pieces in names {
-      name =
-        UserName.of("Ed" + pieces.map(piece => Text(piece.text)).join("")) else panic("it fits")
-      _ = mallory.send(Server.account.rename(Edit.of(mallory.send(Server.account.my_name()), name)))
-      tab.reload()
-      for index, width in widths {
-        see_address(Viewport(tab, (width, 800)), email)
-        expect place_of(tab, email) == usual[index] and not tab.overflows_horizontally(css("html"))
+    admin = signed_in("admin")
+    names = Piece.all.flat_map(first => Piece.all.map(second => "Ed{first.text}{second.text}"))
+    emails = List.filled_by(names.size, index => "{index.zero_pad(3)}@example.com")
+    for index, name in names {
+      admin.send(Server.people.invite(name, emails[index], :player))
+    }
+
+    tab = admin.open_tab("/people")
+    invited = "li:has(button)"
+    expect tab.texts(css("{invited} .address")) == emails
+    for width in [320, 390, 1280] {
+      tab.resize(width, 800)
+      [rows, addresses, shown_names] = ["", ".address", ".person-name"].map(
+        part => tab.bounding_boxes(css("{invited} {part}"))
+      ) else panic("there are three")
+      for index, address in addresses {
+        expect place_of(address, rows[index]) == place_of(addresses[0], rows[0])
+        expect shown_names[index].y >= address.y + address.height
       }
+
+      expect not tab.overflows_horizontally(css("html, .address"))
     }
   })
 }
