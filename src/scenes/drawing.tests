@@ -81,19 +81,20 @@ type Tab = first | second
 type Act = pick_theme | type_lists | take_over | reload | cancel | save
 type Acts = List<(Tab, Act)> where it.size <= 6
 
+// Each key takes time, so these are as short as can be.
 fn type_lists(tab: BrowserTab) {
-  tab.type("Title", "Hats")
+  tab.type("Title", "T")
   tab.click("Remove list 3")
-  for (number, name, items) in [(1, "Guests", "Ann, Bo, Cy,"), (2, "Hats", "cap, fez, beret,")] {
+  for (number, name, items) in [(1, "G", "a, b, c"), (2, "H", "d, e, f")] {
     tab.type("Name of list {number}", name)
-    tab.type("Items of list {number}", items)
+    tab.paste("Items of list {number}", items)
   }
 }
 
 // Each act leaves the tab at New puzzle. `days` has those that are taken.
 fn act_in(ed: TestClient, tab: BrowserTab, act: Act, edit days: List<Int>) {
   is_blank = tab.value("Title").is_empty()
-  last_offer = css(".autosave > :last-child button", text: "Continue here")
+  last_offer = css(".autosave button:nth-last-of-type(2)", text: "Continue here")
   match act {
     :pick_theme => {
       tab.click("Maple Street")
@@ -115,10 +116,7 @@ fn act_in(ed: TestClient, tab: BrowserTab, act: Act, edit days: List<Int>) {
 }
 
 // Such small puzzles often have one answer by chance, so this compares their seeds.
-test "whatever an editor does in two tabs, each puzzle is as previewed and has its own draw" (
-  acts: Acts,
-) {
-  set_time_limit(5m)
+fn expect_own_draws(acts: [(Tab, Act)]) {
   play(() => {
     ed = editor("ed")
     tabs = Tab.all.map(_ => ed.open_tab("/desk/new"))
@@ -130,4 +128,15 @@ test "whatever an editor does in two tabs, each puzzle is as previewed and has i
     seeds = days.map(day => ed.send(Server.desk.recipe_for(march(day))).seed)
     expect Set.of(seeds).size == days.size
   })
+}
+
+test "whatever an editor does in two tabs, each puzzle is as previewed and has its own draw" (
+  acts: Acts,
+) {
+  set_time_limit(5m)
+  expect_own_draws(acts)
+}
+
+test "a tab draws afresh each time that it loses a draft, even one that was typed by hand" {
+  expect_own_draws([(:first, :type_lists), (:second, :take_over)])
 }

@@ -36,9 +36,10 @@ view NewPuzzleScreen() at "/desk/new" in Shell {
   live confirming =
     confirmation(@draft.theme.value(), @own, is_for_today: @draft.date.value() == @schedule.today)
 
-  // The form goes back to its preset when its draft moves to another tab, seed and all.
-  task draw_afresh {
-    run while not form_state.is_dirty("new-puzzle")
+  // When another tab takes the draft, this form starts over from its preset. So as soon as a draft
+  // has begun with one seed, the preset gets the next.
+  task draw_ahead {
+    run while form_state.is_dirty("new-puzzle")
 
     @blank.seed = new_seed()
   }
