@@ -27,6 +27,16 @@ pub fn largest_theme(letter: Str) -> Theme {
   proofread(Theme { title: letter.repeat(max_title), story: letter.repeat(max_story), lists })
 }
 
+pub fn dinner(phrase: Str, comparison: Str = "") -> Theme {
+  guests = ThemeList { name: "Guests", items: ["Ann", "Bo", "Cy", "Di"] }
+  diets = ThemeList { name: "Diets", items: ["nuts", "eggs", "fish", "milk"], phrase, comparison }
+  Theme { title: "Not a clue", lists: [guests, diets] }
+}
+
+pub fn negative_refusal(list: Str, word: Str) -> Text {
+  "“{word}” would make the clues for “{list}” misleading. Say it positively, as in “avoids _”."
+}
+
 fn refusal(spoil: fn(edit Theme)) -> Text {
   var theme = copy vet_theme
   spoil(edit theme)
