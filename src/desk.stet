@@ -212,6 +212,7 @@ pub fn invent_puzzle(theme: Theme, difficulty: Difficulty, seed: Int) -> Puzzle 
 }
 
 fn book(edit db: State, tx: Tx, zone: ServerZone, date: Date, take puzzle: Puzzle) {
+  proved require proofreading.is_positive(puzzle.theme)
   claim succeeds == (date >= zone.to_local(tx.now).date and not (old db).calendar.has(date))
   claim if succeeds { db.calendar.row(date)?.opens_at == zone.start_of_day(date) }
   claim if succeeds { seed_on(db, date) == puzzle.seed }

@@ -37,6 +37,22 @@ pub fn proofread(typed: Theme) -> Theme {
   theme
 }
 
+const negatives: List<Text> = ["not", "no", "never", "cannot", "neither", "nor", "without"]
+const negative_endings: List<Text> = ["n't", "n’t", "n‘t"]
+
+// Such a word changes what a clue's "or" means: "can't eat eggs or milk" reads as neither.
+fn is_negative(word: Str) -> Bool {
+  look = look_of(word)
+  negatives.has(look) or negative_endings.any(ending => look.ends_with(ending))
+}
+
+pub spec fn is_positive(theme: Theme) -> Bool {
+  every list in theme.lists {
+    every word in unicode.words(list.phrase) { not is_negative(word) }
+      and every word in unicode.words(list.comparison) { not is_negative(word) }
+  }
+}
+
 // Texts have the same look if they differ only in case, in their kinds of space, or in characters
 // that can't be seen.
 fn look_of(text: Str) -> Text {

@@ -160,3 +160,56 @@ test "the flags of England and Wales differ, though only by characters that are 
   wales = "\u{1f3f4}\u{e0067}\u{e0062}\u{e0077}\u{e006c}\u{e0073}\u{e007f}"
   expect refusal(theme => theme.lists[1].items = [england, wales, "cat"]) == "accepted"
 }
+
+// ## Negative words
+
+table Word     | text: Str       | is_refused: Bool {
+  plain_not    | "not"           | true
+  no           | "No"            | true
+  shouted      | "NEVER"         | true
+  cannot       | "canNot"        | true
+  neither      | "neither"       | true
+  nor          | "nor"           | true
+  without      | "Without"       | true
+  straight     | "won't"         | true
+  curly        | "ISN’T"         | true
+  backward     | "can‘t"         | true
+  disguised    | "n\u{200b}ot"   | true
+  number       | "No."           | false
+  flower       | "forget-me-not" | false
+  knot         | "knot"          | false
+  north        | "north"         | false
+  cant         | "cant"          | false
+  accented     | "nó"            | false
+  inner_ending | "don'ts"        | false
+}
+
+test "a wording or a comparison is refused for its first negative word, and for no other" (
+  words: [Word; 2],
+  gap: u8,
+  is_comparison: Bool,
+) {
+  (position, space) = (each(1, 2), one_of(spaces, gap))
+  verdict = refusal(theme => {
+    edit list = theme.lists[position]
+    if is_comparison {
+      list.comparison = "{words[0].text}{space}{words[1].text}"
+    } else {
+      list.phrase = "{words[0].text}{space}_{space}{words[1].text}"
+    }
+  })
+
+  expect verdict == match words.first_where(word => word.is_refused) {
+    some(word) => negative_refusal(vet_theme.lists[position].name, word.text)
+    none => "accepted"
+  }
+}
+
+test "a negative word is welcome anywhere else" {
+  verdict = refusal(theme => {
+    (theme.title, theme.story) = ("Not a clue", "It can't be Ann.")
+    (theme.lists[1].name, theme.lists[1].items[0]) = ("Never", "no cat")
+  })
+
+  expect verdict == "accepted"
+}

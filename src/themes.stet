@@ -79,6 +79,12 @@ export mutation delete(
 }
 
 fn save(edit db: State, tx: Tx, id: Str, typed: Outline) -> Outline {
+  claim if succeeds { proofreading.is_positive(result.theme) }
+  claim if succeeds {
+    db.themes.row((tx.user_id, id))
+      == Private(tx.user_id, KeptTheme { theme: result.theme, difficulty: result.difficulty })
+  }
+
   (theme, difficulty) = (proofread(typed.theme), typed.difficulty)
   db.themes.put((tx.user_id, id), Private(tx.user_id, KeptTheme { theme, difficulty }))
   Outline { theme, difficulty }
