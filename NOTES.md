@@ -22,6 +22,8 @@ Puzzles:
 - Every new puzzle has a draw of its own, so no other puzzle gives away its answer. It's saved with the
   clues that were previewed, and rewording or moving it keeps its draw.
 - The English of each clue and hint says what its logic does.
+- No puzzle or theme is newly saved with a negative word in a wording or comparison. A stand-in isn't
+  newly worded, so it keeps the words that its theme was saved with.
 - No form ever saves a new or changed ordered list of an editor's own until they've confirmed that
   very order and wording.
 - Nobody but its editor sees a puzzle before its date, and nobody at all can play it.
@@ -100,6 +102,11 @@ Scores:
 - A puzzle is refused if two items, or an item and a choice of two, would read the same in a clue, as
   "cat or dog" does beside "cat" and "dog". Case, kinds of space and invisible characters don't make
   two names different.
+- A negative word is not, no, never, cannot, neither, nor or without, or one that ends in n't, with a
+  straight or curly apostrophe. Case and invisible characters don't matter. Only spaces, of any kind, part
+  words, so "No." and "forget-me-not" pass. Previews and saves refuse the first, naming it and its list.
+- A puzzle or theme that was saved with one still opens, plays and stands in. It's refused at its next
+  edit, even a move to another date, and so is a new puzzle or theme that starts from it.
 - Before a save, one confirmation shows each ordered list and what it means, along with the warning
   about publishing today. The editor can confirm, reverse one list, or go back, and only confirming
   saves. If the save is then refused, they're asked again next time.

@@ -11,9 +11,13 @@ const max_title = 60
 const max_story = 300
 const max_name = 16
 const max_phrase = 40
+const negatives: List<Text> = ["not", "no", "never", "cannot", "neither", "nor", "without"]
+const negative_endings: List<Text> = ["n't", "n’t", "n‘t"]
 
 // Returns the theme without stray spaces, or fails with the first thing that has to be put right.
 pub fn proofread(typed: Theme) -> Theme {
+  claim if succeeds { is_positive(result) }
+
   theme = Theme { title: tidy(typed.title), story: tidy(typed.story), lists: tidy_lists(typed) }
   check_filled(theme.title, max_title, "Give the puzzle a title")
   if theme.story.char_count() > max_story {
@@ -30,27 +34,12 @@ pub fn proofread(typed: Theme) -> Theme {
     if index > 0 { check_wording(list) }
   }
 
+  check_positive(theme)
   check_distinct(theme.lists.map(list => list.name), "Each list needs its own name.")
   check_distinct(theme.lists.flat_map(list => list.items), "Each item needs its own name.")
   check_distinct(theme.lists.map(list => list.comparison), "Compare each list in its own words.")
   check_one_meaning(theme)
   theme
-}
-
-const negatives: List<Text> = ["not", "no", "never", "cannot", "neither", "nor", "without"]
-const negative_endings: List<Text> = ["n't", "n’t", "n‘t"]
-
-// Such a word changes what a clue's "or" means: "can't eat eggs or milk" reads as neither.
-fn is_negative(word: Str) -> Bool {
-  look = look_of(word)
-  negatives.has(look) or negative_endings.any(ending => look.ends_with(ending))
-}
-
-pub spec fn is_positive(theme: Theme) -> Bool {
-  every list in theme.lists {
-    every word in unicode.words(list.phrase) { not is_negative(word) }
-      and every word in unicode.words(list.comparison) { not is_negative(word) }
-  }
 }
 
 // Texts have the same look if they differ only in case, in their kinds of space, or in characters
@@ -98,6 +87,32 @@ fn check_wording(list: ThemeList) {
 
   if max(list.phrase.char_count(), list.comparison.char_count()) > max_phrase {
     fail calls.invalid("Keep each wording for “{list.name}” to {max_phrase} characters.")
+  }
+}
+
+fn check_positive(theme: Theme) {
+  claim succeeds == is_positive(theme)
+
+  for list in theme.lists {
+    words = unicode.words(list.phrase) + unicode.words(list.comparison)
+    if words.first_where(word => is_negative(word)) is some(word) {
+      fail calls.invalid(
+        "“{word}” would make the clues for “{list.name}” misleading. Say it positively, as in “avoids _”."
+      )
+    }
+  }
+}
+
+// Such a word changes what a clue's "or" means: "can't eat eggs or milk" reads as neither.
+fn is_negative(word: Str) -> Bool {
+  look = look_of(word)
+  negatives.has(look) or negative_endings.any(ending => look.ends_with(ending))
+}
+
+pub spec fn is_positive(theme: Theme) -> Bool {
+  every list in theme.lists {
+    every word in unicode.words(list.phrase) { not is_negative(word) }
+      and every word in unicode.words(list.comparison) { not is_negative(word) }
   }
 }
 
