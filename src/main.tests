@@ -5,7 +5,7 @@ import ./account { joined }  // so that stet eval has it
 // Starts the server and runs a scene.
 pub fn play(scene: fn()) { play_in("UTC0", scene) }
 
-pub fn play_in(time_zone: Str, scene: fn()) {
+pub fn play_in(time_zone: Str, files: [(Str, [u8])] = [], scene: fn()) {
   settings: [Str] = [
     "TZ={time_zone}",
     "ADMIN_EMAIL=admin@example.com",
@@ -15,5 +15,5 @@ pub fn play_in(time_zone: Str, scene: fn()) {
     "SITE_URL=https://app.example",
   ]
 
-  scenarios.run(main, settings: settings, scene)
+  scenarios.run(main, settings: settings, files: files, scene)
 }

@@ -28,7 +28,7 @@ pub fn titles_through(player: TestClient, last_day: Int) -> List<Text> {
 }
 
 // Works it out from the English of the clues, and fails unless there's just one.
-fn only_answer(player: TestClient, day: Int) -> Matching {
+pub fn only_answer(player: TestClient, day: Int) -> Matching {
   sheet = player.send(Server.playing.sheet(march(day)))
   reader = Reader(sheet.theme, sheet.order_notes)
   meanings = sheet.clues.map(clue => reader.sentence(clue) else panic("can't read a clue"))

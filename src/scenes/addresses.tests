@@ -1,10 +1,11 @@
 // Whatever anyone calls themselves, staff can read their true address under People.
 import calls { Edit }
-import test_tabs { BoundingBox, css }
-import server/scenarios { anonymous, checkpoint, kill, start }
+import test_tabs { BoundingBox, css, in_row }
+import server/scenarios { anonymous, checkpoint }
 import ../account { code_mailed_to, joined, signed_in }
 import ../main { play }
 import ../people
+import ./earlier_data { play_on_earlier_data }
 import ./sight { Viewport }
 
 with scenarios, test_tabs
@@ -26,17 +27,14 @@ fn see_address(window: Viewport, email: Str) {
 }
 
 test "a saved name that ends in a right-to-left override doesn't turn its address round" {
-  play(() => {
+  play_on_earlier_data(() => {
     emails = ["ed.smith@example.com", "moc.elpmaxe@htims.de"]
-    join("Ed Smith", emails[0])
-    join("Ed Smith \u{202e}", emails[1])
-    kill()
-    start([])
     for email in emails {
       anonymous().send(Server.account.sign_in(email, "a-password"))
     }
 
     tab = signed_in("admin").open_tab("/people")
+    expect tab.has_text(in_row(emails[1], css(".person-name")), "Ed Smith \u{202e}")
     for width in [390, 1280] {
       for email in emails { see_address(Viewport(tab, (width, 800)), email) }
     }
