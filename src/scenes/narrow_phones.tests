@@ -2,11 +2,15 @@
 import calls { Edit }
 import test_tabs { BrowserTab, css }
 import server/scenarios { TestClient, wait }
-import ../account { joined }
-import ../desk { editor, march }
+import ../account { joined, signed_in }
+import ../desk { Recipe, editor, march, vet_recipe }
 import ../main { play }
+import ../people { invited }
 import ../playing { near_miss, pet_mark, set_puzzles, vet_answer }
+import ../proofreading { largest_theme }
+import ../rotation
 import ../scores { solve }
+import ../themes { Outline }
 import ./scoreboards { score_rows }
 import ./sight { Viewport }
 
@@ -66,5 +70,69 @@ test "on a narrow phone, the desk's warning that no stand-in will cover a day is
     window = Viewport(editor("ed").open_tab("/desk"), (320, 568))
     window.see(css(".status", text: "No stand-in will cover it, so it will have no puzzle."))
     expect_whole(window, ".status")
+  })
+}
+
+const notices = """
+  .status, .alert, .badge, .kicker, .problem, .form-error, .field-error, .autosave:not(:empty),
+  dialog, [role=status]:not(.sr-only), [role=alert]:not(.sr-only)
+  """
+
+fn expect_whole_notices(tab: BrowserTab, seen: Str) {
+  wait(1s)
+  expect tab.has_text(css("body"), seen)
+  for width in [320, 390, 700] { expect_whole(Viewport(tab, (width, 800)), notices) }
+}
+
+// Every name, and every word of the puzzle, is as wide as it can be.
+test "from 320 pixels up, the notices on each screen are whole" {
+  set_time_limit(5m)
+  play(() => {
+    (theme, name) = (largest_theme("W"), "W".repeat(100))
+    ((ed, ed_id), admin) = (invited("ed", :editor), signed_in("admin"))
+    _ = ed.send(Server.account.rename(Edit.of("ed", name)))
+    ed.send(Server.rotation.put_in(ed.send(Server.themes.add(Outline {
+      theme,
+      difficulty: :gentle,
+    }))))
+
+    wait(24h)
+    ed.send(Server.desk.schedule(Recipe { ..vet_recipe(3), theme }))
+
+    tab = ed.open_tab("/desk")
+    expect_whole_notices(tab, "A stand-in will cover it.")
+    tab.click("Withdraw Mar 3")
+    expect_whole_notices(tab, "It will be deleted")
+    tab.visit("/puzzles")
+    expect_whole_notices(tab, "Not started")
+    tab.visit("/puzzles/2027-03-02")
+    tab.click("Next deduction")
+    expect_whole_notices(tab, "You set this puzzle")
+
+    tab.visit("/desk/puzzles/2027-03-03")
+    expect_whole_notices(tab, "One answer, and no guessing")
+    tab.type("Title", "V".repeat(60))
+    tab.type("Wording for list 2", "{"W".repeat(35)}n't _")
+    tab.click("Save")
+    expect_whole_notices(tab, "Reverse")
+    tab.click("Confirm")
+    expect_whole_notices(tab, "Say it positively")
+    expect_whole_notices(ed.open_tab("/desk/puzzles/2027-03-03"), "You typed this in another tab")
+
+    tab.visit("/account")
+    tab.type("Name on the scoreboards", name + "W")
+    tab.click("Change name")
+    expect_whole_notices(tab, "Enter a name of up to 100 characters.")
+    tab.type("Name on the scoreboards", "V".repeat(100))
+    tab.click("Change name")
+    expect_whole_notices(tab, "Your name has been changed.")
+
+    admin.send(Server.people.set_disabled(ed_id, true))
+    wait(5s)
+    expect_whole_notices(tab, "Your session has ended.")
+    office = admin.open_tab("/desk")
+    expect_whole_notices(office, "Passed over")
+    office.click("Take out number 1")
+    expect_whole_notices(office, "Only they can put it back.")
   })
 }
