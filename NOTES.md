@@ -88,6 +88,8 @@ Scores:
   nothing about anyone who hasn't solved the puzzle.
 - The standings cover the puzzles of the last 30 days, late solves included. They rank by puzzles
   solved, and then by hints plus wrong answers.
+- In any window from 320 pixels wide, every number in the standings and on a scoreboard, and every notice,
+  can be read whole without scrolling sideways. On a phone, a row of the standings takes two lines.
 - A streak counts puzzles in a row that were solved on their date. It isn't broken by a day with no
   puzzle, by a puzzle that you set, or by today's before the day is over.
 - A person's name has up to 100 characters, can't be blank, and needn't be unique. A new one shows

@@ -38,10 +38,24 @@ h2 { font-size: 1.35rem }
 .list-3 { --list-tint: var(--tint-5); --list-ink: var(--ink-5) }
 
 .scores tr:has(.me) { --row-background: var(--selected) }
+.scores td.wrap { min-width: 0 }  /* It's the name that gives way, and never a number. */
 
 @media (max-width: 40rem) {
   .scores :is(th, td) { padding-inline: .25rem }
 }
+
+/* Six columns don't fit on a phone, so each row's numbers get a line of their own, below the name. */
+@media (max-width: 30rem) {
+  .standings :is(table, thead, tbody) { display: block }
+  .standings tr { display: flex; flex-wrap: wrap; padding-block: .25rem; border-bottom: 1px solid var(--border); background: var(--row-background) }
+  .standings :is(th, td) { flex: 0 0 25%; min-width: 0; height: auto; padding-block: .1rem; border: 0; box-shadow: none }
+  .standings :is(th, td):first-child { flex-basis: 3.5rem }
+  .standings :is(th, td):nth-child(2) { flex-basis: calc(100% - 3.5rem); align-self: center }
+}
+
+/* A notice wraps, even within a long word that it quotes. */
+.status { white-space: normal }
+.form-error, .field-error, .autosave { overflow-wrap: anywhere }
 
 .sign-in { width: 100%; max-width: 24rem; margin-inline: auto }
 .signed-out { visibility: hidden }

@@ -6,7 +6,7 @@ import /share/score_rows { Score }
 pub view Scoreboard(scores: List<Score>) {
   live columns = [
     column("place", "#", width: 52),
-    column("name", "Player"),
+    column("name", "Player", cell_class: "wrap"),
     column("hints", "Hints", numeric: true),
     column("wrong_answers", "Misses", numeric: true),
   ]

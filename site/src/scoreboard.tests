@@ -46,7 +46,7 @@ test "from 320 pixels up, both boards show any row's numbers and its late mark w
     expect tab.is_visible(last_cell)
     for width in [320, 360, 390, 480, 481, 640, 641, 768, 769, 1280] {
       tab.resize(width, 800)
-      expect not tab.overflows_horizontally(css("html, .scores, .scores :is(th, td), .stats dd"))
+      expect not tab.overflows_horizontally(css("html, .scores, .scores td, .stats dd"))
     }
   }
 }

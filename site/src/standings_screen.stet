@@ -9,7 +9,7 @@ view StandingsScreen() at "/standings" in Shell {
   live rows = await Server.scores.standings()
   live columns = [
     column("place", "#", width: 52),
-    column("name", "Player"),
+    column("name", "Player", cell_class: "wrap"),
     column("solved", "Solved", numeric: true),
     column("hints", "Hints", numeric: true),
     column("wrong_answers", "Misses", numeric: true),
@@ -28,7 +28,7 @@ view StandingsScreen() at "/standings" in Shell {
     <data_table.Table
       table={@table}
       label="Standings"
-      class="scores"
+      class="scores standings"
       cards={false}
       empty="Nobody has solved a recent puzzle yet."
     >

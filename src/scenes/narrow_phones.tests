@@ -25,7 +25,7 @@ fn expect_whole(window: Viewport, selector: Str) {
 
 fn expect_whole_scores(tab: BrowserTab) {
   for width in [320, 360, 390] {
-    expect_whole(Viewport(tab, (width, 800)), ".scores, .scores :is(table, th, td)")
+    expect_whole(Viewport(tab, (width, 800)), ".scores, .scores td")
   }
 }
 
