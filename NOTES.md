@@ -69,6 +69,8 @@ Scores:
   steps under "One way to solve it" read the same way.
 - In a window of 1280 by 800 or larger, asking for a hint brings its words, its buttons, the cells that
   it highlights and their row and column names into view together.
+- A grid that's too wide scrolls sideways. Its row names stay in view, and a column's name goes out of
+  sight along with its cells.
 - In any window, "Show me" goes from a hint to the first cell that it would change. That marks nothing
   and costs nothing.
 - Once my answer is whole and no mark is wrong, the next hint says "Your answer is right. Submit it.",

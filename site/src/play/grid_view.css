@@ -21,6 +21,7 @@ th { background: var(--list-tint); color: var(--list-ink); font-size: .85rem; fo
 th span { display: inline-block; inline-size: max-content; max-inline-size: var(--name-length); line-height: 1; white-space: normal; overflow-wrap: anywhere; vertical-align: middle }
 th.pointed { background: var(--list-ink); color: var(--list-tint) }
 th[scope=row] { position: sticky; left: 0; z-index: 1; padding-inline: .5rem; text-align: end; vertical-align: middle }
+thead td { position: sticky; left: 0; z-index: 1; background: var(--background) }  /* It hides a column's name as the row names hide its cells. */
 th[scope=col] { padding-block: .5rem; text-align: center; vertical-align: bottom }
 th[scope=col] span { writing-mode: vertical-rl; rotate: 180deg }
 .list-name { padding-top: .4rem; font-size: .7rem; font-weight: 700; letter-spacing: .08em; text-align: center; text-transform: uppercase }
