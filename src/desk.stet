@@ -2,7 +2,7 @@
 import calls { Edit, Seen }
 import fields
 import time { Date }
-import server/backend { Now, ServerZone, Staff, Tx }
+import server/backend { Now, ServerZone, Staff, Tx, User }
 import server/private_rows { Private }
 import server/store
 import /share/difficulty { Difficulty }
@@ -179,9 +179,12 @@ fn check_own_draw(db: State, editor: Staff, recipe: Recipe) {
   }
 }
 
+// This doesn't ask access.stet, or a slip there would change the claims along with the code.
 spec fn has_own_draw(db: State, editor: Staff, recipe: Recipe) -> Bool {
   every date: Date {
-    date == recipe.date or access.own_puzzle(db, editor, date)?.seed != recipe.seed
+    if date != recipe.date and db.puzzles.row(date)?.owner == User.of_staff(editor).id {
+      seed_on(db, date) != recipe.seed
+    }
   }
 }
 
