@@ -64,9 +64,9 @@ with server():
     start = datetime.date.fromisoformat(today)
     dates = [str(start + datetime.timedelta(days)) for days in range(1, 3650)]
     yearly = dates[::365]
-    for date in dates:
+    for seed, date in enumerate(dates, start=2):
         theme = plain_theme(4, 5) if date in yearly else plain_theme(2, 3)
-        call("desk/schedule", recipe=recipe | {"date": date, "theme": theme})
+        call("desk/schedule", recipe=recipe | {"date": date, "theme": theme, "seed": seed})
     for date in yearly:
         times = slowdown(today, date)
         assert times < 2, f"the puzzle for {date} takes {times:.1f} times as long to read"
