@@ -5,13 +5,14 @@ import server/two_worlds
 import /share/difficulty { Difficulty }
 import /share/matching { Matching }
 import /share/starter_themes { starter_themes }
-import ./account { joined, signed_in }
-import ./desk { Recipe, bookings, editor, march, vet_recipe }
+import ./desk { Recipe, bookings, march, vet_recipe }
 import ./main { play }
-import ./people { invited }
 import ./playing { near_miss, pet_mark, progress_of, set_puzzles, vet_answer }
 import ./rotation { queue_seen_by }
+import ./testing/accounts { editor, invited, joined, signed_in }
 import ./themes { Outline, auction, delete_theme, retitle, themes_of, titled }
+import ./people
+import ./account
 
 // This fails if a user can see or change what's another's, or use what's only for staff. It finds
 // each export by itself. What the app is meant to share is listed here.

@@ -5,14 +5,14 @@ import /share/difficulty { Difficulty }
 import /share/grid { Item, ListIndex, Shape }
 import /share/matching { Matching }
 import /share/theme { Theme, ThemeList }
-import ./account { joined, signed_in }
 import ./desk { Recipe, march, puzzle_from }
 import ./logic/clues { Clue }
 import ./logic/generator { all_matchings }
 import ./main { play }
 import ./playing { progress_of }
-import ./reading { Meaning, Reader }
+import ./reading { Reader }
 import ./state { Puzzle }
+import ./testing/accounts { joined, signed_in }
 import ./wording
 
 // These words are awkward on purpose. Names have spaces, accents and small initials, and some begin

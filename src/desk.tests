@@ -1,18 +1,15 @@
 import tasks
 import server/scenarios { TestClient }
 import /share/starter_themes { starter_themes }
-import ./account { joined, signed_in }
 import ./main { play }
-import ./people { invited }
 import ./playing { pet_mark, progress_of }
 import ./proofreading { vet_theme }
+import ./testing/accounts { editor, joined, signed_in }
 
 with scenarios
 
 // A scene starts on March 1, at about nine in the morning.
 pub fn march(day: Int) -> Date { Date.of(2027, 3, day) else panic("not a day in March") }
-
-pub fn editor(name: Str) -> TestClient { invited(name, :editor).0 }
 
 // Unless a seed is given, each day has its own.
 pub fn vet_recipe(day: Int, seed: Int? = none) -> Recipe {

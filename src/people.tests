@@ -1,8 +1,7 @@
 import calls { Edit }
 import tasks
-import test_tabs { BrowserTab, css, in_row, open_tab }
+import test_tabs { BrowserTab, css, in_row }
 import server/scenarios { TestClient, anonymous, checkpoint, wait }
-import ./account { joined, mailed_code, signed_in }
 import ./main { play }
 import ./people
 import ./playing { set_puzzles }
@@ -10,19 +9,7 @@ import ./reset
 import ./roles { Role }
 import ./scenes/scoreboards { score_rows }
 import ./scores { solve }
-
-// Returns someone whom the admin has invited, and their account's id.
-pub fn invited(name: Str, role: Role = :player) -> (TestClient, Text) {
-  (admin, since) = (signed_in("admin"), checkpoint())
-  admin.send(Server.people.invite(name, "{name}@example.com", role))
-  anonymous().send(Server.reset.set_password(mailed_code(name, since), "a-password"))
-  (signed_in(name), id_of(admin, name))
-}
-
-fn id_of(staff: TestClient, name: Str) -> Text {
-  everyone = staff.send(Server.people.list())
-  copy (everyone.first_where(it => it.email == "{name}@example.com") else panic("not listed")).id
-}
+import ./testing/accounts { id_of, invited, joined, mailed_code, signed_in }
 
 test "an admin invites someone as an editor, demotes them, and disables them"
     with scenarios, test_tabs {
@@ -34,7 +21,7 @@ test "an admin invites someone as an editor, demotes them, and disables them"
     office.type("Their email", "ann@example.com")
     office.type("Their role", "editor")
     office.click("Invite")
-    anonymous().send(Server.reset.set_password(mailed_code("ann", since), "a-password"))
+    anonymous().send(Server.reset.set_password(mailed_code("ann@example.com", since), "a-password"))
 
     ann = signed_in("ann")
     expect ann.send(Server.people.list()).size == 2

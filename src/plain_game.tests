@@ -2,11 +2,11 @@
 import tasks
 import server/scenarios { TestClient, move_clock }
 import /share/matching { Matching }
-import ./account { joined }
-import ./desk { editor, march, vet_recipe }
+import ./desk { march, vet_recipe }
 import ./main { play }
 import ./playing { pet_mark, progress_of, set_puzzles, vet_answer }
 import ./scores
+import ./testing/accounts { editor, joined }
 
 with scenarios
 

@@ -5,8 +5,8 @@ import ./main { play }
 import ./rotation { Office, usual_queue }
 import ./stand_ins { titles_through }
 import ./themes { delete_theme, retitle }
-import ./account { signed_in }
 import ./people
+import ./testing/accounts { signed_in }
 
 with scenarios
 

@@ -2,10 +2,10 @@ import tasks
 import server/scenarios { TestClient, anonymous, kill, start, wait }
 import /share/grid { cell_at, grid_of }
 import /share/matching { Matching }
-import ./account { joined, signed_in }
-import ./desk { editor, march, vet_recipe }
+import ./desk { march, vet_recipe }
 import ./main { play, play_in }
 import ./catalog
+import ./testing/accounts { editor, joined, signed_in }
 
 with scenarios
 

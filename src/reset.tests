@@ -1,7 +1,8 @@
 import test_tabs { open_tab }
 import server/scenarios { anonymous, checkpoint }
-import ./account { joined, mailed_code, sign_in_by_form }
 import ./main { play }
+import ./testing/accounts { joined, mailed_code, sign_in_by_form }
+import ./account
 
 test "a mailed link replaces a forgotten password, and works once" with scenarios, test_tabs {
   play(() => {
@@ -9,7 +10,7 @@ test "a mailed link replaces a forgotten password, and works once" with scenario
     tab.click("Forgot your password?")
     tab.type("Email", "ann@example.com")
     tab.click("Send a link")
-    code = mailed_code("ann", since)
+    code = mailed_code("ann@example.com", since)
 
     tab.visit("/reset#{code}")
     tab.type("Password", "another-password")

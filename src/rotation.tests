@@ -1,8 +1,7 @@
 import tasks
 import server/scenarios { TestClient }
-import ./account { joined, signed_in }
 import ./main { play }
-import ./people { invited }
+import ./testing/accounts { invited, joined, signed_in }
 import ./themes { auction, delete_theme, retitle, themes_of, titled, titles_of }
 
 with scenarios

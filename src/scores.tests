@@ -1,8 +1,8 @@
 import server/scenarios { TestClient, wait }
-import ./account { joined, signed_in }
-import ./desk { editor, march, vet_recipe }
+import ./desk { march, vet_recipe }
 import ./main { play }
 import ./playing { near_miss, pet_mark, set_puzzles, vet_answer }
+import ./testing/accounts { editor, joined, signed_in }
 
 with scenarios
 

@@ -2,16 +2,16 @@ import calls { Seen }
 import tasks
 import server/scenarios { TestClient, kill, move_clock, start, wait }
 import /share/starter_themes { starter_themes }
-import ./account { joined, signed_in }
-import ./desk { Recipe, editor, march, vet_recipe }
+import ./desk { Recipe, march, vet_recipe }
 import ./logic/generator { all_matchings }
 import ./main { play, play_in }
-import ./people { invited }
 import ./reading { Reader }
 import ./rotation { Office, queue_seen_by, usual_queue }
 import ./scores { streak_of }
-import ./themes { delete_theme, retitle, themes_of, titled }
+import ./themes { delete_theme, retitle, titled }
 import ./playing
+import ./testing/accounts { editor, invited, joined, signed_in }
+import ./people
 
 with scenarios
 

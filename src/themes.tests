@@ -1,10 +1,10 @@
 import tasks
 import server/scenarios { TestClient, kill, start }
 import /share/theme { ThemeList }
-import ./account { joined, signed_in }
-import ./desk { Recipe, editor, vet_recipe }
+import ./desk { Recipe, vet_recipe }
 import ./main { play }
 import ./proofreading { vet_theme }
+import ./testing/accounts { editor, joined, signed_in }
 
 with scenarios
 

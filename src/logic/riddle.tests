@@ -1,4 +1,4 @@
-import ./clues { ann, cat, small, small_answer, small_clues }
+import ./clues { small, small_answer, small_clues }
 
 pub fn small_riddle() -> Riddle {
   Riddle { shape: small, clues: small_clues, answer: small_answer }

@@ -1,20 +1,15 @@
 // Whatever anyone calls themselves, staff can read their true address under People.
 import calls { Edit }
 import test_tabs { BoundingBox, css, in_row }
-import server/scenarios { anonymous, checkpoint }
-import ../account { code_mailed_to, joined, signed_in }
+import server/scenarios { anonymous }
+import ../account
 import ../main { play }
 import ../people
+import ../testing/accounts { joined, signed_in }
 import ./earlier_data { play_on_earlier_data }
 import ./sight { Viewport }
 
 with scenarios, test_tabs
-
-fn join(name: Str, email: Str) {
-  since = checkpoint()
-  anonymous().send(Server.account.join(name, email, "a-password", none))
-  anonymous().send(Server.account.join(name, email, "a-password", code_mailed_to(email, since)))
-}
 
 // Text runs in one direction within a line, so nothing can turn round what has its lines to itself.
 fn see_address(window: Viewport, email: Str) {
@@ -108,7 +103,7 @@ test "no name makes any difference to its account's address, as that's drawn" {
 test "the longest address can be read whole on a narrow phone" {
   play(() => {
     email: Text = "{"w".repeat(64)}@{"w".repeat(60)}.{"w".repeat(60)}.{"w".repeat(60)}.com"
-    join("W".repeat(100), email)
+    _ = joined("W".repeat(100), email)
     tab = signed_in("admin").open_tab("/people")
     see_address(Viewport(tab, (320, 800)), email)
     expect not tab.overflows_horizontally(css("html, .address"))

@@ -4,10 +4,10 @@ import test_tabs { BrowserTab, css }
 import server/scenarios { TestClient, wait }
 import /share/starter_themes { starter_themes }
 import /share/theme { Theme, ThemeList }
-import ../account { joined }
-import ../desk { bookings, editor, march, vet_recipe }
+import ../desk { bookings, march, vet_recipe }
 import ../main { play }
 import ../playing { set_puzzles }
+import ../testing/accounts { editor, joined }
 import ./setting { previewed_clues }
 
 with scenarios, test_tabs

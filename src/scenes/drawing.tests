@@ -2,8 +2,9 @@
 import test_tabs { BrowserTab, css }
 import server/scenarios { TestClient, wait }
 import /share/matching { Matching }
-import ../desk { editor, march }
+import ../desk { march }
 import ../main { play }
+import ../testing/accounts { editor }
 import ./setting { previewed_clues }
 
 with scenarios, test_tabs

@@ -8,7 +8,6 @@
 import calls { Edit }
 import test_tabs { css }
 import server/scenarios { wait }
-import ../account { joined, signed_in }
 import ../desk { march, vet_recipe }
 import ../main { play_in }
 import ../playing
@@ -16,6 +15,7 @@ import ../proofreading { negative_refusal }
 import ../rotation { queue_seen_by }
 import ../scores
 import ../stand_ins { only_answer, titles_through }
+import ../testing/accounts { joined, signed_in }
 import ../themes { titled }
 
 with scenarios, test_tabs

@@ -3,11 +3,11 @@ import test_tabs { BrowserTab, css }
 import server/scenarios { wait }
 import /share/starter_themes { starter_themes }
 import /share/theme { Theme }
-import ../account { joined }
-import ../desk { Recipe, editor, march, regatta_recipe }
+import ../desk { Recipe, march, regatta_recipe }
 import ../main { play }
 import ../playing { progress_of }
 import ../proofreading { largest_theme }
+import ../testing/accounts { editor, joined }
 import ./marking { todays_puzzle }
 import ./sight { Viewport }
 

@@ -1,10 +1,10 @@
 // Keeping themes, through the page.
 import test_tabs { BrowserTab, css }
 import server/scenarios { TestClient, wait }
-import ../account { joined, signed_in }
-import ../desk { Recipe, editor, march, vet_recipe }
+import ../desk { Recipe, march, vet_recipe }
 import ../main { play }
-import ../people { invited }
+import ../people
+import ../testing/accounts { editor, invited, joined, signed_in }
 import ../themes { Outline, auction, delete_theme, themes_of, titled, titles_of }
 import ./confirming { meanings }
 import ./setting { previewed_clues }

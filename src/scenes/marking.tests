@@ -1,9 +1,9 @@
 // Marking the grid, through the page.
 import test_tabs { BrowserTab, css }
 import server/scenarios { becomes_true, wait }
-import ../account { joined }
 import ../main { play }
 import ../playing { set_puzzles }
+import ../testing/accounts { joined }
 
 with scenarios
 

@@ -2,14 +2,15 @@
 import calls { Edit }
 import test_tabs { BrowserTab, css }
 import server/scenarios { TestClient, wait }
-import ../account { joined, signed_in }
-import ../desk { Recipe, editor, march, vet_recipe }
+import ../account
+import ../desk { Recipe, march, vet_recipe }
 import ../main { play }
-import ../people { invited }
+import ../people
 import ../playing { near_miss, pet_mark, set_puzzles, vet_answer }
 import ../proofreading { largest_theme }
 import ../rotation
 import ../scores { solve }
+import ../testing/accounts { editor, invited, joined, signed_in }
 import ../themes { Outline }
 import ./scoreboards { score_rows }
 import ./sight { Viewport }

@@ -1,9 +1,10 @@
 // A wording with a "not" in it would give clues that mislead, so it's refused.
 import calls { Edit }
 import server/scenarios
-import ../desk { Recipe, bookings, editor, march, vet_recipe }
+import ../desk { Recipe, bookings, march, vet_recipe }
 import ../main { play }
 import ../proofreading { dinner, negative_refusal }
+import ../testing/accounts { editor }
 import ../themes { Outline, auction, themes_of }
 
 with scenarios

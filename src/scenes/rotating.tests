@@ -1,11 +1,11 @@
 // The rotation, through the page.
 import test_tabs { BrowserTab, css }
 import server/scenarios { wait }
-import ../account { joined }
-import ../desk { editor, vet_recipe }
+import ../desk { vet_recipe }
 import ../main { play }
 import ../people
 import ../rotation { Office, usual_queue }
+import ../testing/accounts { editor, joined }
 import ../themes { auction }
 import ./keeping { listed_themes }
 

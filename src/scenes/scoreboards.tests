@@ -1,10 +1,10 @@
 // The scoreboards, as the page shows them.
 import test_tabs { BrowserTab, css }
 import server/scenarios { becomes_true, wait }
-import ../account { joined }
 import ../main { play }
 import ../playing { set_puzzles }
 import ../scores { solve }
+import ../testing/accounts { joined }
 import ./marking { todays_puzzle }
 
 with scenarios

@@ -2,10 +2,10 @@
 import calls { Seen }
 import test_tabs { BrowserTab, css }
 import server/scenarios
-import ../account { joined }
-import ../desk { bookings, editor, march, vet_recipe }
+import ../desk { bookings, march, vet_recipe }
 import ../main { play }
 import ../playing { set_puzzles }
+import ../testing/accounts { editor, joined }
 
 with scenarios
 

@@ -1,11 +1,12 @@
 // A hundred of the largest themes can be used on a phone.
-import test_tabs { BrowserTab, css }
+import test_tabs { css }
 import server/scenarios { TestClient, wait }
 import /share/theme { Theme }
-import ../desk { Recipe, editor, vet_recipe }
+import ../desk { Recipe, vet_recipe }
 import ../main { play }
 import ../proofreading { largest_theme }
 import ../rotation { queue_seen_by }
+import ../testing/accounts { editor }
 import ../themes { Outline, titles_of }
 import ./composer_layout { unfold_preview, windows }
 import ./keeping { listed_themes }
