@@ -5,14 +5,17 @@ import server/two_worlds
 import /share/difficulty { Difficulty }
 import /share/matching { Matching }
 import /share/starter_themes { starter_themes }
-import ./desk { Recipe, bookings, march, vet_recipe }
+import ./desk { Recipe }
 import ./main { play }
-import ./playing { near_miss, pet_mark, progress_of, set_puzzles, vet_answer }
-import ./rotation { queue_seen_by }
+import ./playing { near_miss, pet_mark, progress_of }
 import ./testing/accounts { editor, invited, joined, signed_in }
-import ./themes { Outline, auction, delete_theme, retitle, themes_of, titled }
+import ./themes { Outline }
 import ./people
 import ./account
+import ./rotation
+import ./testing/own_themes { delete_theme, queue_seen_by, retitle, themes_of }
+import ./testing/puzzles { bookings, march, set_puzzles, vet_answer, vet_recipe }
+import ./testing/sample_themes { auction, titled }
 
 // This fails if a user can see or change what's another's, or use what's only for staff. It finds
 // each export by itself. What the app is meant to share is listed here.

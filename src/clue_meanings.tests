@@ -5,7 +5,7 @@ import /share/difficulty { Difficulty }
 import /share/grid { Item, ListIndex, Shape }
 import /share/matching { Matching }
 import /share/theme { Theme, ThemeList }
-import ./desk { Recipe, march, puzzle_from }
+import ./desk { Recipe, puzzle_from }
 import ./logic/clues { Clue }
 import ./logic/generator { all_matchings }
 import ./main { play }
@@ -13,6 +13,7 @@ import ./playing { progress_of }
 import ./reading { Reader }
 import ./state { Puzzle }
 import ./testing/accounts { joined, signed_in }
+import ./testing/puzzles { march }
 import ./wording
 
 // These words are awkward on purpose. Names have spaces, accents and small initials, and some begin

@@ -3,20 +3,11 @@ import server/scenarios { TestClient }
 import /share/starter_themes { starter_themes }
 import ./main { play }
 import ./playing { pet_mark, progress_of }
-import ./proofreading { vet_theme }
 import ./testing/accounts { editor, joined, signed_in }
+import ./testing/puzzles { bookings, march, regatta_recipe, vet_recipe }
+import ./testing/sample_themes { vet_theme }
 
 with scenarios
-
-// A scene starts on March 1, at about nine in the morning.
-pub fn march(day: Int) -> Date { Date.of(2027, 3, day) else panic("not a day in March") }
-
-// Unless a seed is given, each day has its own.
-pub fn vet_recipe(day: Int, seed: Int? = none) -> Recipe {
-  Recipe { date: march(day), theme: vet_theme, difficulty: :medium, seed: seed else day }
-}
-
-pub fn regatta_recipe(day: Int) -> Recipe { Recipe { ..vet_recipe(day), theme: starter_themes[2] } }
 
 test "a date that has passed is refused" {
   play(() => {
@@ -80,10 +71,6 @@ test "a player can't preview or schedule a puzzle" {
     expect ann.send(Server.desk.preview(vet_recipe(2))) fails e and e.kind is :forbidden
     expect ann.send(Server.desk.schedule(vet_recipe(2))) fails e and e.kind is :forbidden
   })
-}
-
-pub fn bookings(editor: TestClient) -> List<Booking> {
-  editor.send(Server.desk.upcoming()).bookings
 }
 
 fn move(editor: TestClient, from: Int, to: Int) {

@@ -1,9 +1,9 @@
-// Scenes run the real main on a simulated network, disk and clock. Only this file can see `main`, so
-// these two helpers are here. All the others that tests share are in testing/.
+// Scenes run the real main on a simulated network, disk and clock. Only this file can see `main`,
+// so these two helpers are here. All the others that tests share are in testing/.
 import server/scenarios
 
 // allow(unread): This is here so that `stet eval src/main.stet` has it.
-import ./testing/accounts { joined }
+import ./testing/accounts
 
 // Starts the server and runs a scene.
 pub fn play(scene: fn()) { play_in("UTC0", scene) }

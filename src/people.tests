@@ -4,12 +4,12 @@ import test_tabs { BrowserTab, css, in_row }
 import server/scenarios { TestClient, anonymous, checkpoint, wait }
 import ./main { play }
 import ./people
-import ./playing { set_puzzles }
 import ./reset
 import ./roles { Role }
 import ./scenes/scoreboards { score_rows }
 import ./scores { solve }
 import ./testing/accounts { id_of, invited, joined, mailed_code, signed_in }
+import ./testing/puzzles { set_puzzles }
 
 test "an admin invites someone as an editor, demotes them, and disables them"
     with scenarios, test_tabs {

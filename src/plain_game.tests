@@ -2,11 +2,12 @@
 import tasks
 import server/scenarios { TestClient, move_clock }
 import /share/matching { Matching }
-import ./desk { march, vet_recipe }
+import ./desk
 import ./main { play }
-import ./playing { pet_mark, progress_of, set_puzzles, vet_answer }
+import ./playing { pet_mark, progress_of }
 import ./scores
 import ./testing/accounts { editor, joined }
+import ./testing/puzzles { march, set_puzzles, vet_answer, vet_recipe }
 
 with scenarios
 

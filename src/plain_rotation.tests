@@ -1,12 +1,13 @@
 // Tests the server against a plain model of the rotation, which is written from NOTES.md.
 import server/scenarios { TestClient, kill, start, wait }
-import ./desk { vet_recipe }
+import ./desk
 import ./main { play }
-import ./rotation { Office, usual_queue }
 import ./stand_ins { titles_through }
-import ./themes { delete_theme, retitle }
 import ./people
+import ./rotation
 import ./testing/accounts { signed_in }
+import ./testing/own_themes { Office, delete_theme, retitle, usual_queue }
+import ./testing/puzzles { vet_recipe }
 
 with scenarios
 

@@ -2,19 +2,13 @@ import tasks
 import server/scenarios { TestClient, anonymous, kill, start, wait }
 import /share/grid { cell_at, grid_of }
 import /share/matching { Matching }
-import ./desk { march, vet_recipe }
 import ./main { play, play_in }
 import ./catalog
-import ./testing/accounts { editor, joined, signed_in }
+import ./desk
+import ./testing/accounts { joined, signed_in }
+import ./testing/puzzles { march, set_puzzles, vet_answer, vet_recipe }
 
 with scenarios
-
-// Has Ed set the vet's puzzle for each of these days.
-pub fn set_puzzles(days: [Int]) -> TestClient {
-  ed = editor("ed")
-  for day in days { ed.send(Server.desk.schedule(vet_recipe(day))) }
-  ed
-}
 
 // Marks whether Ann has one of the pets.
 pub fn pet_mark(pet: Int, mark: Bool?) -> List<Change> {
@@ -110,14 +104,7 @@ test "a cell or a clue that the puzzle doesn't have is refused" {
   })
 }
 
-// The answer to the puzzles that `set_puzzles` sets.
-pub fn vet_answer(ed: TestClient, day: Int = 1) -> Matching {
-  ed.send(Server.desk.preview(vet_recipe(day))).answer
-}
-
-pub fn anns_pet(ed: TestClient) -> Int {
-  vet_answer(ed).owners[1].find(0) else panic("she has one")
-}
+fn anns_pet(ed: TestClient) -> Int { vet_answer(ed).owners[1].find(0) else panic("she has one") }
 
 test "a hint starts from the saved marks, and points out a wrong one" {
   play(() => {

@@ -7,10 +7,10 @@ import /share/theme { Theme, ThemeList }
 import /share/tidying { is_unseen, tidy, tidy_lists }
 import ./wording
 
-const max_title = 60
-const max_story = 300
-const max_name = 16
-const max_phrase = 40
+pub const max_title = 60
+pub const max_story = 300
+pub const max_name = 16
+pub const max_phrase = 40
 const negatives: List<Text> = ["not", "no", "never", "cannot", "neither", "nor", "without"]
 const negative_endings: List<Text> = ["n't", "n’t", "n‘t"]
 

@@ -1,41 +1,5 @@
 import /share/starter_themes { starter_themes }
-
-// These are the words for the small puzzle in logic/clues.tests.
-pub const vet_theme = Theme {
-  title: "At the vet",
-  lists: [
-    ThemeList { name: "Owners", items: ["Ann", "Bo", "Cy"] },
-    ThemeList { name: "Pets", items: ["cat", "dog", "fish"], phrase: "owns the _" },
-    ThemeList {
-      name: "Times",
-      items: ["nine", "ten", "eleven"],
-      phrase: "comes at _",
-      comparison: "comes before",
-    },
-  ],
-}
-
-// The largest theme that an editor can enter, with every text filled out to its limit by `letter`.
-pub fn largest_theme(letter: Str) -> Theme {
-  lists = List.filled_by(max_lists, list => ThemeList {
-    name: "{list}" + letter.repeat(max_name - 1),
-    items: List.filled_by(max_items, index => "{list}{index}" + letter.repeat(max_name - 2)),
-    phrase: letter.repeat(max_phrase - 2) + " _",
-    comparison: "{list}" + letter.repeat(max_phrase - 1),
-  })
-
-  proofread(Theme { title: letter.repeat(max_title), story: letter.repeat(max_story), lists })
-}
-
-pub fn dinner(phrase: Str, comparison: Str = "") -> Theme {
-  guests = ThemeList { name: "Guests", items: ["Ann", "Bo", "Cy", "Di"] }
-  diets = ThemeList { name: "Diets", items: ["nuts", "eggs", "fish", "milk"], phrase, comparison }
-  Theme { title: "Not a clue", lists: [guests, diets] }
-}
-
-pub fn negative_refusal(list: Str, word: Str) -> Text {
-  "“{word}” would make the clues for “{list}” misleading. Say it positively, as in “avoids _”."
-}
+import ./testing/sample_themes { negative_refusal, vet_theme }
 
 fn refusal(spoil: fn(edit Theme)) -> Text {
   var theme = copy vet_theme

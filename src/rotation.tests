@@ -1,38 +1,14 @@
 import tasks
-import server/scenarios { TestClient }
+import server/scenarios
 import ./main { play }
-import ./testing/accounts { invited, joined, signed_in }
-import ./themes { auction, delete_theme, retitle, themes_of, titled, titles_of }
+import ./testing/accounts { joined }
+import ./testing/own_themes {
+  Office, delete_theme, queue_seen_by, retitle, themes_of, titles_of, usual_queue,
+}
+import ./testing/sample_themes { auction, titled }
+import ./themes
 
 with scenarios
-
-// Two editors, with their accounts' ids and their themes' ids.
-pub data Office {
-  ed: TestClient,
-  flo: TestClient,
-  admin: TestClient,
-  ed_id: Text,
-  flo_id: Text,
-  auction: Text,
-  bakery: Text,
-  circus: Text,
-}
-
-// Ed's Auction, Ed's Bakery and Flo's Circus. They aren't saved in that order.
-pub fn usual_queue() -> Office {
-  ((ed, ed_id), (flo, flo_id)) = (invited("ed", :editor), invited("flo", :editor))
-  circus = flo.send(Server.themes.add(titled("Circus")))
-  bakery = ed.send(Server.themes.add(titled("Bakery")))
-  auction_id = ed.send(Server.themes.add(auction()))
-  for id in [copy auction_id, copy bakery] { ed.send(Server.rotation.put_in(id)) }
-  flo.send(Server.rotation.put_in(circus))
-  Office { ed, flo, admin: signed_in("admin"), ed_id, flo_id, auction: auction_id, bakery, circus }
-}
-
-// Each theme's title, or else its editor's name.
-pub fn queue_seen_by(staff: TestClient) -> List<Text> {
-  staff.send(Server.rotation.list()).map(it => it.title else it.editor)
-}
 
 test "a theme joins at the back, keeps its place when changed, and leaves when deleted" {
   play(() => {

@@ -1,8 +1,9 @@
 import server/scenarios { TestClient, wait }
-import ./desk { march, vet_recipe }
+import ./desk
 import ./main { play }
-import ./playing { near_miss, pet_mark, set_puzzles, vet_answer }
+import ./playing { near_miss, pet_mark }
 import ./testing/accounts { editor, joined, signed_in }
+import ./testing/puzzles { march, set_puzzles, vet_answer, vet_recipe }
 
 with scenarios
 

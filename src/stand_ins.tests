@@ -2,16 +2,18 @@ import calls { Seen }
 import tasks
 import server/scenarios { TestClient, kill, move_clock, start, wait }
 import /share/starter_themes { starter_themes }
-import ./desk { Recipe, march, vet_recipe }
+import ./desk { Recipe }
 import ./logic/generator { all_matchings }
 import ./main { play, play_in }
 import ./reading { Reader }
-import ./rotation { Office, queue_seen_by, usual_queue }
 import ./scores { streak_of }
-import ./themes { delete_theme, retitle, titled }
 import ./playing
 import ./testing/accounts { editor, invited, joined, signed_in }
 import ./people
+import ./testing/own_themes { Office, delete_theme, queue_seen_by, retitle, usual_queue }
+import ./testing/puzzles { bookings, march, vet_recipe }
+import ./testing/sample_themes { titled }
+import ./themes
 
 with scenarios
 
@@ -183,8 +185,7 @@ test "a stand-in stays as it was when its theme is changed or deleted, and can't
     sheet = admin.send(Server.playing.sheet(march(2)))
     retitle(ed, auction, "Sale")
     delete_theme(ed, auction)
-    expect ed.send(Server.desk.withdraw(Seen.of(desk.bookings(ed)[0]))) fails e
-      and e.kind is :forbidden
+    expect ed.send(Server.desk.withdraw(Seen.of(bookings(ed)[0]))) fails e and e.kind is :forbidden
     expect admin.send(Server.playing.sheet(march(2))) == sheet
   })
 }

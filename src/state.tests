@@ -3,11 +3,11 @@
 import /share/grid { Grid, cell_at, grid_of }
 import /share/matching { Matching }
 import ./attempt { TakenHint, outdated_attempt }
-import ./desk { march }
 import ./logic/clues { small_answer }
 import ./logic/riddle { small_riddle }
 import ./playing { near_miss, renumbered }
-import ./proofreading { vet_theme }
+import ./testing/puzzles { march }
+import ./testing/sample_themes { vet_theme }
 
 const wrong_answer = Matching { owners: [[0, 1, 2], [0, 1, 2], [0, 1, 2]] }
 

@@ -1,46 +1,13 @@
 import tasks
-import server/scenarios { TestClient, kill, start }
-import /share/theme { ThemeList }
-import ./desk { Recipe, vet_recipe }
+import server/scenarios { kill, start }
+import ./desk { Recipe }
 import ./main { play }
-import ./proofreading { vet_theme }
 import ./testing/accounts { editor, joined, signed_in }
+import ./testing/own_themes { delete_theme, retitle, themes_of, titles_of }
+import ./testing/puzzles { vet_recipe }
+import ./testing/sample_themes { auction, titled }
 
 with scenarios
-
-pub fn auction() -> Outline {
-  bids = ThemeList {
-    name: "Bids",
-    items: ["$4,000", "$3,000", "$2,000", "$1,000"],
-    phrase: "bids _",
-    comparison: "bids more than",
-  }
-
-  lists = [ThemeList { name: "Bidders", items: ["Al", "Bo", "Cy", "Di"] }, bids]
-  Outline { theme: Theme { title: "Auction", lists }, difficulty: :tricky }
-}
-
-// The vet's lists, under another title.
-pub fn titled(title: Str) -> Outline {
-  Outline { theme: Theme { ..vet_theme, title }, difficulty: :medium }
-}
-
-pub fn themes_of(editor: TestClient) -> List<OwnTheme> { editor.send(Server.themes.list()) }
-
-pub fn titles_of(editor: TestClient) -> List<Text> {
-  themes_of(editor).map(it => it.outline.theme.title)
-}
-
-pub fn retitle(editor: TestClient, id: Str, title: Str) {
-  was = editor.send(Server.themes.outline_of(id))
-  now = Outline { ..was, theme: Theme { ..was.theme, title } }
-  _ = editor.send(Server.themes.update(id, Edit.of(was, now)))
-}
-
-pub fn delete_theme(editor: TestClient, id: Str) {
-  shown = themes_of(editor).first_where(it => it.id == id) else panic("not their theme")
-  editor.send(Server.themes.delete(Seen.of(shown)))
-}
 
 test "an editor adds, changes and deletes themes, whose titles needn't differ" {
   play(() => {

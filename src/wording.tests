@@ -3,7 +3,7 @@ import /share/theme { ThemeList }
 import ./logic/clues { ann, bo, cat, cy, dog, eleven, fish, nine, small_clues, ten }
 import ./logic/generator { Plan, invent }
 import ./logic/steps { Reason, all_steps }
-import ./proofreading { vet_theme }
+import ./testing/sample_themes { vet_theme }
 
 fn said(clue: Clue) -> Text { clue_text(vet_theme, clue) }
 

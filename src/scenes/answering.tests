@@ -1,10 +1,10 @@
 // Submitting an answer, through the page.
 import test_tabs { BrowserTab, css }
 import server/scenarios { wait }
-import ../desk { march }
 import ../main { play }
-import ../playing { pet_mark, progress_of, set_puzzles }
+import ../playing { pet_mark, progress_of }
 import ../testing/accounts { joined }
+import ../testing/puzzles { march, set_puzzles }
 import ./marking { open_vet_puzzle, todays_puzzle }
 
 with scenarios

@@ -1,11 +1,11 @@
 // Finding a puzzle, on the first screen and in the archive.
 import test_tabs { css, open_tab }
 import server/scenarios { becomes_true, wait }
-import ../desk { march }
 import ../main { play }
-import ../playing { pet_mark, set_puzzles }
+import ../playing { pet_mark }
 import ../scores { solve }
 import ../testing/accounts { join_by_form, joined }
+import ../testing/puzzles { march, set_puzzles }
 import ./scoreboards { score_rows }
 
 with scenarios

@@ -2,11 +2,11 @@
 import test_tabs { BrowserTab, css }
 import server/scenarios { wait }
 import /share/starter_themes { starter_themes }
-import ../desk { Recipe, regatta_recipe }
+import ../desk { Recipe }
 import ../main { play }
-import ../playing { set_puzzles }
-import ../proofreading { largest_theme }
 import ../testing/accounts { editor, joined }
+import ../testing/puzzles { regatta_recipe, set_puzzles }
+import ../testing/sample_themes { largest_theme }
 import ./marking { todays_puzzle }
 import ./sight { Viewport }
 

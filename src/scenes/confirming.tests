@@ -4,10 +4,10 @@ import test_tabs { BrowserTab, css }
 import server/scenarios { TestClient, wait }
 import /share/starter_themes { starter_themes }
 import /share/theme { Theme, ThemeList }
-import ../desk { bookings, march, vet_recipe }
+import ../desk
 import ../main { play }
-import ../playing { set_puzzles }
 import ../testing/accounts { editor, joined }
+import ../testing/puzzles { bookings, march, set_puzzles, vet_recipe }
 import ./setting { previewed_clues }
 
 with scenarios, test_tabs

@@ -2,9 +2,10 @@
 import test_tabs { BrowserTab, css }
 import server/scenarios { TestClient, wait }
 import /share/matching { Matching }
-import ../desk { march }
+import ../desk
 import ../main { play }
 import ../testing/accounts { editor }
+import ../testing/puzzles { march }
 import ./setting { previewed_clues }
 
 with scenarios, test_tabs

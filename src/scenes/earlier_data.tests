@@ -8,15 +8,17 @@
 import calls { Edit }
 import test_tabs { css }
 import server/scenarios { wait }
-import ../desk { march, vet_recipe }
+import ../desk
 import ../main { play_in }
 import ../playing
-import ../proofreading { negative_refusal }
-import ../rotation { queue_seen_by }
+import ../rotation
 import ../scores
 import ../stand_ins { only_answer, titles_through }
 import ../testing/accounts { joined, signed_in }
-import ../themes { titled }
+import ../testing/own_themes { queue_seen_by }
+import ../testing/puzzles { march, vet_recipe }
+import ../testing/sample_themes { negative_refusal, titled }
+import ../themes
 
 with scenarios, test_tabs
 

@@ -3,11 +3,12 @@ import test_tabs { BrowserTab, css }
 import server/scenarios { wait }
 import /share/grid { Change, Shape }
 import /share/theme { Theme }
-import ../desk { Recipe, march, regatta_recipe, vet_recipe }
+import ../desk { Recipe }
 import ../main { play }
 import ../playing
-import ../proofreading { vet_theme }
 import ../testing/accounts { editor, joined }
+import ../testing/puzzles { march, regatta_recipe, vet_recipe }
+import ../testing/sample_themes { vet_theme }
 import ./hint_layout { open_puzzle }
 import ./marking { todays_puzzle }
 import ./scoreboards { score_rows }

@@ -2,9 +2,10 @@
 import test_tabs { BoundingBox, BrowserTab, css }
 import server/scenarios { wait }
 import /share/starter_themes { starter_themes }
-import ../desk { Recipe, regatta_recipe }
+import ../desk { Recipe }
 import ../main { play }
-import ../proofreading { largest_theme }
+import ../testing/puzzles { regatta_recipe }
+import ../testing/sample_themes { largest_theme }
 import ./hint_layout { open_puzzle }
 import ./sight { Viewport }
 

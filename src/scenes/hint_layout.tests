@@ -3,11 +3,12 @@ import test_tabs { BrowserTab, css }
 import server/scenarios { wait }
 import /share/starter_themes { starter_themes }
 import /share/theme { Theme }
-import ../desk { Recipe, march, regatta_recipe }
+import ../desk { Recipe }
 import ../main { play }
 import ../playing { progress_of }
-import ../proofreading { largest_theme }
 import ../testing/accounts { editor, joined }
+import ../testing/puzzles { march, regatta_recipe }
+import ../testing/sample_themes { largest_theme }
 import ./marking { todays_puzzle }
 import ./sight { Viewport }
 

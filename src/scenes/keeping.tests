@@ -1,11 +1,14 @@
 // Keeping themes, through the page.
 import test_tabs { BrowserTab, css }
 import server/scenarios { TestClient, wait }
-import ../desk { Recipe, march, vet_recipe }
+import ../desk { Recipe }
 import ../main { play }
 import ../people
 import ../testing/accounts { editor, invited, joined, signed_in }
-import ../themes { Outline, auction, delete_theme, themes_of, titled, titles_of }
+import ../testing/own_themes { delete_theme, themes_of, titles_of }
+import ../testing/puzzles { march, vet_recipe }
+import ../testing/sample_themes { auction, titled }
+import ../themes { Outline }
 import ./confirming { meanings }
 import ./setting { previewed_clues }
 

@@ -1,10 +1,10 @@
 // Entering a list's items.
 import test_tabs { BrowserTab, css }
 import server/scenarios
-import ../desk { march }
 import ../main { play }
 import ../playing
 import ../testing/accounts { editor, joined }
+import ../testing/puzzles { march }
 import ./sight { Viewport }
 
 with scenarios, test_tabs

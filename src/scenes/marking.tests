@@ -2,14 +2,13 @@
 import test_tabs { BrowserTab, css }
 import server/scenarios { becomes_true, wait }
 import ../main { play }
-import ../playing { set_puzzles }
 import ../testing/accounts { joined }
+import ../testing/puzzles { set_puzzles }
 
 with scenarios
 
 pub const todays_puzzle = "/puzzles/2027-03-01"
 
-// In its answer Ann has the cat at ten, Bo the dog at eleven, and Cy the fish at nine.
 pub fn open_vet_puzzle() -> BrowserTab {
   _ = set_puzzles([1])
   joined("ann").open_tab(todays_puzzle)

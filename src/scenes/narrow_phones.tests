@@ -3,14 +3,15 @@ import calls { Edit }
 import test_tabs { BrowserTab, css }
 import server/scenarios { TestClient, wait }
 import ../account
-import ../desk { Recipe, march, vet_recipe }
+import ../desk { Recipe }
 import ../main { play }
 import ../people
-import ../playing { near_miss, pet_mark, set_puzzles, vet_answer }
-import ../proofreading { largest_theme }
+import ../playing { near_miss, pet_mark }
 import ../rotation
 import ../scores { solve }
 import ../testing/accounts { editor, invited, joined, signed_in }
+import ../testing/puzzles { march, set_puzzles, vet_answer, vet_recipe }
+import ../testing/sample_themes { largest_theme }
 import ../themes { Outline }
 import ./scoreboards { score_rows }
 import ./sight { Viewport }

@@ -1,11 +1,13 @@
 // A wording with a "not" in it would give clues that mislead, so it's refused.
 import calls { Edit }
 import server/scenarios
-import ../desk { Recipe, bookings, march, vet_recipe }
+import ../desk { Recipe }
 import ../main { play }
-import ../proofreading { dinner, negative_refusal }
 import ../testing/accounts { editor }
-import ../themes { Outline, auction, themes_of }
+import ../testing/own_themes { themes_of }
+import ../testing/puzzles { bookings, march, vet_recipe }
+import ../testing/sample_themes { auction, dinner, negative_refusal }
+import ../themes { Outline }
 
 with scenarios
 

@@ -1,12 +1,14 @@
 // The rotation, through the page.
 import test_tabs { BrowserTab, css }
 import server/scenarios { wait }
-import ../desk { vet_recipe }
+import ../desk
 import ../main { play }
 import ../people
-import ../rotation { Office, usual_queue }
 import ../testing/accounts { editor, joined }
-import ../themes { auction }
+import ../testing/own_themes { Office, usual_queue }
+import ../testing/puzzles { vet_recipe }
+import ../testing/sample_themes { auction }
+import ../themes
 import ./keeping { listed_themes }
 
 with scenarios, test_tabs

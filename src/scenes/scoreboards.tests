@@ -2,9 +2,9 @@
 import test_tabs { BrowserTab, css }
 import server/scenarios { becomes_true, wait }
 import ../main { play }
-import ../playing { set_puzzles }
 import ../scores { solve }
 import ../testing/accounts { joined }
+import ../testing/puzzles { set_puzzles }
 import ./marking { todays_puzzle }
 
 with scenarios

@@ -2,10 +2,10 @@
 import calls { Seen }
 import test_tabs { BrowserTab, css }
 import server/scenarios
-import ../desk { bookings, march, vet_recipe }
+import ../desk
 import ../main { play }
-import ../playing { set_puzzles }
 import ../testing/accounts { editor, joined }
+import ../testing/puzzles { bookings, march, set_puzzles, vet_recipe }
 
 with scenarios
 

@@ -2,12 +2,14 @@
 import test_tabs { css }
 import server/scenarios { TestClient, wait }
 import /share/theme { Theme }
-import ../desk { Recipe, vet_recipe }
+import ../desk { Recipe }
 import ../main { play }
-import ../proofreading { largest_theme }
-import ../rotation { queue_seen_by }
+import ../rotation
 import ../testing/accounts { editor }
-import ../themes { Outline, titles_of }
+import ../testing/own_themes { queue_seen_by, titles_of }
+import ../testing/puzzles { vet_recipe }
+import ../testing/sample_themes { largest_theme }
+import ../themes { Outline }
 import ./composer_layout { unfold_preview, windows }
 import ./keeping { listed_themes }
 import ./rotating { shown_queue }
