@@ -7,13 +7,15 @@ import /share/matching { Matching }
 import /share/starter_themes { starter_themes }
 import ./desk { Recipe }
 import ./main { play }
-import ./playing { near_miss, pet_mark, progress_of }
 import ./testing/accounts { editor, invited, joined, signed_in }
 import ./themes { Outline }
 import ./people
 import ./account
+import ./playing
 import ./rotation
+import ./testing/matchings { near_miss }
 import ./testing/own_themes { delete_theme, queue_seen_by, retitle, themes_of }
+import ./testing/players { pet_mark, progress_of }
 import ./testing/puzzles { bookings, march, set_puzzles, vet_answer, vet_recipe }
 import ./testing/sample_themes { auction, titled }
 

@@ -1,8 +1,8 @@
-import /share/grid { Change, grid_of }
-import ./logic/clues { ann, bo, cat, dog, small, small_answer, ten }
-import ./logic/hints { whole_answer }
-import ./logic/riddle { small_riddle }
-import ./logic/steps { Fact, Step, no, yes }
+import /share/grid { Change }
+import ./logic/steps { Fact, no, yes }
+import ./testing/small_riddle {
+  ann, bo, cat, dog, outdated_attempt, small, small_answer, small_riddle,
+}
 
 fn mark(edit attempt: Attempt, fact: Fact) {
   attempt.grid.apply([Change { cell: fact.cell(), mark: fact.is_yes }])
@@ -35,13 +35,6 @@ test "nor does making them in another order point out a second wrong one for fre
   for fact in [no(ann, dog), yes(bo, cat)] { mark(edit attempt, fact) }
   attempt.take_hint(small_riddle())
   expect attempt.standing_hint(small) == Hint.wrong_mark(yes(bo, cat).cell(), true)
-}
-
-// As an earlier version saved it, with a deduction for an answer that's whole and right.
-pub fn outdated_attempt() -> Attempt {
-  grid = grid_of(whole_answer().map(fact => (fact.cell(), true)))
-  step = Step { reason: :linked, given: [yes(ann, dog), yes(ann, ten)], found: [yes(dog, ten)] }
-  Attempt { grid, hints: 1, last_hint: TakenHint { hint: :deduction(step), grid } }
 }
 
 test "an earlier version's needless deduction stays until the player asks again, which is free" {

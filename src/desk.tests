@@ -2,8 +2,9 @@ import tasks
 import server/scenarios { TestClient }
 import /share/starter_themes { starter_themes }
 import ./main { play }
-import ./playing { pet_mark, progress_of }
+import ./playing
 import ./testing/accounts { editor, joined, signed_in }
+import ./testing/players { pet_mark, progress_of }
 import ./testing/puzzles { bookings, march, regatta_recipe, vet_recipe }
 import ./testing/sample_themes { vet_theme }
 

@@ -3,12 +3,12 @@
 import random
 import /share/difficulty { Difficulty }
 import /share/grid { Cell, Change, Grid, Shape }
-import ./clue_meanings { drawn_puzzle, reader_of }
 import ./logic/hints { next_hint, walkthrough }
 import ./logic/steps { Fact, Reason, Step, all_steps }
 import ./playing { Advice, advice_from }
-import ./reading { Meaning, Reader, fillings, halves }
 import ./state { Puzzle }
+import ./testing/awkward_puzzles { awkward_puzzle, reader_of }
+import ./testing/english_reader { Meaning, Reader, fillings, halves }
 import ./wording
 
 // What a player takes from a hint: the marks that it builds on, why, and the marks to make.
@@ -131,7 +131,7 @@ test "each hint on the way from any right marks says what its logic does" (
   difficulty: Difficulty,
   seed: Int,
 ) {
-  puzzle = drawn_puzzle(shape, difficulty, seed)
+  puzzle = awkward_puzzle(shape, difficulty, seed)
   player = Player(puzzle)
   var grid = partly_solved(puzzle, seed)
   while next_hint(puzzle.riddle, grid) is :deduction(step) {
@@ -141,7 +141,7 @@ test "each hint on the way from any right marks says what its logic does" (
 }
 
 test "every step of a small puzzle says what its logic does, even one that's seldom chosen" {
-  puzzle = drawn_puzzle(Shape { lists: 4, items: 3 }, each(Difficulty.all), each(0..3))
+  puzzle = awkward_puzzle(Shape { lists: 4, items: 3 }, each(Difficulty.all), each(0..3))
   player = Player(puzzle)
   for step in all_steps(puzzle.riddle.shape, puzzle.riddle.clues) {
     player.check_hint(puzzle, step)
@@ -153,7 +153,7 @@ test "a drawn puzzle's walkthrough says what its steps do" (
   difficulty: Difficulty,
   seed: Int,
 ) {
-  puzzle = drawn_puzzle(shape, difficulty, seed)
+  puzzle = awkward_puzzle(shape, difficulty, seed)
   (player, taken) = (Player(puzzle), walkthrough(puzzle.riddle))
   lines = wording.walkthrough_text(puzzle.theme, puzzle.riddle)
   expect lines.size == taken.size
@@ -161,7 +161,7 @@ test "a drawn puzzle's walkthrough says what its steps do" (
 }
 
 test "a warning names the mark that's wrong, and offers to put it right" (shape: Shape, seed: Int) {
-  puzzle = drawn_puzzle(shape, :gentle, seed)
+  puzzle = awkward_puzzle(shape, :gentle, seed)
   reader = reader_of(puzzle.theme)
   for cell in shape.cells() {
     is_match = puzzle.riddle.answer.pairs(cell.first, cell.second)
@@ -180,7 +180,7 @@ test "a hint calls an answer right just when it is, and then points at nothing" 
   shape: Shape,
   seed: Int,
 ) {
-  puzzle = drawn_puzzle(shape, :gentle, seed)
+  puzzle = awkward_puzzle(shape, :gentle, seed)
   yeses = shape.cells()
     .filter(cell => cell.first.list == 0 and puzzle.riddle.answer.pairs(cell.first, cell.second))
 

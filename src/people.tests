@@ -7,8 +7,8 @@ import ./people
 import ./reset
 import ./roles { Role }
 import ./scenes/scoreboards { score_rows }
-import ./scores { solve }
 import ./testing/accounts { id_of, invited, joined, mailed_code, signed_in }
+import ./testing/players { solve_vet_puzzle }
 import ./testing/puzzles { set_puzzles }
 
 test "an admin invites someone as an editor, demotes them, and disables them"
@@ -63,8 +63,8 @@ test "an editor renames a disabled player, who keeps their score and stays disab
   play(() => {
     (ed, ann) = (set_puzzles([1]), joined("ann"))
     _ = ann.send(Server.account.rename(Edit.of("ann", "Admin")))
-    solve(ann, 1, hints: 2)
-    solve(joined("bo"), 1, hints: 3)
+    solve_vet_puzzle(ann, 1, hints: 2)
+    solve_vet_puzzle(joined("bo"), 1, hints: 3)
     wait(24h)
     tab = ed.open_tab("/people")
     tab.click("Disable ann@example.com")

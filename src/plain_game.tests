@@ -4,9 +4,10 @@ import server/scenarios { TestClient, move_clock }
 import /share/matching { Matching }
 import ./desk
 import ./main { play }
-import ./playing { pet_mark, progress_of }
+import ./playing
 import ./scores
 import ./testing/accounts { editor, joined }
+import ./testing/players { pet_mark, progress_of }
 import ./testing/puzzles { march, set_puzzles, vet_answer, vet_recipe }
 
 with scenarios

@@ -2,11 +2,11 @@
 import server/scenarios { TestClient, kill, start, wait }
 import ./desk
 import ./main { play }
-import ./stand_ins { titles_through }
 import ./people
 import ./rotation
 import ./testing/accounts { signed_in }
 import ./testing/own_themes { Office, delete_theme, retitle, usual_queue }
+import ./testing/players { titles_through }
 import ./testing/puzzles { vet_recipe }
 
 with scenarios

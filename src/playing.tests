@@ -6,18 +6,11 @@ import ./main { play, play_in }
 import ./catalog
 import ./desk
 import ./testing/accounts { joined, signed_in }
+import ./testing/matchings { near_miss, renumbered }
+import ./testing/players { pet_mark, progress_of }
 import ./testing/puzzles { march, set_puzzles, vet_answer, vet_recipe }
 
 with scenarios
-
-// Marks whether Ann has one of the pets.
-pub fn pet_mark(pet: Int, mark: Bool?) -> List<Change> {
-  [Change { cell: cell_at(0, 1, pet), mark }]
-}
-
-pub fn progress_of(player: TestClient, day: Int = 1) -> Progress {
-  player.send(Server.playing.progress(march(day)))
-}
 
 test "players get the clues that the editor previewed" {
   play(() => {
@@ -128,12 +121,6 @@ test "a hint is counted once, even if the server crashes or its disk fails" {
   })
 }
 
-// The answer, with the owners of the cat and the dog swapped.
-pub fn near_miss(take answer: Matching) -> Matching {
-  answer.owners[1].swap(0, 1)
-  answer
-}
-
 test "marking the right answer looks just like marking a wrong one, until a hint is taken" {
   play(() => {
     (answer, has_earlier_hint) = (vet_answer(set_puzzles([1])), each(false, true))
@@ -180,15 +167,6 @@ test "the right answer ends the game, and unlocks the walkthrough" {
       expect ann.send(call) fails e and e.message == "You've already solved this puzzle."
     }
   })
-}
-
-// The same answer, with other numbers for its owners.
-pub fn renumbered(take answer: Matching) -> Matching {
-  for edit owners in answer.owners {
-    for edit owner in owners { owner = 4 - owner }
-  }
-
-  answer
 }
 
 test "a wrong answer is the same one, however its caller numbers the owners" {

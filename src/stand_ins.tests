@@ -1,47 +1,20 @@
 import calls { Seen }
 import tasks
-import server/scenarios { TestClient, kill, move_clock, start, wait }
+import server/scenarios { kill, move_clock, start, wait }
 import /share/starter_themes { starter_themes }
 import ./desk { Recipe }
-import ./logic/generator { all_matchings }
 import ./main { play, play_in }
-import ./reading { Reader }
-import ./scores { streak_of }
 import ./playing
 import ./testing/accounts { editor, invited, joined, signed_in }
 import ./people
+import ./scores
 import ./testing/own_themes { Office, delete_theme, queue_seen_by, retitle, usual_queue }
+import ./testing/players { only_answer, solve_from_clues, streak_of, titles_through }
 import ./testing/puzzles { bookings, march, vet_recipe }
 import ./testing/sample_themes { titled }
 import ./themes
 
 with scenarios
-
-// The title that a player gets for each day of March, with "-" for no puzzle.
-pub fn titles_through(player: TestClient, last_day: Int) -> List<Text> {
-  List.filled_by(last_day, index => {
-    sheet = player.send(Server.playing.sheet(march(index + 1))) catch e {
-      expect e.kind is :not_found
-      return "-"
-    }
-
-    sheet.theme.title
-  })
-}
-
-// Works it out from the English of the clues, and fails unless there's just one.
-pub fn only_answer(player: TestClient, day: Int) -> Matching {
-  sheet = player.send(Server.playing.sheet(march(day)))
-  reader = Reader(sheet.theme, sheet.order_notes)
-  meanings = sheet.clues.map(clue => reader.sentence(clue) else panic("can't read a clue"))
-  answers = all_matchings(sheet.shape).filter(world => meanings.all(it => it.holds_in(world)))
-  expect answers.size == 1
-  answers[0]
-}
-
-fn solve(player: TestClient, day: Int) {
-  player.send(Server.playing.submit(march(day), only_answer(player, day)))
-}
 
 fn restart() {
   kill()
@@ -58,7 +31,7 @@ test "the themes take turns, around a scheduled puzzle, though nobody signs in" 
     ann = joined("ann")
     expect titles_through(ann, 8)
       == ["-", "Auction", "Maple Street", "Bakery", "Circus", "Auction", "Bakery", "-"]
-    for day in 2..=6 { solve(ann, day) }
+    for day in 2..=6 { solve_from_clues(ann, day) }
     expect ann.send(Server.scores.standings())[0].solved == 5
 
     sheet = ann.send(Server.playing.sheet(march(2)))
@@ -118,21 +91,21 @@ test "days on which the server was down stay empty, and a stand-in is scored lik
   play(() => {
     (Office { ed, flo, .. }, ann) = (usual_queue(), joined("ann"))
     wait(24h)
-    solve(ann, 2)
+    solve_from_clues(ann, 2)
     wait(10h)
     scenarios.send_sigterm()
     wait(63h)
     start([])
     wait(1m)
     expect titles_through(ann, 5) == ["-", "Auction", "-", "-", "Bakery"]
-    solve(ann, 5)
+    solve_from_clues(ann, 5)
     expect streak_of(ann) == 2
 
     clues = ann.send(Server.playing.sheet(march(5))).clues
     restart()
     expect ann.send(Server.playing.sheet(march(5))).clues == clues
     expect queue_seen_by(ed) == ["flo", "Auction", "Bakery"]
-    for player in [ed, flo] { solve(player, 5) }
+    for player in [ed, flo] { solve_from_clues(player, 5) }
     expect ann.send(Server.scores.for_puzzle(march(5))).map(row => row.name) == ["ann", "flo"]
   })
 }

@@ -2,12 +2,11 @@
 // would notice if a rule were weakened or removed.
 import /share/grid { Grid, cell_at, grid_of }
 import /share/matching { Matching }
-import ./attempt { TakenHint, outdated_attempt }
-import ./logic/clues { small_answer }
-import ./logic/riddle { small_riddle }
-import ./playing { near_miss, renumbered }
+import ./attempt { TakenHint }
+import ./testing/matchings { near_miss, renumbered }
 import ./testing/puzzles { march }
 import ./testing/sample_themes { vet_theme }
+import ./testing/small_riddle { outdated_attempt, small_answer, small_riddle }
 
 const wrong_answer = Matching { owners: [[0, 1, 2], [0, 1, 2], [0, 1, 2]] }
 

@@ -1,9 +1,9 @@
 import /share/starter_themes { starter_themes }
 import /share/theme { ThemeList }
-import ./logic/clues { ann, bo, cat, cy, dog, eleven, fish, nine, small_clues, ten }
 import ./logic/generator { Plan, invent }
 import ./logic/steps { Reason, all_steps }
 import ./testing/sample_themes { vet_theme }
+import ./testing/small_riddle { ann, bo, cat, cy, dog, eleven, fish, nine, small_clues, ten }
 
 fn said(clue: Clue) -> Text { clue_text(vet_theme, clue) }
 

@@ -1,25 +1,6 @@
-// The small puzzle that most tests share. Ann has the dog and comes at ten, Bo has the fish and
-// comes at nine, and Cy has the cat and comes at eleven.
-
-pub const small = Shape { lists: 3, items: 3 }
-pub const ann = Item { list: 0, index: 0 }
-pub const bo = Item { list: 0, index: 1 }
-pub const cy = Item { list: 0, index: 2 }
-pub const cat = Item { list: 1, index: 0 }
-pub const dog = Item { list: 1, index: 1 }
-pub const fish = Item { list: 1, index: 2 }
-pub const nine = Item { list: 2, index: 0 }
-pub const ten = Item { list: 2, index: 1 }
-pub const eleven = Item { list: 2, index: 2 }
-
-pub const small_answer = Matching { owners: [[0, 1, 2], [2, 0, 1], [1, 0, 2]] }
-
-pub const small_clues: List<Clue> = [
-  :together(ann, dog),
-  :earlier(fish, ann, 2),
-  :neither(bo, cat, eleven),
-  :either(cy, dog, eleven),
-]
+import ../testing/small_riddle {
+  ann, bo, cat, cy, dog, eleven, fish, nine, small, small_answer, small_clues, ten,
+}
 
 expect is_answer(small_answer, small, small_clues)
 

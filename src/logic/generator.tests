@@ -1,29 +1,7 @@
+import ../testing/matchings { all_matchings }
+
 fn plan_for(shape: Shape, difficulty: Difficulty) -> Plan {
   Plan { shape, ordered: [1], difficulty }
-}
-
-// Every way to hand out one list's items.
-fn arrangements(shape: Shape) -> List<List<ItemIndex>> {
-  var partial: List<List<ItemIndex>> = [[]]
-  for _ in 0..shape.items {
-    partial = partial.flat_map(taken => {
-      free = shape.items_in(0).filter(owner => not taken.has(owner.index))
-      free.map(owner => taken + [owner.index])
-    })
-  }
-
-  partial
-}
-
-pub fn all_matchings(shape: Shape) -> List<Matching> {
-  ways = arrangements(shape)
-  var matchings: List<Matching> = [Matching { owners: [ways[0]] }]
-  for _ in 1..shape.lists {
-    matchings =
-      matchings.flat_map(start => ways.map(way => Matching { owners: start.owners + [way] }))
-  }
-
-  matchings
 }
 
 // This finds the answers by trying every matching, and so shares nothing with the solver.

@@ -1,8 +1,10 @@
 import /share/difficulty { Difficulty }
 import /share/grid { grid_of }
-import ./clues { ann, bo, cat, cy, dog, eleven, fish, nine, small, ten }
-import ./generator { Plan, all_matchings, invent }
-import ./riddle { small_riddle }
+import ../testing/matchings { all_matchings }
+import ../testing/small_riddle {
+  ann, bo, cat, cy, dog, eleven, fish, nine, small, small_riddle, ten, whole_answer,
+}
+import ./generator { Plan, invent }
 import ./steps { no, yes }
 
 fn hint_for(marks: [Fact]) -> Hint {
@@ -30,11 +32,6 @@ test "a hint builds on right marks that the player only guessed" {
     given: [yes(ann, dog), yes(dog, ten)],
     found: [yes(ann, ten)],
   })
-}
-
-// The owners' rows of `small_riddle`.
-pub fn whole_answer() -> List<Fact> {
-  [yes(ann, dog), yes(ann, ten), yes(bo, fish), yes(bo, nine), yes(cy, cat), yes(cy, eleven)]
 }
 
 test "the whole right answer is ready, with the lower block blank or marked" {

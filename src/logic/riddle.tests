@@ -1,8 +1,4 @@
-import ./clues { small, small_answer, small_clues }
-
-pub fn small_riddle() -> Riddle {
-  Riddle { shape: small, clues: small_clues, answer: small_answer }
-}
+import ../testing/small_riddle { small, small_answer, small_clues, small_riddle }
 
 test "a puzzle accepts its answer, and no other" {
   expect small_riddle().accepts(small_answer)

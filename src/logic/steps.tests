@@ -1,4 +1,4 @@
-import ./clues { ann, bo, cat, dog, eleven, fish, nine, small, ten }
+import ../testing/small_riddle { ann, bo, cat, dog, eleven, fish, nine, small, ten }
 
 // What a clue gives from exactly these marks.
 fn found_from(clue: Clue, given: List<Fact>) -> List<Fact> {

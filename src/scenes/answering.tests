@@ -2,8 +2,9 @@
 import test_tabs { BrowserTab, css }
 import server/scenarios { wait }
 import ../main { play }
-import ../playing { pet_mark, progress_of }
+import ../playing
 import ../testing/accounts { joined }
+import ../testing/players { pet_mark, progress_of }
 import ../testing/puzzles { march, set_puzzles }
 import ./marking { open_vet_puzzle, todays_puzzle }
 

@@ -2,9 +2,9 @@
 import test_tabs { css, open_tab }
 import server/scenarios { becomes_true, wait }
 import ../main { play }
-import ../playing { pet_mark }
-import ../scores { solve }
+import ../playing
 import ../testing/accounts { join_by_form, joined }
+import ../testing/players { pet_mark, solve_vet_puzzle }
 import ../testing/puzzles { march, set_puzzles }
 import ./scoreboards { score_rows }
 
@@ -25,10 +25,10 @@ test "the first screen has today's puzzle, the player's record, and their earlie
     with test_tabs {
   play(() => {
     (_, ann, bo) = (set_puzzles([1, 2, 3, 4, 5]), joined("ann"), joined("bo"))
-    solve(ann, 1, hints: 3)
+    solve_vet_puzzle(ann, 1, hints: 3)
     wait(72h)
-    for day in [1, 3, 4] { solve(bo, day) }
-    solve(ann, 4, hints: 1)
+    for day in [1, 3, 4] { solve_vet_puzzle(bo, day) }
+    solve_vet_puzzle(ann, 4, hints: 1)
     ann.send(Server.playing.mark(march(2), pet_mark(0, true)))
 
     expect bo.open_tab("/").texts(css(".stats dd")) == ["1", "3", "0", "1 of 2"]

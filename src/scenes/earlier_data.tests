@@ -13,9 +13,9 @@ import ../main { play_in }
 import ../playing
 import ../rotation
 import ../scores
-import ../stand_ins { only_answer, titles_through }
 import ../testing/accounts { joined, signed_in }
 import ../testing/own_themes { queue_seen_by }
+import ../testing/players { solve_from_clues, titles_through }
 import ../testing/puzzles { march, vet_recipe }
 import ../testing/sample_themes { negative_refusal, titled }
 import ../themes
@@ -41,7 +41,7 @@ test "a saved puzzle and theme with a negative word still open, play and stand i
     ]
     for day in [2, 3] {
       ann.send(Server.playing.take_hint(march(day)))
-      ann.send(Server.playing.submit(march(day), only_answer(ann, day)))
+      solve_from_clues(ann, day)
     }
 
     expect ann.send(Server.scores.standings())[0].solved == 2

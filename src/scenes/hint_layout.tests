@@ -5,8 +5,9 @@ import /share/starter_themes { starter_themes }
 import /share/theme { Theme }
 import ../desk { Recipe }
 import ../main { play }
-import ../playing { progress_of }
+import ../playing
 import ../testing/accounts { editor, joined }
+import ../testing/players { progress_of }
 import ../testing/puzzles { march, regatta_recipe }
 import ../testing/sample_themes { largest_theme }
 import ./marking { todays_puzzle }

@@ -6,10 +6,11 @@ import ../account
 import ../desk { Recipe }
 import ../main { play }
 import ../people
-import ../playing { near_miss, pet_mark }
+import ../playing
 import ../rotation
-import ../scores { solve }
 import ../testing/accounts { editor, invited, joined, signed_in }
+import ../testing/matchings { near_miss }
+import ../testing/players { pet_mark, solve_vet_puzzle }
 import ../testing/puzzles { march, set_puzzles, vet_answer, vet_recipe }
 import ../testing/sample_themes { largest_theme }
 import ../themes { Outline }
@@ -55,7 +56,7 @@ test "on a narrow phone, the standings and today's scoreboard show each number w
     }
 
     long_name = "W".repeat(100)
-    solve(renamed("bo", long_name), 12)
+    solve_vet_puzzle(renamed("bo", long_name), 12)
     tab = ann.open_tab("/standings")
     expect score_rows(tab) == ["1 ann (you) 12 120 12 12", "2 {long_name} 1 0 0 1"]
     expect_whole_scores(tab)

@@ -2,8 +2,8 @@
 import test_tabs { BrowserTab, css }
 import server/scenarios { becomes_true, wait }
 import ../main { play }
-import ../scores { solve }
 import ../testing/accounts { joined }
+import ../testing/players { solve_vet_puzzle }
 import ../testing/puzzles { set_puzzles }
 import ./marking { todays_puzzle }
 
@@ -20,8 +20,8 @@ test "a scoreboard fills in as people solve the puzzle" with test_tabs {
     (_, ann) = (set_puzzles([1]), joined("ann"))
     tab = ann.open_tab(todays_puzzle)
     expect tab.is_visible("Nobody has solved this one yet.")
-    solve(ann, 1, hints: 2, misses_once: true)
-    solve(joined("bo"), 1, hints: 1)
+    solve_vet_puzzle(ann, 1, hints: 2, misses_once: true)
+    solve_vet_puzzle(joined("bo"), 1, hints: 1)
     expect becomes_true(5s, () => tab.is_visible("bo"))
     expect score_rows(tab) == ["1 bo 1 0", "2 ann (you) 2 1"]
   })
@@ -30,11 +30,11 @@ test "a scoreboard fills in as people solve the puzzle" with test_tabs {
 test "the standings add up each player's puzzles" with test_tabs {
   play(() => {
     (_, ann, bo, cy) = (set_puzzles([1, 2]), joined("ann"), joined("bo"), joined("cy"))
-    solve(ann, 1, hints: 2, misses_once: true)
-    solve(cy, 1)
+    solve_vet_puzzle(ann, 1, hints: 2, misses_once: true)
+    solve_vet_puzzle(cy, 1)
     wait(24h)
-    solve(ann, 2, hints: 1)
-    for day in [1, 2] { solve(bo, day, hints: day) }
+    solve_vet_puzzle(ann, 2, hints: 1)
+    for day in [1, 2] { solve_vet_puzzle(bo, day, hints: day) }
     expect score_rows(cy.open_tab("/standings"))
       == ["1 bo 2 3 0 1", "2 ann 2 3 1 2", "3 cy (you) 1 0 0 1"]
   })
@@ -43,7 +43,7 @@ test "the standings add up each player's puzzles" with test_tabs {
 test "a player's new name shows on the scoreboards" with test_tabs {
   play(() => {
     (_, ann) = (set_puzzles([1]), joined("ann"))
-    solve(ann, 1)
+    solve_vet_puzzle(ann, 1)
     tab = ann.open_tab("/account")
     tab.type("Name on the scoreboards", "Sleuth")
     tab.click("Change name")
@@ -55,9 +55,9 @@ test "a player's new name shows on the scoreboards" with test_tabs {
 test "a solve after the puzzle's date is marked as late" with test_tabs {
   play(() => {
     (_, ann, bo) = (set_puzzles([1]), joined("ann"), joined("bo"))
-    solve(ann, 1)
+    solve_vet_puzzle(ann, 1)
     wait(15h)
-    solve(bo, 1)
+    solve_vet_puzzle(bo, 1)
     expect ann.open_tab(todays_puzzle).texts(css("td:has(.badge) .player-name")) == ["bo"]
   })
 }
