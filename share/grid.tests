@@ -1,11 +1,6 @@
+import /src/testing/grids { cell_at, grid_of }
+
 const three_by_three = Shape { lists: 3, items: 3 }
-
-// The cell where an owner meets an item of another list.
-pub fn cell_at(owner: ItemIndex, list: ListIndex, index: ItemIndex) -> Cell {
-  Cell { first: Item { list: 0, index: owner }, second: Item { list, index } }
-}
-
-pub fn grid_of(marks: [(Cell, Bool)]) -> Grid { Grid { marks: Map.of(marks, pair => pair) } }
 
 expect Shape { lists: 3, items: 4 }.cells().size == 48
 expect Shape { lists: 4, items: 5 }.cells().size == 150

@@ -6,8 +6,8 @@ import ./main { play }
 import ./people
 import ./reset
 import ./roles { Role }
-import ./scenes/scoreboards { score_rows }
 import ./testing/accounts { id_of, invited, joined, mailed_code, signed_in }
+import ./testing/player_screens { score_rows }
 import ./testing/players { solve_vet_puzzle }
 import ./testing/puzzles { set_puzzles }
 

@@ -1,11 +1,11 @@
 import tasks
 import server/scenarios { TestClient, anonymous, kill, start, wait }
-import /share/grid { cell_at, grid_of }
 import /share/matching { Matching }
 import ./main { play, play_in }
 import ./catalog
 import ./desk
 import ./testing/accounts { joined, signed_in }
+import ./testing/grids { cell_at, grid_of }
 import ./testing/matchings { near_miss, renumbered }
 import ./testing/players { pet_mark, progress_of }
 import ./testing/puzzles { march, set_puzzles, vet_answer, vet_recipe }

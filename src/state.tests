@@ -1,8 +1,9 @@
 // These tests break each rule in `State.rules` on purpose. The mutations never do, so nothing else
 // would notice if a rule were weakened or removed.
-import /share/grid { Grid, cell_at, grid_of }
+import /share/grid { Grid }
 import /share/matching { Matching }
 import ./attempt { TakenHint }
+import ./testing/grids { cell_at, grid_of }
 import ./testing/matchings { near_miss, renumbered }
 import ./testing/puzzles { march }
 import ./testing/sample_themes { vet_theme }

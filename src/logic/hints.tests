@@ -1,5 +1,5 @@
 import /share/difficulty { Difficulty }
-import /share/grid { grid_of }
+import ../testing/grids { grid_of }
 import ../testing/matchings { all_matchings }
 import ../testing/small_riddle {
   ann, bo, cat, cy, dog, eleven, fish, nine, small, small_riddle, ten, whole_answer,

@@ -6,8 +6,8 @@ import ../account
 import ../main { play }
 import ../people
 import ../testing/accounts { joined, signed_in }
-import ./earlier_data { play_on_earlier_data }
-import ./sight { Viewport }
+import ../testing/earlier_data { play_on_earlier_data }
+import ../testing/sight { Viewport }
 
 with scenarios, test_tabs
 

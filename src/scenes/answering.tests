@@ -4,9 +4,9 @@ import server/scenarios { wait }
 import ../main { play }
 import ../playing
 import ../testing/accounts { joined }
+import ../testing/player_screens { open_puzzle, todays_puzzle }
 import ../testing/players { pet_mark, progress_of }
-import ../testing/puzzles { march, set_puzzles }
-import ./marking { open_vet_puzzle, todays_puzzle }
+import ../testing/puzzles { march, set_puzzles, vet_recipe }
 
 with scenarios
 
@@ -20,7 +20,7 @@ fn choose(tab: BrowserTab, pets: [Str], times: [Str]) {
 
 test "the answer follows the grid, and choosing an item marks the grid" with test_tabs {
   play(() => {
-    tab = open_vet_puzzle()
+    tab = open_puzzle(vet_recipe(1))
     tab.press_in("Ann and fish: blank", "y")
     expect tab.value("Pets for Ann") == "2" and tab.is_disabled("Submit answer")
     tab.type("Pets for Ann", "dog")
@@ -33,7 +33,7 @@ test "the answer follows the grid, and choosing an item marks the grid" with tes
 test "passing over someone else's item shows the clash, and doesn't take it from them"
     with test_tabs {
   play(() => {
-    tab = open_vet_puzzle()
+    tab = open_puzzle(vet_recipe(1))
     choose(tab, ["cat", "cat", "fish"], ["ten", "eleven", "nine"])
     expect tab.count(css("select.shared")) == 2 and tab.is_disabled("Submit answer")
     tab.type("Pets for Bo", "dog")
@@ -43,7 +43,7 @@ test "passing over someone else's item shows the clash, and doesn't take it from
 
 test "arrowing past an item that's been ruled out leaves its no in the grid" with test_tabs {
   play(() => {
-    tab = open_vet_puzzle()
+    tab = open_puzzle(vet_recipe(1))
     tab.click("Cy and cat: blank")
     tab.press_in("Pets for Cy", "down")
     tab.press("down")
@@ -75,7 +75,7 @@ test "any run of arrow keys changes only the cell that it ends on" (
 
 test "a no doesn't come back once the player has marked its cell afresh" with test_tabs {
   play(() => {
-    tab = open_vet_puzzle()
+    tab = open_puzzle(vet_recipe(1))
     tab.click("Cy and cat: blank")
     tab.press_in("Pets for Cy", "down")
     tab.click("Cy and cat: yes")
@@ -87,7 +87,7 @@ test "a no doesn't come back once the player has marked its cell afresh" with te
 
 test "a player gives a wrong answer, and then the right one" with test_tabs {
   play(() => {
-    tab = open_vet_puzzle()
+    tab = open_puzzle(vet_recipe(1))
     choose(tab, ["cat", "dog", "fish"], ["ten", "nine", "eleven"])
     tab.click("Submit answer")
     expect tab.is_visible("Not quite. That answer breaks at least one clue.")
@@ -105,7 +105,7 @@ test "a player gives a wrong answer, and then the right one" with test_tabs {
 
 test "hints alone take a player all the way" with test_tabs {
   play(() => {
-    tab = open_vet_puzzle()
+    tab = open_puzzle(vet_recipe(1))
     for _ in 0..9 {
       tab.click("Next deduction")
       tab.click("Mark it")

@@ -4,9 +4,9 @@ import server/scenarios { becomes_true, wait }
 import ../main { play }
 import ../playing
 import ../testing/accounts { join_by_form, joined }
+import ../testing/player_screens { score_rows }
 import ../testing/players { pet_mark, solve_vet_puzzle }
 import ../testing/puzzles { march, set_puzzles }
-import ./scoreboards { score_rows }
 
 with scenarios
 

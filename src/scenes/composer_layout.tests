@@ -1,20 +1,17 @@
 // An editor can always reach and press the button that saves a puzzle.
-import test_tabs { BrowserTab, css }
+import test_tabs { css }
 import server/scenarios { wait }
 import /share/starter_themes { starter_themes }
 import ../desk { Recipe }
 import ../main { play }
 import ../testing/accounts { editor, joined }
+import ../testing/desk_screens { unfold_preview }
+import ../testing/player_screens { todays_puzzle }
 import ../testing/puzzles { regatta_recipe, set_puzzles }
 import ../testing/sample_themes { largest_theme }
-import ./marking { todays_puzzle }
-import ./sight { Viewport }
+import ../testing/sight { Viewport, windows }
 
 with scenarios, test_tabs
-
-pub fn unfold_preview(tab: BrowserTab) {
-  for title in ["The answer", "One way to solve it"] { tab.click(css("summary", showing: title)) }
-}
 
 test "an editor publishes The Harbor Regatta with the pointer" {
   set_time_limit(5m)
@@ -59,11 +56,6 @@ test "an editor reads that a date is taken, and cancels with the pointer" {
     expect tab.address() == "/desk"
   })
 }
-
-// From a small phone up, including both sides of the widths at which the layout changes.
-pub const windows = [
-  (320, 568), (390, 800), (844, 390), (895, 700), (896, 500), (1280, 800), (2560, 1440),
-]
 
 // Scrolls down the page, and expects both edges of each line to come clear of the bars on the way.
 fn expect_readable_preview(window: Viewport) {

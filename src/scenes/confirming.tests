@@ -7,34 +7,27 @@ import /share/theme { Theme, ThemeList }
 import ../desk
 import ../main { play }
 import ../testing/accounts { editor, joined }
+import ../testing/desk_screens { previewed_clues, shown_meanings, type_theme }
 import ../testing/puzzles { bookings, march, set_puzzles, vet_recipe }
-import ./setting { previewed_clues }
 
 with scenarios, test_tabs
 
 // A new puzzle for tomorrow, whose times run the wrong way for their comparison.
 fn backward_party(ed: TestClient) -> BrowserTab {
-  tab = ed.open_tab("/desk")
-  tab.click("New puzzle")
-  tab.click("Remove list 3")
-  for (field, text) in [
-    ("Title", "The party"),
-    ("Story (optional)", "Who came when?"),
-    ("Date", "2027-03-02"),
-    ("Name of list 1", "Guests"),
-    ("Items of list 1", "Ann, Bo, Cy, Di,"),
-    ("Name of list 2", "Times"),
-    ("Items of list 2", "nine, ten, eleven, noon,"),
-    ("Wording for list 2", "comes at _"),
-    ("Comparison for list 2", "comes after"),
-  ] {
-    tab.type(field, text)
+  guests = ThemeList { name: "Guests", items: ["Ann", "Bo", "Cy", "Di"] }
+  times = ThemeList {
+    name: "Times",
+    items: ["nine", "ten", "eleven", "noon"],
+    phrase: "comes at _",
+    comparison: "comes after",
   }
 
+  tab = ed.open_tab("/desk")
+  tab.click("New puzzle")
+  type_theme(tab, Theme { title: "The party", story: "Who came when?", lists: [guests, times] })
+  tab.type("Date", "2027-03-02")
   tab
 }
-
-pub fn meanings(tab: BrowserTab) -> List<Text> { tab.texts(css("dialog .meaning")) }
 
 fn form_as_shown(tab: BrowserTab) -> Text {
   expect not previewed_clues(tab).is_empty()
@@ -49,7 +42,7 @@ test "Schedule says what a comparison means, and going back saves and loses noth
     tab.click("Schedule")
     expect bookings(ed).is_empty()
     expect tab.texts(css("dialog li")) == ["nine", "ten", "eleven", "noon"]
-    expect meanings(tab) == ["Whoever comes at nine comes after all the others."]
+    expect shown_meanings(tab) == ["Whoever comes at nine comes after all the others."]
 
     if each(true, false) { tab.click("Go back") } else { tab.press("escape") }
     expect form_as_shown(tab) == before and bookings(ed).is_empty()
@@ -68,7 +61,7 @@ test "reversing a list saves nothing, and confirming it gives players the previe
     expect tab.has_text(css(".preview"), "Times, in order: noon, eleven, ten, nine.")
 
     tab.click("Schedule")
-    expect meanings(tab) == ["Whoever comes at noon comes after all the others."]
+    expect shown_meanings(tab) == ["Whoever comes at noon comes after all the others."]
     tab.set_network(each(:ok, :lost_reply(1)))
     tab.click("Confirm")
     wait(10s)
@@ -94,12 +87,12 @@ test "Save asks nothing about a new title, and does ask about a new comparison" 
     tab.click("Revise Mar 2")
     tab.type("Comparison for list 2", "comes before")
     tab.click("Save")
-    expect meanings(tab) == ["Whoever comes at noon comes before all the others."]
+    expect shown_meanings(tab) == ["Whoever comes at noon comes before all the others."]
     (button, first) = each(("Go back", "noon"), ("Reverse Times", "nine"))
     tab.click(button)
     expect saved_theme(ed)?.lists[1].comparison == "comes after"
     tab.click("Save")
-    expect meanings(tab) == ["Whoever comes at {first} comes before all the others."]
+    expect shown_meanings(tab) == ["Whoever comes at {first} comes before all the others."]
   })
 }
 
@@ -112,7 +105,7 @@ test "a ready-made list is only asked about once it's been changed" {
 
     tab.type("Comparison for list 3", "arrives later than")
     tab.click("Schedule")
-    expect meanings(tab) == ["Whoever arrives at 7:00 arrives later than all the others."]
+    expect shown_meanings(tab) == ["Whoever arrives at 7:00 arrives later than all the others."]
   })
 }
 
@@ -134,7 +127,7 @@ test "a confirmation that ended in a refusal doesn't count for the next save" {
     tab.type("Date", "2027-03-03")
     tab.type("Wording for list 2", "leaves at _")
     tab.click("Schedule")
-    expect meanings(tab) == ["Whoever leaves at nine comes after all the others."]
+    expect shown_meanings(tab) == ["Whoever leaves at nine comes after all the others."]
   })
 }
 
@@ -145,9 +138,9 @@ test "a second Enter answers nothing, and leaving the question keeps the draft u
     tab.press_in("Title", "enter")
     wait(1s)
     tab.press("enter")
-    expect meanings(tab) == ["Whoever comes at nine comes after all the others."]
+    expect shown_meanings(tab) == ["Whoever comes at nine comes after all the others."]
     tab.back()
-    expect tab.address() == "/desk" and meanings(tab).is_empty()
+    expect tab.address() == "/desk" and shown_meanings(tab).is_empty()
     tab.click("New puzzle")
     tab.click("Continue here")
     expect tab.value("Title") == "The party" and bookings(ed).is_empty()
@@ -161,7 +154,7 @@ test "a save from another tab, while the question is up, never gives an unconfir
     tab.type("Comparison for list 2", "pays more than")
     tab.click("Save")
     pets: Text = "Whoever owns the cat pays more than all the others."
-    expect meanings(tab) == [pets]
+    expect shown_meanings(tab) == [pets]
 
     var other = vet_recipe(2)
     other.theme.lists[2].items.reverse()
@@ -170,7 +163,7 @@ test "a save from another tab, while the question is up, never gives an unconfir
     tab.click("Confirm")
     tab.click("Keep mine")
     tab.click("Save")
-    expect meanings(tab) == [pets, "Whoever comes at nine comes before all the others."]
+    expect shown_meanings(tab) == [pets, "Whoever comes at nine comes before all the others."]
     expect saved_theme(ed) == other.theme
   })
 }
@@ -184,7 +177,7 @@ test "a correction that only ends as the question opens is asked about too" {
     tab.type("Items of list 3", "9:00")
     tab.fire_event(css("main form"), "submit")
     expect bookings(ed).is_empty()
-    expect meanings(tab) == ["Whoever arrives at 9:00 arrives earlier than all the others."]
+    expect shown_meanings(tab) == ["Whoever arrives at 9:00 arrives earlier than all the others."]
     tab.click("Publish")
     expect saved_theme(ed)?.lists[2].items[0] == "9:00"
   })
@@ -247,7 +240,7 @@ test "whatever was edited, the ordered lists that a save adds are just those tha
     was = saved_theme(ed)
     is_today = tab.is_visible("Publish now")
     tab.press_in("Title", "enter")
-    (items, said) = (tab.texts(css("dialog li")), meanings(tab))
+    (items, said) = (tab.texts(css("dialog li")), shown_meanings(tab))
     if is_today or not said.is_empty() {
       expect saved_theme(ed) == was
       tab.click(if is_today { "Publish" } else { "Confirm" })

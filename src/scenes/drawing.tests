@@ -2,11 +2,12 @@
 import test_tabs { BrowserTab, css }
 import server/scenarios { TestClient, wait }
 import /share/matching { Matching }
+import /share/theme { Theme, ThemeList }
 import ../desk
 import ../main { play }
 import ../testing/accounts { editor }
+import ../testing/desk_screens { previewed_clues, type_theme }
 import ../testing/puzzles { march }
-import ./setting { previewed_clues }
 
 with scenarios, test_tabs
 
@@ -83,14 +84,13 @@ type Tab = first | second
 type Act = pick_theme | type_lists | take_over | reload | cancel | save
 type Acts = List<(Tab, Act)> where it.size <= 6
 
-// Each key takes time, so these are as short as can be.
-fn type_lists(tab: BrowserTab) {
-  tab.type("Title", "T")
-  tab.click("Remove list 3")
-  for (number, name, items) in [(1, "G", "a, b, c"), (2, "H", "d, e, f")] {
-    tab.type("Name of list {number}", name)
-    tab.paste("Items of list {number}", items)
-  }
+// Each key takes time, so its words are as short as can be.
+const tiny_theme = Theme {
+  title: "T",
+  lists: [
+    ThemeList { name: "G", items: ["a", "b", "c"] },
+    ThemeList { name: "H", items: ["d", "e", "f"], phrase: "has the _" },
+  ],
 }
 
 // Each act leaves the tab at New puzzle. `days` has those that are taken.
@@ -102,12 +102,12 @@ fn act_in(ed: TestClient, tab: BrowserTab, act: Act, edit days: List<Int>) {
       tab.click("Maple Street")
       if tab.is_visible("Replace") { tab.click("Replace") }
     }
-    :type_lists => if is_blank { type_lists(tab) }
+    :type_lists => if is_blank { type_theme(tab, tiny_theme) }
     :take_over => if tab.is_visible(last_offer) { tab.click(last_offer) }
     :reload => tab.reload()
     :cancel => tab.click("Cancel")
     :save => {
-      if is_blank { type_lists(tab) }
+      if is_blank { type_theme(tab, tiny_theme) }
       days.push(days.size + 2)
       _ = schedule(ed, tab, days.size + 1)
     }

@@ -1,19 +1,13 @@
 // The server starts on data that an earlier version saved, some of which this one would refuse.
-//
-// Commit 673c598 wrote earlier_data/ in a scene on March 1, so it's the store's own files. In them:
-// - the editor Ed has set "Dinner" for March 2, worded "can't eat _", and that theme is alone in
-//   the rotation;
-// - he has set the vet's puzzle for March 10 and 11, both with the seed 1;
-// - ed.smith@example.com is "Ed Smith", and moc.elpmaxe@htims.de is that, a space and U+202E.
 import calls { Edit }
 import test_tabs { css }
 import server/scenarios { wait }
 import ../desk
-import ../main { play_in }
 import ../playing
 import ../rotation
 import ../scores
 import ../testing/accounts { joined, signed_in }
+import ../testing/earlier_data { play_on_earlier_data }
 import ../testing/own_themes { queue_seen_by }
 import ../testing/players { solve_from_clues, titles_through }
 import ../testing/puzzles { march, vet_recipe }
@@ -21,13 +15,6 @@ import ../testing/sample_themes { negative_refusal, titled }
 import ../themes
 
 with scenarios, test_tabs
-
-const state_0: [u8] = embed "earlier_data/state.0"
-const state_1: [u8] = embed "earlier_data/state.1"
-
-pub fn play_on_earlier_data(scene: fn()) {
-  play_in("UTC0", files: [("data/state.0", state_0), ("data/state.1", state_1)], scene)
-}
 
 test "a saved puzzle and theme with a negative word still open, play and stand in" {
   play_on_earlier_data(() => {

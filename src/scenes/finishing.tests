@@ -7,12 +7,10 @@ import ../desk { Recipe }
 import ../main { play }
 import ../playing
 import ../testing/accounts { editor, joined }
+import ../testing/player_screens { open_puzzle, score_rows, todays_puzzle }
 import ../testing/puzzles { march, regatta_recipe, vet_recipe }
 import ../testing/sample_themes { vet_theme }
-import ./hint_layout { open_puzzle }
-import ./marking { todays_puzzle }
-import ./scoreboards { score_rows }
-import ./sight { Viewport }
+import ../testing/sight { Viewport }
 
 with scenarios, test_tabs
 

@@ -4,10 +4,10 @@ import server/scenarios { wait }
 import /share/starter_themes { starter_themes }
 import ../desk { Recipe }
 import ../main { play }
+import ../testing/player_screens { open_puzzle }
 import ../testing/puzzles { regatta_recipe }
 import ../testing/sample_themes { largest_theme }
-import ./hint_layout { open_puzzle }
-import ./sight { Viewport }
+import ../testing/sight { Viewport }
 
 with scenarios, test_tabs
 

@@ -7,18 +7,13 @@ import ../desk { Recipe }
 import ../main { play }
 import ../playing
 import ../testing/accounts { editor, joined }
+import ../testing/player_screens { open_puzzle, todays_puzzle }
 import ../testing/players { progress_of }
 import ../testing/puzzles { march, regatta_recipe }
 import ../testing/sample_themes { largest_theme }
-import ./marking { todays_puzzle }
-import ./sight { Viewport }
+import ../testing/sight { Viewport }
 
 with scenarios, test_tabs
-
-pub fn open_puzzle(recipe: Recipe) -> BrowserTab {
-  editor("ed").send(Server.desk.schedule(recipe))
-  joined("ann").open_tab(todays_puzzle)
-}
 
 // The row and column of each cell that matches the selector.
 fn places_of(tab: BrowserTab, selector: Str) -> List<(Int, Int)> {

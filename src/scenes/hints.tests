@@ -2,13 +2,14 @@
 import test_tabs { css }
 import server/scenarios { wait }
 import ../main { play }
-import ./marking { open_vet_puzzle }
+import ../testing/player_screens { open_puzzle }
+import ../testing/puzzles { vet_recipe }
 
 with scenarios
 
 test "a hint shows its clue, the mark that it builds on, and the cell that follows" with test_tabs {
   play(() => {
-    tab = open_vet_puzzle()
+    tab = open_puzzle(vet_recipe(1))
     for cell in ["Ann and cat", "Ann and ten", "cat and ten"] { tab.press_in("{cell}: blank", "y") }
     tab.click("fish and eleven: blank")
     tab.click("Next deduction")
@@ -27,7 +28,7 @@ test "a hint shows its clue, the mark that it builds on, and the cell that follo
 
 test "a hint points out a wrong mark, even one that was still on its way" with test_tabs {
   play(() => {
-    tab = open_vet_puzzle()
+    tab = open_puzzle(vet_recipe(1))
     tab.set_network(:late_request(1s))
     tab.press_in("Bo and cat: blank", "y")
     tab.click("Next deduction")
@@ -41,7 +42,7 @@ test "a hint points out a wrong mark, even one that was still on its way" with t
 test "a hint counts once whatever the network does, and clearing doesn't take it back"
     with test_tabs {
   play(() => {
-    tab = open_vet_puzzle()
+    tab = open_puzzle(vet_recipe(1))
     tab.set_network(each(:lost_request(1), :lost_reply(1), :repeat(20s)))
     tab.click("Next deduction")
     wait(10s)

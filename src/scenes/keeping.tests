@@ -5,12 +5,11 @@ import ../desk { Recipe }
 import ../main { play }
 import ../people
 import ../testing/accounts { editor, invited, joined, signed_in }
+import ../testing/desk_screens { listed_themes, previewed_clues, shown_meanings, type_theme }
 import ../testing/own_themes { delete_theme, themes_of, titles_of }
 import ../testing/puzzles { march, vet_recipe }
 import ../testing/sample_themes { auction, titled }
 import ../themes { Outline }
-import ./confirming { meanings }
-import ./setting { previewed_clues }
 
 with scenarios, test_tabs
 
@@ -20,24 +19,10 @@ const highest_bid = "Whoever bids $4,000 bids more than all the others."
 fn typed_auction(ed: TestClient) -> BrowserTab {
   tab = ed.open_tab("/desk")
   tab.click("New theme")
-  tab.click("Remove list 3")
-  for (field, text) in [
-    ("Title", "Auction"),
-    ("Name of list 1", "Bidders"),
-    ("Items of list 1", "Al, Bo, Cy, Di,"),
-    ("Name of list 2", "Bids"),
-    ("Items of list 2", "$4,000, $3,000, $2,000, $1,000, "),
-    ("Wording for list 2", "bids _"),
-    ("Comparison for list 2", "bids more than"),
-    ("Difficulty", "Tricky"),
-  ] {
-    tab.type(field, text)
-  }
-
+  type_theme(tab, auction().theme)
+  tab.type("Difficulty", "Tricky")
   tab
 }
-
-pub fn listed_themes(tab: BrowserTab) -> List<Text> { tab.texts(css(".themes td:first-child")) }
 
 test "an editor types a theme, sees a sample, and confirms its ordered list" {
   play(() => {
@@ -46,7 +31,7 @@ test "an editor types a theme, sees a sample, and confirms its ordered list" {
     expect not previewed_clues(tab).is_empty() and tab.is_visible("Sample preview")
     expect not tab.is_visible("Date")
     tab.click("Save theme")
-    expect meanings(tab) == [highest_bid]
+    expect shown_meanings(tab) == [highest_bid]
     tab.click("Go back")
     expect themes_of(ed).is_empty()
 
@@ -72,7 +57,7 @@ test "changing a theme asks only about a list that has changed" {
     tab.click("Change Sale")
     tab.type("Comparison for list 2", "bids less than")
     for button in ["Save theme", "Reverse Bids", "Save theme"] { tab.click(button) }
-    expect meanings(tab) == ["Whoever bids $1,000 bids less than all the others."]
+    expect shown_meanings(tab) == ["Whoever bids $1,000 bids less than all the others."]
     expect themes_of(ed)[0].outline.theme.lists == auction().theme.lists
     tab.click("Confirm")
     expect themes_of(ed)[0].outline.theme.lists[1].items[0] == "$1,000"
@@ -91,7 +76,7 @@ test "a list isn't asked about just while it's in one of my own themes" {
     if keeper is :me_until_deleted { delete_theme(ed, id) }
     wait(3s)
     tab.click("Save theme")
-    expect meanings(tab) == if keeper is :me { [] } else { [highest_bid] }
+    expect shown_meanings(tab) == if keeper is :me { [] } else { [highest_bid] }
     expect (tab.address() == "/desk") == (keeper is :me)
   })
 }
@@ -139,7 +124,7 @@ test "the desk lists just my themes, by title, and asks before it deletes one" {
   })
 }
 
-pub fn start_from(tab: BrowserTab, title: Str) {
+fn start_from(tab: BrowserTab, title: Str) {
   tab.click("Your themes")
   tab.click(css("[role=menuitem]", showing: title))
 }
@@ -222,7 +207,7 @@ test "an editor keeps the theme of a past or a scheduled puzzle, and confirms it
     expect ["Title", "Story (optional)", "Difficulty"].map(field => tab.value(field))
       == ["Auction", "Who bid what?", "tricky"]
     tab.click("Save theme")
-    expect meanings(tab) == [highest_bid] and themes_of(ed).is_empty()
+    expect shown_meanings(tab) == [highest_bid] and themes_of(ed).is_empty()
     tab.click("Confirm")
     expect themes_of(ed).map(it => it.outline) == [outline]
     expect tab.is_visible("No theme is in the rotation.")

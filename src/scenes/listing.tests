@@ -5,7 +5,7 @@ import ../main { play }
 import ../playing
 import ../testing/accounts { editor, joined }
 import ../testing/puzzles { march }
-import ./sight { Viewport }
+import ../testing/sight { Viewport }
 
 with scenarios, test_tabs
 

@@ -1,22 +1,16 @@
 // Marking the grid, through the page.
-import test_tabs { BrowserTab, css }
+import test_tabs { css }
 import server/scenarios { becomes_true, wait }
 import ../main { play }
 import ../testing/accounts { joined }
-import ../testing/puzzles { set_puzzles }
+import ../testing/player_screens { open_puzzle, todays_puzzle }
+import ../testing/puzzles { set_puzzles, vet_recipe }
 
 with scenarios
 
-pub const todays_puzzle = "/puzzles/2027-03-01"
-
-pub fn open_vet_puzzle() -> BrowserTab {
-  _ = set_puzzles([1])
-  joined("ann").open_tab(todays_puzzle)
-}
-
 test "a puzzle shows its clues, and a cell for every pair" with test_tabs {
   play(() => {
-    tab = open_vet_puzzle()
+    tab = open_puzzle(vet_recipe(1))
     expect tab.is_visible("Monday, March 1, 2027 · Medium · Set by ed")
     expect tab.texts(css(".clue")) == [
       "Neither whoever owns the fish nor whoever owns the cat comes at eleven.",
@@ -35,7 +29,7 @@ test "a puzzle shows its clues, and a cell for every pair" with test_tabs {
 
 test "clicks go from no to yes to blank, and a yes crosses out its rivals" with test_tabs {
   play(() => {
-    tab = open_vet_puzzle()
+    tab = open_puzzle(vet_recipe(1))
     tab.click("Bo and fish: blank")
     tab.click("Bo and fish: no")
     expect tab.count(css(".mark-crossed_out")) == 4
@@ -49,7 +43,7 @@ test "clicks go from no to yes to blank, and a yes crosses out its rivals" with 
 
 test "the arrow keys move through the grid, and stop at its edge" with test_tabs {
   play(() => {
-    tab = open_vet_puzzle()
+    tab = open_puzzle(vet_recipe(1))
     tab.press_in("Cy and fish: blank", "down")
     tab.press("right")
     tab.press("n")
@@ -72,7 +66,7 @@ test "marks and ticked clues are saved, and show on another device" with test_ta
 
 test "a mark shows at once, and goes if it can't be saved" with test_tabs {
   play(() => {
-    tab = open_vet_puzzle()
+    tab = open_puzzle(vet_recipe(1))
     tab.set_network(:offline)
     tab.click("Bo and cat: blank")
     expect tab.is_visible("Bo and cat: no")
@@ -84,7 +78,7 @@ test "a mark shows at once, and goes if it can't be saved" with test_tabs {
 
 test "a late or repeated mark doesn't undo a newer one" with test_tabs {
   play(() => {
-    tab = open_vet_puzzle()
+    tab = open_puzzle(vet_recipe(1))
     tab.set_network(each(:late_request(5s), :repeat(5s), :lost_reply(1)))
     tab.click("Bo and cat: blank")
     tab.click("Bo and cat: no")
@@ -104,7 +98,7 @@ test "tomorrow's address shows nothing of its puzzle" with test_tabs {
 
 test "clearing the grid can be undone, and a mark redone" with test_tabs {
   play(() => {
-    tab = open_vet_puzzle()
+    tab = open_puzzle(vet_recipe(1))
     tab.click("Bo and cat: blank")
     tab.press_in("Cy and nine: blank", "y")
     tab.click("Clear")
@@ -120,7 +114,7 @@ test "clearing the grid can be undone, and a mark redone" with test_tabs {
 
 test "a double click makes a yes, and a new mark ends what could be redone" with test_tabs {
   play(() => {
-    tab = open_vet_puzzle()
+    tab = open_puzzle(vet_recipe(1))
     tab.click("Bo and cat: blank")
     tab.click("Undo")
     tab.double_click(css("#cell-0-0"))

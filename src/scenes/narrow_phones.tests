@@ -10,12 +10,12 @@ import ../playing
 import ../rotation
 import ../testing/accounts { editor, invited, joined, signed_in }
 import ../testing/matchings { near_miss }
+import ../testing/player_screens { score_rows }
 import ../testing/players { pet_mark, solve_vet_puzzle }
 import ../testing/puzzles { march, set_puzzles, vet_answer, vet_recipe }
 import ../testing/sample_themes { largest_theme }
+import ../testing/sight { Viewport }
 import ../themes { Outline }
-import ./scoreboards { score_rows }
-import ./sight { Viewport }
 
 with scenarios, test_tabs
 

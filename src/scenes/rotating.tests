@@ -5,15 +5,13 @@ import ../desk
 import ../main { play }
 import ../people
 import ../testing/accounts { editor, joined }
+import ../testing/desk_screens { listed_themes, shown_queue }
 import ../testing/own_themes { Office, usual_queue }
 import ../testing/puzzles { vet_recipe }
 import ../testing/sample_themes { auction }
 import ../themes
-import ./keeping { listed_themes }
 
 with scenarios, test_tabs
-
-pub fn shown_queue(tab: BrowserTab) -> List<Text> { tab.texts(css(".rotation td:first-child")) }
 
 fn outlook(tab: BrowserTab) -> List<Text> { tab.texts(css(".outlook p")) }
 

@@ -1,19 +1,13 @@
 // The scoreboards, as the page shows them.
-import test_tabs { BrowserTab, css }
+import test_tabs { css }
 import server/scenarios { becomes_true, wait }
 import ../main { play }
 import ../testing/accounts { joined }
+import ../testing/player_screens { score_rows, todays_puzzle }
 import ../testing/players { solve_vet_puzzle }
 import ../testing/puzzles { set_puzzles }
-import ./marking { todays_puzzle }
 
 with scenarios
-
-// Each row's cells, without the initials in its avatar.
-pub fn score_rows(tab: BrowserTab) -> List<Text> {
-  cells = tab.texts(css(".scores td:not(:nth-child(2)), .player-name"))
-  cells.chunks(tab.count(css(".scores th"))).map(row => row.join(" "))
-}
 
 test "a scoreboard fills in as people solve the puzzle" with test_tabs {
   play(() => {

@@ -2,9 +2,11 @@
 import calls { Seen }
 import test_tabs { BrowserTab, css }
 import server/scenarios
+import /share/theme { Theme, ThemeList }
 import ../desk
 import ../main { play }
 import ../testing/accounts { editor, joined }
+import ../testing/desk_screens { previewed_clues, type_theme }
 import ../testing/puzzles { bookings, march, set_puzzles, vet_recipe }
 
 with scenarios
@@ -33,13 +35,9 @@ test "an editor types lists, is told what's missing, and publishes today's puzzl
   play(() => {
     tab = editor("ed").open_tab("/desk")
     tab.click("New puzzle")
-    tab.type("Title", "Hats")
-    tab.click("Remove list 3")
-    for (number, name, items) in [(1, "Guests", "Ann, Bo, Cy,"), (2, "Hats", "cap, fez,")] {
-      tab.type("Name of list {number}", name)
-      tab.type("Items of list {number}", items)
-    }
-
+    guests = ThemeList { name: "Guests", items: ["Ann", "Bo", "Cy"] }
+    hats = ThemeList { name: "Hats", items: ["cap", "fez"], phrase: "has the _" }
+    type_theme(tab, Theme { title: "Hats", lists: [guests, hats] })
     tab.click("Publish now")
     tab.click("Publish")
     expect tab.has_text(css(".form-error"), "“Hats” needs 3 items, the same as “Guests”.")
@@ -208,11 +206,6 @@ test "whatever an editor did before a reload, one press then schedules just what
     saved = ed.send(Server.desk.recipe_for(bookings(ed)[1].date))
     expect (saved.theme.title, "{saved.date}", ed.send(Server.desk.preview(saved)).clues) == had
   })
-}
-
-pub fn previewed_clues(tab: BrowserTab) -> List<Text> {
-  scenarios.wait(1s)
-  tab.texts(css(".preview-clues li"))
 }
 
 test "using a theme again gives a different puzzle" with test_tabs {

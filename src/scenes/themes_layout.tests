@@ -6,14 +6,12 @@ import ../desk { Recipe }
 import ../main { play }
 import ../rotation
 import ../testing/accounts { editor }
+import ../testing/desk_screens { listed_themes, shown_queue, unfold_preview }
 import ../testing/own_themes { queue_seen_by, titles_of }
 import ../testing/puzzles { vet_recipe }
 import ../testing/sample_themes { largest_theme }
+import ../testing/sight { Viewport, windows }
 import ../themes { Outline }
-import ./composer_layout { unfold_preview, windows }
-import ./keeping { listed_themes }
-import ./rotating { shown_queue }
-import ./sight { Viewport }
 
 with scenarios, test_tabs
 

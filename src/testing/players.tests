@@ -1,11 +1,12 @@
 // Playing in a scene, by calling the server.
 import server/scenarios { TestClient }
-import /share/grid { Change, cell_at }
+import /share/grid { Change }
 import /share/matching { Matching }
 import ../playing { Progress }
 import ../scores
 import ./accounts { signed_in }
 import ./english_reader { Reader }
+import ./grids { cell_at }
 import ./matchings { all_matchings, near_miss }
 import ./puzzles { march, vet_answer }
 

@@ -3,12 +3,13 @@
 //
 // Its words are `vet_theme`, but a scene's puzzle from `vet_recipe` has other clues and another
 // answer.
-import /share/grid { Item, Shape, grid_of }
+import /share/grid { Item, Shape }
 import /share/matching { Matching }
 import ../attempt { Attempt, TakenHint }
 import ../logic/clues { Clue }
 import ../logic/riddle { Riddle }
 import ../logic/steps { Fact, Step, yes }
+import ./grids { grid_of }
 
 pub const small = Shape { lists: 3, items: 3 }
 pub const ann = Item { list: 0, index: 0 }

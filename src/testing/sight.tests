@@ -38,3 +38,8 @@ pub fn Viewport.press(self, target: Str) {
   @tab.pointer_down()
   @tab.pointer_up()
 }
+
+// From a small phone up, including both sides of the widths at which the layout changes.
+pub const windows = [
+  (320, 568), (390, 800), (844, 390), (895, 700), (896, 500), (1280, 800), (2560, 1440),
+]
