@@ -6,7 +6,7 @@ import ./main { play }
 import ./people
 import ./reset
 import ./roles { Role }
-import ./testing/accounts { id_of, invited, joined, mailed_code, signed_in }
+import ./testing/accounts { editor, id_of, invited, joined, mailed_code, signed_in }
 import ./testing/player_screens { score_rows }
 import ./testing/players { solve_vet_puzzle }
 import ./testing/puzzles { set_puzzles }
@@ -29,6 +29,31 @@ test "an admin invites someone as an editor, demotes them, and disables them"
     expect ann.send(Server.people.list()) fails e and e.kind is :forbidden
     office.click("Disable ann@example.com")
     expect ann.send(Server.people.list()) fails e and e.kind is :signed_out
+  })
+}
+
+fn rows_for(tab: BrowserTab, email: Str) -> List<Text> {
+  tab.texts(css(".person > *")).chunks(3).filter(row => row[0] == email).map(row => row.join(" | "))
+}
+
+test "inviting someone again renames them, and deleting the invitation frees their address"
+    with scenarios, test_tabs {
+  play(() => {
+    tab = editor("ed").open_tab("/people")
+    for name in ["Cy", "Cyrus"] {
+      tab.type("Their name", name)
+      tab.type("Their email", "cy@example.com")
+      tab.click("Invite")
+    }
+
+    expect rows_for(tab, "cy@example.com") == ["cy@example.com | Cyrus | player, invited"]
+    tab.click("Delete cy@example.com")
+    expect rows_for(tab, "cy@example.com").is_empty()
+
+    _ = joined("cy")
+    wait(3s)
+    expect rows_for(tab, "cy@example.com") == ["cy@example.com | cy | player"]
+    expect not tab.is_visible("Delete cy@example.com")
   })
 }
 

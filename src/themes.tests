@@ -1,11 +1,12 @@
 import tasks
-import server/scenarios { kill, start }
+import server/scenarios { TestClient, kill, start }
+import /share/theme { ThemeList }
 import ./desk { Recipe }
 import ./main { play }
 import ./testing/accounts { editor, joined, signed_in }
 import ./testing/own_themes { delete_theme, retitle, themes_of, titles_of }
 import ./testing/puzzles { vet_recipe }
-import ./testing/sample_themes { auction, titled }
+import ./testing/sample_themes { auction, negative_refusal, titled, vet_theme }
 
 with scenarios
 
@@ -44,6 +45,37 @@ test "a theme is refused in the same words as a puzzle" {
     }
 
     panic("the puzzle was accepted")
+  })
+}
+
+// Fails unless the lists get the same reply as a puzzle and as a theme.
+fn verdict_on(ed: TestClient, pets: ThemeList, times: ThemeList) -> Text {
+  theme = Theme { ..vet_theme, lists: [vet_theme.lists[0], pets, times] }
+  outline = Outline { theme, difficulty: :medium }
+  ed.send(Server.desk.schedule(Recipe { ..vet_recipe(2), theme })) catch refusal {
+    expect ed.send(Server.themes.add(outline)) fails e and e.message == refusal.message
+    return refusal.message
+  }
+
+  _ = ed.send(Server.themes.add(outline))
+  "accepted"
+}
+
+test "a puzzle and a theme have the same limit on wordings, and the same rule on lists' names" {
+  play(() => {
+    ed = editor("ed")
+    pets = ThemeList { ..vet_theme.lists[1], phrase: "owns the _ ".pad_end(40, 'w') }
+    times = ThemeList { ..vet_theme.lists[2], comparison: "comes before ".pad_end(40, 'w') }
+    expect verdict_on(ed, ThemeList { ..pets, phrase: pets.phrase + "w" }, times)
+      == "Keep each wording for “Pets” to 40 characters."
+    expect verdict_on(ed, pets, ThemeList { ..times, comparison: times.comparison + "w" })
+      == "Keep each wording for “Times” to 40 characters."
+
+    twin = ThemeList { ..times, name: "PETS" }
+    expect verdict_on(ed, pets, twin) == "“PETS” is there twice. Each list needs its own name."
+    expect verdict_on(ed, ThemeList { ..pets, phrase: "never owns the _" }, twin)
+      == negative_refusal("Pets", "never")
+    expect verdict_on(ed, pets, times) == "accepted"
   })
 }
 

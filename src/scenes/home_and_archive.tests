@@ -44,6 +44,26 @@ test "the first screen has today's puzzle, the player's record, and their earlie
   })
 }
 
+test "the first screen has just four earlier puzzles, and a ticked clue counts as a start"
+    with test_tabs {
+  play(() => {
+    _ = set_puzzles([1, 2, 3, 4, 5, 6])
+    wait(24h * 5)
+    ann = joined("ann")
+    solve_vet_puzzle(ann, 5)
+    tab = ann.open_tab("/puzzles/2027-03-06")
+    tab.click("Done with clue 1")
+    tab.click("Today")
+
+    expect tab.is_visible("Keep solving")
+    expect tab.texts(css(".cards .kicker"))
+      == ["Fri, Mar 5, 2027", "Thu, Mar 4, 2027", "Wed, Mar 3, 2027", "Tue, Mar 2, 2027"]
+    expect tab.texts(css(".cards .badge"))
+      == ["Solved without hints", "Not started", "Not started", "Not started"]
+    expect tab.texts(css(".stats dd")) == ["0", "1", "0", "1 of 1"]
+  })
+}
+
 test "a page that's open at midnight gets the new puzzle" with test_tabs {
   play(() => {
     _ = set_puzzles([2])

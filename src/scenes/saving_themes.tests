@@ -64,6 +64,24 @@ test "changing a theme asks only about a list that has changed" {
   })
 }
 
+test "a theme's sample can be drawn again, and isn't saved with it" {
+  play(() => {
+    ed = editor("ed")
+    _ = ed.send(Server.themes.add(auction()))
+    tab = ed.open_tab("/desk")
+    tab.click("Change Auction")
+    first = previewed_clues(tab)
+    tab.click("Different clues")
+    second = previewed_clues(tab)
+    expect not first.is_empty() and not second.is_empty() and second != first
+
+    tab.click("Save theme")
+    expect tab.address() == "/desk"
+    tab.click("Change Auction")
+    expect previewed_clues(tab) == first
+  })
+}
+
 type Keeper = me | me_until_deleted | someone_else
 
 test "a list isn't asked about just while it's in one of my own themes" {

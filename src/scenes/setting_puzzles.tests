@@ -222,3 +222,23 @@ test "using a theme again gives a different puzzle" with test_tabs {
     expect seeds[0] != seeds[1]
   })
 }
+
+test "a ready-made theme keeps the difficulty and the draw, and so does an empty date"
+    with test_tabs {
+  play(() => {
+    tab = editor("ed").open_tab("/desk/new")
+    tab.click("Maple Street")
+    tab.type("Difficulty", "Tricky")
+    clues = previewed_clues(tab)
+    tab.click("The Harbor Regatta")
+    expect tab.value("Difficulty") == "tricky" and previewed_clues(tab) != clues
+    tab.click("Maple Street")
+    expect previewed_clues(tab) == clues and not clues.is_empty()
+
+    tab.type("Date", "")
+    expect previewed_clues(tab).is_empty()
+    expect tab.is_visible("Pick a date.") and tab.is_disabled("Different clues")
+    tab.type("Date", "2027-03-09")
+    expect previewed_clues(tab) == clues
+  })
+}
