@@ -6,6 +6,7 @@ import server/members { Members }
 import server/private_rows { Private }
 import server/rules
 import /share/matching { Matching }
+import /share/seeds { new_seed }
 import ./access
 import ./desk
 import ./roles { Role }
@@ -142,7 +143,7 @@ fn fresh_puzzle(kept: KeptTheme, stale: Matching?) -> Puzzle {
   claim result.theme == kept.theme and result.difficulty == kept.difficulty
 
   loop {
-    puzzle = desk.invent_puzzle(kept.theme, kept.difficulty, Random.below(1 << 50))
+    puzzle = desk.invent_puzzle(kept.theme, kept.difficulty, new_seed())
     if puzzle.riddle.answer != stale { return puzzle }
   }
 }

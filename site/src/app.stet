@@ -7,9 +7,9 @@ import /src/themes
 import ./layout { Layout }
 import ./account_screen
 import ./archive_screen
-import ./desk/composer
 import ./desk/confirmation
 import ./desk/desk_screen
+import ./desk/puzzle_composer
 import ./desk/theme_composer
 import ./home_screen
 import ./people_screen

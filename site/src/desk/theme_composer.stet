@@ -1,13 +1,13 @@
 // The screens on which an editor adds a theme, or changes one.
 import drafts
 import editing { Draft }
-import router
 import time { Date }
+import /share/seeds { new_seed }
 import /src/desk { Recipe }
 import /src/themes { Outline, OwnTheme }
 import ../layout { Shell }
-import ./composer { finish, new_seed, reverse_items }
-import ./confirmation { SaveDialog, confirmation, is_sure }
+import ./composer { Composer, FieldsAndPreview, return_to_desk }
+import ./confirmation { confirmation, is_sure }
 import ./preview_pane { PreviewPane }
 import ./theme_fields { DifficultyField, ThemeFields, blank_theme }
 
@@ -29,38 +29,23 @@ view NewTheme(start: Outline, own: List<OwnTheme>) {
   live confirming = confirmation(@draft.theme.value(), own)
 
   <title>"New theme"</title>
-  <main class="flow composer">
-    <h1>"New theme"</h1>
-    <form
-      edits={edit @draft}
-      key={1}
-      on.submit={
-        if not await is_sure(@confirming) { return }
-        _ = await Server.themes.add(form)
-        form.reset()
-        finish("The theme is saved.")
-      }
-    >
-      <div class="autosave"><drafts.Autosave name="new theme"/></div>
-      <OutlineFields outline={edit @draft}/>
-      <footer>
-        <button
-          type="button"
-          on.click={
-            form.reset()
-            router.push("/desk")
-          }
-        >
-          "Cancel"
-        </button>
-        <button class="primary">"Save theme"</button>
-      </footer>
-    </form>
-    <SaveDialog
-      confirming={@confirming}
-      on.reverse={reverse_items(edit @draft.theme.lists[value])}
-    />
-  </main>
+  <Composer
+    edits={edit @draft}
+    key={1}
+    theme={edit @draft.theme}
+    confirming={@confirming}
+    save_label="Save theme"
+    on.submit={
+      if not await is_sure(@confirming) { return }
+      _ = await Server.themes.add(form)
+      form.reset()
+      return_to_desk("The theme is saved.")
+    }
+  >
+    view heading() { <h1>"New theme"</h1> }
+    view fields() { <OutlineFields outline={edit @draft}/> }
+    <drafts.Autosave name="new theme"/>
+  </Composer>
 }
 
 view ChangeThemeScreen(id: Text) at "/desk/themes/{id}" in Shell {
@@ -70,40 +55,27 @@ view ChangeThemeScreen(id: Text) at "/desk/themes/{id}" in Shell {
   live confirming = confirmation(@draft.theme.value(), @own)
 
   <title>"Change a theme"</title>
-  <main class="flow composer">
-    <hgroup>
-      <h1>"Change a theme"</h1>
-      <p>"Puzzles that were made from it stay as they are."</p>
-    </hgroup>
-    <form
-      edits={edit @draft}
-      key={id}
-      on.submit={
-        if not await is_sure(@confirming) { return }
-        await Server.themes.update(id, form)
-        finish("Your changes are saved.")
-      }
-    >
-      <div class="autosave"><drafts.Autosave name="changed theme"/></div>
-      <OutlineFields outline={edit @draft}/>
-      <footer>
-        <button
-          type="button"
-          on.click={
-            form.reset()
-            router.push("/desk")
-          }
-        >
-          "Cancel"
-        </button>
-        <button class="primary">"Save theme"</button>
-      </footer>
-    </form>
-    <SaveDialog
-      confirming={@confirming}
-      on.reverse={reverse_items(edit @draft.theme.lists[value])}
-    />
-  </main>
+  <Composer
+    edits={edit @draft}
+    key={id}
+    theme={edit @draft.theme}
+    confirming={@confirming}
+    save_label="Save theme"
+    on.submit={
+      if not await is_sure(@confirming) { return }
+      await Server.themes.update(id, form)
+      return_to_desk("Your changes are saved.")
+    }
+  >
+    view heading() {
+      <hgroup>
+        <h1>"Change a theme"</h1>
+        <p>"Puzzles that were made from it stay as they are."</p>
+      </hgroup>
+    }
+    view fields() { <OutlineFields outline={edit @draft}/> }
+    <drafts.Autosave name="changed theme"/>
+  </Composer>
 }
 
 // A date makes no difference to a preview.
@@ -114,11 +86,11 @@ view OutlineFields(edit outline: Draft<Outline>) {
   live sample = @outline.value()
     .map(it => Recipe { date: any_date, theme: it.theme, difficulty: it.difficulty, seed: @seed })
 
-  <div class="recipe">
-    <div class="stack fields">
-      <ThemeFields theme={edit @outline.theme}/>
-      <DifficultyField difficulty={edit @outline.difficulty}/>
-    </div>
-    <PreviewPane recipe={@sample} is_sample={true} on.reshuffle={@seed = new_seed()}/>
-  </div>
+  <FieldsAndPreview>
+    <ThemeFields theme={edit @outline.theme}/>
+    <DifficultyField difficulty={edit @outline.difficulty}/>
+    view preview() {
+      <PreviewPane recipe={@sample} is_sample={true} on.reshuffle={@seed = new_seed()}/>
+    }
+  </FieldsAndPreview>
 }
