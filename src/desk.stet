@@ -2,17 +2,17 @@
 import calls { Edit, Seen }
 import fields
 import time { Date }
-import server/backend { Now, ServerZone, Staff, Tx, User }
+import server/backend { Now, ServerZone, Staff, Tx }
 import server/private_rows { Private }
 import server/store
 import /share/difficulty { Difficulty }
-import /share/grid { ListIndex }
 import /share/matching { Matching }
 import /share/theme { Theme }
 import ./access
 import ./account
-import ./logic/generator { Plan, invent }
+import ./draws { check_own_draw, has_own_draw, seed_on }
 import ./proofreading { proofread }
+import ./puzzle_making { invent_puzzle }
 import ./state { Puzzle, Slot, State }
 import ./wording
 
@@ -116,11 +116,11 @@ export mutation schedule(
 
   // It has the draw that was previewed, and none of that editor's other puzzles does.
   claim if succeeds {
-    seed_on(db, recipe.date) == recipe.seed and has_own_draw(db, editor, recipe)
+    seed_on(db, recipe.date) == recipe.seed and has_own_draw(db, editor, recipe.date, recipe.seed)
   }
 
   book(edit db, tx, zone, recipe.date, puzzle_from(recipe))
-  check_own_draw(db, editor, recipe)
+  check_own_draw(db, editor, recipe.date, recipe.seed)
 }
 
 // This can also move the puzzle to another date.
@@ -135,7 +135,8 @@ export mutation revise(
   // It keeps the draw that it had, or else gets one of its own.
   claim if succeeds {
     seed_on(db, result.date) == result.seed
-      and (seed_on(old db, date) == result.seed or has_own_draw(db, editor, result))
+      and (seed_on(old db, date) == result.seed
+        or has_own_draw(db, editor, result.date, result.seed))
   }
 
   _ = access.slot(db, tx, date, :revise)
@@ -144,7 +145,7 @@ export mutation revise(
   puzzle = puzzle_from(recipe)
   unbook(edit db, date)
   book(edit db, tx, zone, recipe.date, puzzle)
-  if recipe.seed != saved.seed { check_own_draw(db, editor, recipe) }
+  if recipe.seed != saved.seed { check_own_draw(db, editor, recipe.date, recipe.seed) }
   Recipe(recipe.date, puzzle)
 }
 
@@ -162,56 +163,10 @@ export mutation withdraw(
   unbook(edit db, date)
 }
 
-// A page can still send a seed twice, as from a draft that an earlier version left. Drawing another
-// here would save clues that nobody had previewed. A draft stays with its account, so this needn't
-// look at other editors' puzzles, which would tell of their secrets.
-fn check_own_draw(db: State, editor: Staff, recipe: Recipe) {
-  claim succeeds == has_own_draw(db, editor, recipe)
-
-  is_shared = db.puzzles.all().keys().any(date => {
-    date != recipe.date and access.own_puzzle(db, editor, date)?.seed == recipe.seed
-  })
-
-  if is_shared {
-    fail calls.invalid(
-      "Another of your puzzles has this draw, and would give its answer away. Press “Different clues”."
-    )
-  }
-}
-
-// This doesn't ask access.stet, or a slip there would change the claims along with the code.
-spec fn has_own_draw(db: State, editor: Staff, recipe: Recipe) -> Bool {
-  every date: Date {
-    if date != recipe.date and db.puzzles.row(date)?.owner == User.of_staff(editor).id {
-      seed_on(db, date) != recipe.seed
-    }
-  }
-}
-
-spec fn seed_on(db: State, date: Date) -> Int? {
-  stored = try db.puzzles.row(date)
-  stored.read(private_rows.read_as(stored.owner))?.seed
-}
-
 pub fn puzzle_from(recipe: Recipe) -> Puzzle {
   claim if succeeds { result.seed == recipe.seed }
 
   invent_puzzle(proofread(recipe.theme), recipe.difficulty, recipe.seed)
-}
-
-pub fn invent_puzzle(theme: Theme, difficulty: Difficulty, seed: Int) -> Puzzle {
-  shape = theme.shape() else panic("a proofread theme makes a grid")
-  var ordered = List<ListIndex>()
-  for position, list in theme.lists {
-    if not list.comparison.is_empty() { ordered.push(position) }
-  }
-
-  Puzzle {
-    theme,
-    difficulty,
-    seed,
-    riddle: Frozen.of(invent(Plan { shape, ordered, difficulty }, seed)),
-  }
 }
 
 fn book(edit db: State, tx: Tx, zone: ServerZone, date: Date, take puzzle: Puzzle) {

@@ -1,12 +1,14 @@
-// The one queue, for all editors, of the themes that can stand in on a day with no puzzle.
+// What staff see of the rotation, and do to it. It's one queue, for all editors, of the themes that
+// can stand in on a day with no puzzle.
 import calls
 import fields
 import server/backend { ServerZone, Staff, Tx }
 import server/members { Members }
 import ./access
 import ./account
+import ./queue
 import ./stand_ins
-import ./state { Listing, Listings, State, ThemeKey, database }
+import ./state { State, ThemeKey, database }
 
 // A theme in the queue. Only its own editor is told the title.
 pub data Turn {
@@ -27,7 +29,7 @@ export query list(editor: Staff) -> List<Turn> {
 
 // Front first.
 pub fn turns(editor: Staff, db: State, accounts: Members) -> List<Turn> {
-  queue(db.listings).map(key => turn(editor, db, accounts, key))
+  queue.in_order(db.listings).map(key => turn(editor, db, accounts, key))
 }
 
 fn turn(editor: Staff, db: State, accounts: Members, key: ThemeKey) -> Turn {
@@ -42,18 +44,13 @@ fn turn(editor: Staff, db: State, accounts: Members, key: ThemeKey) -> Turn {
   }
 }
 
-fn queue(listings: Listings) -> List<ThemeKey> {
-  queued = listings.all().to_list().filter(((_, listing)) => listing.place is not none)
-  queued.sorted_by(((_, listing)) => listing.place else 0).map(((key, _)) => key)
-}
-
 // A theme that's already there keeps its place.
 export mutation put_in(editor: Staff, edit db: State, edit tx: Tx, zone: ServerZone, id: Text) {
   stand_ins.begin_day(edit db, edit tx, zone)
   _ = access.own_theme(db, editor, id)
   key = (tx.user_id, id)
   if db.listings.get(key) is some(listing) and listing.place is none {
-    send_to_back(edit db.listings, key)
+    queue.send_to_back(edit db.listings, key)
   }
 }
 
@@ -73,19 +70,4 @@ export mutation take_out(
   if not db.listings.update((editor_id, id), listing => { listing.place = none }) {
     fail calls.not_found("That theme has been deleted.")
   }
-}
-
-pub fn send_to_back(edit listings: Listings, key: ThemeKey) {
-  claim went_to_back(old listings, listings, key)
-
-  last = listings.all().values().filter_map(listing => listing.place).max() else 0
-  listings.put(key, Listing { place: last + 1 })
-}
-
-pub spec fn went_to_back(before: Listings, after: Listings, key: ThemeKey) -> Bool {
-  after.differs_only_at(before, key)
-    and after.row(key)?.place is some(back)
-    and every other: ThemeKey {
-      if before.row(other)?.place is some(place) { place < back }
-    }
 }

@@ -2,16 +2,13 @@
 import tasks
 import time { Date }
 import server/backend { ServerZone, Tx }
-import server/members { Members }
 import server/private_rows { Private }
 import server/rules
 import /share/matching { Matching }
 import /share/seeds { new_seed }
-import ./access
-import ./desk
-import ./roles { Role }
-import ./rotation
-import ./state { KeptTheme, Listings, Puzzle, Slot, State, ThemeKey, database }
+import ./puzzle_making { invent_puzzle }
+import ./queue
+import ./state { KeptTheme, Puzzle, Slot, State, ThemeKey, database }
 
 // Looking this often notices a clock that has been set.
 const longest_wait = 20s
@@ -42,7 +39,7 @@ pub fn begin_day(edit db: State, edit tx: Tx, zone: ServerZone) {
   spec is_due = was.today is some(last)
     and last < date
     and not was.calendar.has(date)
-    and any key: ThemeKey { is_usable(was.listings, (old tx).members, key) }
+    and any key: ThemeKey { queue.is_usable(was.listings, (old tx).members, key) }
 
   // The first such theme then stands in, and that one alone moves in the queue, to the back.
   claim if is_due {
@@ -50,8 +47,8 @@ pub fn begin_day(edit db: State, edit tx: Tx, zone: ServerZone) {
       and slot.stand_in is some(id)
       and slot.opens_at == zone.start_of_day(date)
       and state.is_from_rotation(was, db, date)
-      and is_next(was.listings, tx.members, (slot.editor_id, id))
-      and rotation.went_to_back(was.listings, db.listings, (slot.editor_id, id))
+      and queue.is_next(was.listings, tx.members, (slot.editor_id, id))
+      and queue.went_to_back(was.listings, db.listings, (slot.editor_id, id))
   } else {
     identical(db, State { ..was, today: date })
   }
@@ -77,7 +74,7 @@ pub fn begin_day(edit db: State, edit tx: Tx, zone: ServerZone) {
   db.today = today
   if not is_new_day or db.calendar.has(today) { return }
 
-  key = next_up(db.listings, tx.members) else return
+  key = queue.next_up(db.listings, tx.members) else return
   (editor_id, id) = key
   stored = db.themes.get(key) else panic("a listed theme is saved")
   kept =
@@ -85,7 +82,7 @@ pub fn begin_day(edit db: State, edit tx: Tx, zone: ServerZone) {
   puzzle = fresh_puzzle(kept, last_answer(db, id, today))
   db.calendar.put(today, Slot { editor_id, opens_at: zone.start_of_day(today), stand_in: id })
   db.puzzles.put(today, Private(editor_id, puzzle))
-  rotation.send_to_back(edit db.listings, key)
+  queue.send_to_back(edit db.listings, key)
   prove db.puzzles.get(today)?.read(private_rows.read_as(editor_id))?.theme == kept.theme
   prove state.is_from_rotation(old db, db, today)
 }
@@ -98,35 +95,6 @@ pub spec fn has_same_puzzles(before: State, after: State) -> Bool {
         and identical(after.puzzles.row(date), before.puzzles.row(date))
     }
   }
-}
-
-// This doesn't ask access.stet, or a slip there would change the claims along with the code.
-spec fn is_usable(listings: Listings, accounts: Members, key: ThemeKey) -> Bool {
-  listings.row(key)?.place is not none
-    and accounts.get(key.0) is some(editor)
-    and not editor.disabled
-    and editor.role >= Role.editor.rank()
-}
-
-spec fn is_next(listings: Listings, accounts: Members, key: ThemeKey) -> Bool {
-  is_usable(listings, accounts, key) and every other: ThemeKey {
-    if is_usable(listings, accounts, other) {
-      (listings.row(key)?.place else 0) <= (listings.row(other)?.place else 0)
-    }
-  }
-}
-
-fn next_up(listings: Listings, accounts: Members) -> ThemeKey? {
-  claim match result {
-    some(key) => is_next(listings, accounts, key)
-    none => every key: ThemeKey { not is_usable(listings, accounts, key) }
-  }
-
-  usable = listings.all()
-    .to_list()
-    .filter(((key, listing)) => listing.place is not none and access.may_stand_in(accounts, key.0))
-  (key, _) = try usable.min_by(((_, listing)) => listing.place else 0)
-  key
 }
 
 // The answer to that theme's last stand-in, if it has had one.
@@ -143,7 +111,7 @@ fn fresh_puzzle(kept: KeptTheme, stale: Matching?) -> Puzzle {
   claim result.theme == kept.theme and result.difficulty == kept.difficulty
 
   loop {
-    puzzle = desk.invent_puzzle(kept.theme, kept.difficulty, new_seed())
+    puzzle = invent_puzzle(kept.theme, kept.difficulty, new_seed())
     if puzzle.riddle.answer != stale { return puzzle }
   }
 }

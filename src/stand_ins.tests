@@ -7,6 +7,7 @@ import ./main { play, play_in }
 import ./playing
 import ./testing/accounts { editor, invited, joined, signed_in }
 import ./people
+import ./rotation
 import ./scores
 import ./testing/own_themes { Office, delete_theme, queue_seen_by, retitle, usual_queue }
 import ./testing/players { only_answer, solve_from_clues, streak_of, titles_through }
