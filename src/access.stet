@@ -1,5 +1,6 @@
 // Who may see and do what. Queries and mutations get their rows from these functions, and don't
-// test the user themselves.
+// test the user themselves. Each `check_…` fails unless something is allowed. A function that gets
+// a row fails too, unless its name has an `if`, when it returns none.
 import calls
 import time { Date }
 import server/backend { ServerZone, Staff, Tx, User }
@@ -9,8 +10,7 @@ import ./attempt { Attempt }
 import ./roles { Role }
 import ./state { KeptTheme, Puzzle, Slot, State, ThemeKey }
 
-// Returns none if the row is someone else's.
-pub fn own<T>(user: User, stored: Private<T>) -> read T? {
+pub fn read_if_own<T>(user: User, stored: Private<T>) -> read T? {
   from stored
 
   claim if result is not none { stored.owner == user.id }
@@ -42,25 +42,28 @@ pub fn open_puzzle(db: State, now: Moment, zone: ServerZone, date: Date) -> Puzz
   fail calls.not_found("No puzzle has opened for that date.")
 }
 
-// Returns none if they haven't begun that puzzle.
-pub fn own_attempt(db: State, user: User, date: Date) -> Attempt? {
+pub fn attempt_if_begun(db: State, user: User, date: Date) -> Attempt? {
   stored = try db.attempts.get((date, user.id))
-  own(user, stored) else panic("an attempt is filed under its own player")
+  read_if_own(user, stored) else panic("an attempt is filed under its own player")
 }
 
 // For whatever would give the answer away.
 pub fn solved_puzzle(db: State, user: User, now: Moment, zone: ServerZone, date: Date) -> Puzzle {
   puzzle = open_puzzle(db, now, zone, date)
-  if own_attempt(db, user, date)?.is_solved != true {
+  if attempt_if_begun(db, user, date)?.is_solved != true {
     fail calls.forbidden("Solve the puzzle first.")
   }
 
   puzzle
 }
 
+pub fn has_set_puzzle(db: State, user_id: Str, date: Date) -> Bool {
+  db.calendar.get(date)?.editor_id == user_id
+}
+
 // A puzzle's editor has seen its answer, so they play only for practice.
 pub fn may_score(db: State, player_id: Str, date: Date) -> Bool {
-  db.calendar.get(date)?.editor_id != player_id
+  not has_set_puzzle(db, player_id, date)
 }
 
 // The dates whose puzzles have opened, newest first.
@@ -100,21 +103,24 @@ table desk_rules(action: DeskAction, is_open: Bool, is_own: Bool, is_admin: Bool
   _         | _    | _    | _    => "That's another editor's puzzle."
 }
 
-pub fn slot(db: State, tx: Tx, date: Date, action: DeskAction) -> Slot {
-  saved =
-    db.calendar.get(date) else fail calls.not_found("That puzzle has been moved or withdrawn.")
-  if desk_refusal(tx.user_id, tx.role, tx.now, saved, action) is some(reason) {
+pub fn check_desk_action(db: State, tx: Tx, date: Date, action: DeskAction) {
+  slot = db.calendar.get(date) else fail calls.not_found("That puzzle has been moved or withdrawn.")
+  if desk_refusal(tx.user_id, tx.role, tx.now, slot, action) is some(reason) {
     fail calls.forbidden(reason)
   }
 
   // The clock may have been set back since it opened.
   if db.attempts.count_under(date) != 0 { fail calls.forbidden(too_late) }
-  saved
 }
 
-pub fn own_puzzle(db: State, editor: Staff, date: Date) -> Puzzle? {
+// Someone else's puzzle gets the same refusal as a date that has none.
+pub fn own_puzzle(db: State, editor: Staff, date: Date) -> Puzzle {
+  puzzle_if_own(db, editor, date) else fail calls.not_found("You have no puzzle on that date.")
+}
+
+pub fn puzzle_if_own(db: State, editor: Staff, date: Date) -> Puzzle? {
   stored = try db.puzzles.get(date)
-  own(User.of_staff(editor), stored)
+  read_if_own(User.of_staff(editor), stored)
 }
 
 // Someone else's theme gets the same refusal as one that has gone.
@@ -126,7 +132,7 @@ pub fn theme_if_own(db: State, editor: Staff, key: ThemeKey) -> KeptTheme? {
   user = User.of_staff(editor)
   if key.0 != user.id { return none }
   stored = try db.themes.get(key)
-  own(user, stored)
+  read_if_own(user, stored)
 }
 
 pub fn may_take_out(user_id: Str, role: Int, editor_id: Str) -> Bool {

@@ -35,7 +35,7 @@ fn card(db: State, user: User, now: Moment, zone: ServerZone, date: Date) -> Car
     panic("only open puzzles are listed")
   }
 
-  status = status_of(access.own_attempt(db, user, date))
+  status = status_of(access.attempt_if_begun(db, user, date))
   Card { date, theme, difficulty, solvers: db.solves.count_under(date), status }
 }
 

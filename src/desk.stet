@@ -74,7 +74,7 @@ fn booking(
   Booking {
     date,
     editor: account.name_of(db, slot.editor_id),
-    title: access.own_puzzle(db, editor, date)?.theme.title,
+    title: access.puzzle_if_own(db, editor, date)?.theme.title,
     is_open: access.is_open(date, slot, now, zone),
     is_stand_in: slot.stand_in is not none,
     may_revise: access.desk_refusal(editor.id, editor.role, now, slot, :revise) is none,
@@ -83,9 +83,7 @@ fn booking(
 }
 
 export query recipe_for(editor: Staff, db: State, date: Date) -> Recipe {
-  puzzle = access.own_puzzle(db, editor, date)
-    else fail calls.not_found("You have no puzzle on that date.")
-  Recipe(date, puzzle)
+  Recipe(date, access.own_puzzle(db, editor, date))
 }
 
 fn Recipe.new(date: Date, puzzle: Puzzle) -> Recipe {
@@ -139,7 +137,7 @@ export mutation revise(
         or has_own_draw(db, editor, result.date, result.seed))
   }
 
-  _ = access.slot(db, tx, date, :revise)
+  access.check_desk_action(db, tx, date, :revise)
   saved = recipe_for(editor, db, date)
   recipe = change.over(saved)
   puzzle = puzzle_from(recipe)
@@ -157,9 +155,9 @@ export mutation withdraw(
   seen: Seen<Booking>,
 ) {
   date = seen.value.date
-  seen.check_unchanged(
-    booking(db, editor, tx.now, zone, date, access.slot(db, tx, date, :withdraw))
-  )
+  access.check_desk_action(db, tx, date, :withdraw)
+  slot = db.calendar.get(date) else panic("only a taken date can be withdrawn")
+  seen.check_unchanged(booking(db, editor, tx.now, zone, date, slot))
   unbook(edit db, date)
 }
 

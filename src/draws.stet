@@ -13,7 +13,7 @@ pub fn check_own_draw(db: State, editor: Staff, date: Date, seed: Int) {
   claim succeeds == has_own_draw(db, editor, date, seed)
 
   is_shared = db.puzzles.all().keys().any(other => {
-    other != date and access.own_puzzle(db, editor, other)?.seed == seed
+    other != date and access.puzzle_if_own(db, editor, other)?.seed == seed
   })
 
   if is_shared {

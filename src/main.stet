@@ -23,7 +23,7 @@ import ./state { database }
 // has a claim about when it does. `begin_day` looks too, but returns nothing.
 claim never uses private_rows.read_as except [
   access.open_puzzle,
-  access.own,
+  access.read_if_own,
   stand_ins.begin_day,
   state.State.rules,
 ]

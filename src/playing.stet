@@ -57,7 +57,7 @@ export query sheet(user: User, db: State, now: Now, zone: ServerZone, date: Date
     shape: riddle.shape,
     difficulty,
     editor: account.name_of(db, slot.editor_id),
-    is_own: not access.may_score(db, user.id, date),
+    is_own: access.has_set_puzzle(db, user.id, date),
     clues: riddle.clues.map(clue => wording.clue_text(theme, clue)),
     order_notes: wording.order_notes(theme),
   }
@@ -78,7 +78,7 @@ export query progress(user: User, db: State, now: Now, zone: ServerZone, date: D
   }
 
   puzzle = access.open_puzzle(db, now, zone, date)
-  attempt = access.own_attempt(db, user, date) else Attempt {}
+  attempt = access.attempt_if_begun(db, user, date) else Attempt {}
   Progress {
     grid: attempt.grid,
     struck_clues: attempt.struck_clues,
@@ -233,7 +233,7 @@ export query walkthrough(
 
 fn resume(db: State, user: User, now: Moment, zone: ServerZone, date: Date) -> (Riddle, Attempt) {
   puzzle = access.open_puzzle(db, now, zone, date)
-  attempt = access.own_attempt(db, user, date) else Attempt {}
+  attempt = access.attempt_if_begun(db, user, date) else Attempt {}
   if attempt.is_solved { fail calls.invalid("You've already solved this puzzle.") }
   (puzzle.riddle, attempt)
 }

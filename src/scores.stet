@@ -67,7 +67,7 @@ fn streak(db: State, player_id: Str, newest_first: [Date], today: Date) -> Int {
   for date in newest_first {
     if db.solves.get((date, player_id))?.is_late == false {
       length += 1
-    } else if date != today and access.may_score(db, player_id, date) {
+    } else if date != today and not access.has_set_puzzle(db, player_id, date) {
       break
     }
   }

@@ -18,11 +18,11 @@ pub data OwnTheme { key id: Text, editor_id: Text, outline: Outline, is_in_rotat
 
 export query list(editor: Staff, db: State) -> List<OwnTheme> {
   db.listings.all().under(editor.id).keys().map(key => {
-    own_theme(editor, db, key.1) catch _ { panic("only their own themes are listed") }
+    OwnTheme(editor, db, key.1) catch _ { panic("only their own themes are listed") }
   })
 }
 
-fn own_theme(editor: Staff, db: State, id: Str) -> OwnTheme {
+fn OwnTheme.new(editor: Staff, db: State, id: Str) -> OwnTheme {
   is_in_rotation = db.listings.get((editor.id, id))?.place is not none
   OwnTheme { id, editor_id: editor.id, outline: outline_of(editor, db, id), is_in_rotation }
 }
@@ -73,7 +73,7 @@ export mutation delete(
 
   stand_ins.begin_day(edit db, edit tx, zone)
   id = seen.value.id
-  seen.check_unchanged(own_theme(editor, db, id))
+  seen.check_unchanged(OwnTheme(editor, db, id))
   db.listings.remove((tx.user_id, id))
   db.themes.remove((tx.user_id, id))
 }
