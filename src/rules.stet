@@ -1,4 +1,6 @@
-// The rules that every change to the saved data has to follow. `State.rules` applies them.
+// What each rule on the saved data means, in the order in which `State.rules` lists them.
+//
+// Some of these open any puzzle, theme or grid, so the claim in main.stet limits who may call them.
 import time { Date }
 import server/members { Members }
 import server/private_rows { Reader }
@@ -6,6 +8,12 @@ import ./attempt { Attempt }
 import ./logic/riddle { Riddle }
 import ./roles { Role }
 import ./state { Solve, State, ThemeKey }
+
+// ## Names
+
+pub fn only_staff_name_others(before: State, after: State, user_id: Str, role: Int) -> Bool {
+  after.names.all_changes(before.names, (id, _, _) => id == user_id) or role >= Role.editor.rank()
+}
 
 // This is about giving an account a name. One is only removed when its invitation is withdrawn.
 pub fn names_go_by_rank(
@@ -21,14 +29,7 @@ pub fn names_go_by_rank(
   })
 }
 
-// The theme that this change has stand in on that date. That takes a free date, which the same
-// change begins.
-pub fn new_stand_in(before: State, after: State, date: Date) -> ThemeKey? {
-  is_begun = before.today is some(last) and last < date and after.today == date
-  if not is_begun or before.calendar.has(date) { return none }
-  slot = try after.calendar.get(date)
-  (slot.editor_id, try slot.stand_in)
-}
+// ## Puzzles and stand-ins
 
 // An admin may also withdraw someone else's puzzle. Stand-ins have a rule of their own.
 pub fn editors_keep_to_their_own(before: State, after: State, user_id: Str, role: Int) -> Bool {
@@ -43,6 +44,34 @@ pub fn editors_keep_to_their_own(before: State, after: State, user_id: Str, role
   })
 }
 
+pub fn stand_ins_are_queued_themes(before: State, after: State) -> Bool {
+  after.calendar.all_changes(before.calendar, (date, _, slot) => {
+    slot?.stand_in is none or is_from_rotation(before, after, date)
+  })
+}
+
+// The date's new stand-in has the words and difficulty of a theme that was in the rotation.
+pub fn is_from_rotation(before: State, after: State, date: Date) -> Bool {
+  key = new_stand_in(before, after, date) else return false
+  editor = private_rows.read_as(key.0)
+  (some(stored_theme), some(stored_puzzle)) =
+    (before.themes.get(key), after.puzzles.get(date)) else return false
+  (some(kept), some(puzzle)) =
+    (stored_theme.read(editor), stored_puzzle.read(editor)) else return false
+  before.listings.get(key)?.place is not none
+    and puzzle.theme == kept.theme
+    and puzzle.difficulty == kept.difficulty
+}
+
+// The theme that this change has stand in on that date. That takes a free date, which the same
+// change begins.
+fn new_stand_in(before: State, after: State, date: Date) -> ThemeKey? {
+  is_begun = before.today is some(last) and last < date and after.today == date
+  if not is_begun or before.calendar.has(date) { return none }
+  slot = try after.calendar.get(date)
+  (slot.editor_id, try slot.stand_in)
+}
+
 pub fn open_puzzles_stay(before: State, after: State, now: Moment) -> Bool {
   all_changed_dates(before, after, date => not has_opened(before, date, now))
 }
@@ -53,6 +82,8 @@ pub fn played_puzzles_stay(before: State, after: State) -> Bool {
     not before.calendar.has(date) or before.attempts.count_under(date) == 0
   })
 }
+
+// ## Themes
 
 pub fn themes_are_their_own(before: State, after: State, user_id: Str, role: Int) -> Bool {
   words_are_own = after.themes.all_changes(before.themes, (key, _, theme) => {
@@ -76,11 +107,17 @@ pub fn places_are_kept(before: State, after: State, user_id: Str, role: Int) -> 
   })
 }
 
+// ## Grids and scores
+
 pub fn players_keep_to_their_own(before: State, after: State, user_id: Str, now: Moment) -> Bool {
   after.attempts.all_changes(before.attempts, (key, _, attempt) => {
     (date, player_id) = key
     player_id == user_id and attempt?.owner == user_id and has_opened(before, date, now)
   })
+}
+
+pub fn all_hints_are_counted(before: State, after: State, user_id: Str) -> Bool {
+  all_attempt_changes(before, after, user_id, (_, was, now) => hints_are_counted(was, now))
 }
 
 // A new hint is for the marks as they were saved, which the last hint wasn't. A hint that's been
@@ -99,8 +136,14 @@ fn is_hint_updated(was: Attempt, now: Attempt) -> Bool {
     and later.grid == was.grid
 }
 
+pub fn all_answers_are_counted(before: State, after: State, user_id: Str) -> Bool {
+  all_attempt_changes(before, after, user_id, (date, was, now) => {
+    riddle_on(after, date) is some(riddle) and answers_are_counted(was, now, riddle)
+  })
+}
+
 // A new answer is judged by the clues, and nothing else ends a game or counts as a wrong answer.
-pub fn answers_are_counted(was: Attempt, now: Attempt, riddle: Riddle) -> Bool {
+fn answers_are_counted(was: Attempt, now: Attempt, riddle: Riddle) -> Bool {
   if now.last_answer == was.last_answer and not now.is_solved {
     return now.wrong_answers == was.wrong_answers
   }
@@ -112,8 +155,21 @@ pub fn answers_are_counted(was: Attempt, now: Attempt, riddle: Riddle) -> Bool {
     and now.wrong_answers == was.wrong_answers + (if now.is_solved or is_repeat { 0 } else { 1 })
 }
 
+pub fn solves_are_final(before: State, after: State, user_id: Str) -> Bool {
+  all_attempt_changes(before, after, user_id, (_, was, _) => not was.is_solved)
+    and after.solves.all_old_rows(before.solves, _ => false)
+}
+
+pub fn scores_are_earned(before: State, after: State, user_id: Str) -> Bool {
+  player = private_rows.read_as(user_id)
+  after.solves.all_changes(before.solves, (key, _, solve) => {
+    riddle = riddle_on(after, key.0) else return false
+    solve is some(score) and is_earned(after, key, score, riddle, player)
+  })
+}
+
 // A score matches a finished attempt with the right answer, by someone other than the editor.
-pub fn is_earned(
+fn is_earned(
   state: State,
   key: (Date, Text),
   solve: Solve,
@@ -130,23 +186,38 @@ pub fn is_earned(
     and state.calendar.get(date)?.editor_id != player_id
 }
 
+pub fn solvers_are_scored(before: State, after: State, user_id: Str, now: Moment) -> Bool {
+  all_attempt_changes(before, after, user_id, (date, _, attempt) => {
+    is_editor = after.calendar.get(date)?.editor_id == user_id
+    not attempt.is_solved or is_editor or after.solves.get((date, user_id))?.at == now
+  })
+}
+
+// ## What several rules use
+
 // Tests how each of a player's attempts has changed. One that's new is compared with a blank one.
-pub fn all_attempt_changes(
+fn all_attempt_changes(
   before: State,
   after: State,
-  player: Reader,
+  user_id: Str,
   rule: pure fn(Date, Attempt, Attempt) -> Bool,
 ) -> Bool {
+  player = private_rows.read_as(user_id)
   after.attempts.all_changes(before.attempts, (key, was, now) => {
     rule(key.0, was?.read(player) else Attempt {}, now?.read(player) else Attempt {})
   })
+}
+
+fn all_changed_dates(before: State, after: State, rule: pure fn(Date) -> Bool) -> Bool {
+  after.calendar.all_changes(before.calendar, (date, _, _) => rule(date))
+    and after.puzzles.all_changes(before.puzzles, (date, _, _) => rule(date))
 }
 
 fn has_opened(state: State, date: Date, now: Moment) -> Bool {
   state.calendar.get(date) is some(slot) and slot.opens_at <= now
 }
 
-fn all_changed_dates(before: State, after: State, rule: pure fn(Date) -> Bool) -> Bool {
-  after.calendar.all_changes(before.calendar, (date, _, _) => rule(date))
-    and after.puzzles.all_changes(before.puzzles, (date, _, _) => rule(date))
+fn riddle_on(state: State, date: Date) -> Frozen<Riddle>? {
+  stored = try state.puzzles.get(date)
+  stored.read(private_rows.read_as(stored.owner))?.riddle
 }

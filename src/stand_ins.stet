@@ -3,11 +3,12 @@ import tasks
 import time { Date }
 import server/backend { ServerZone, Tx }
 import server/private_rows { Private }
-import server/rules
+import server/rules as server_rules
 import /share/matching { Matching }
 import /share/seeds { new_seed }
 import ./puzzle_making { invent_puzzle }
 import ./queue
+import ./rules
 import ./state { KeptTheme, Puzzle, Slot, State, ThemeKey, database }
 
 // Looking this often notices a clock that has been set.
@@ -20,7 +21,7 @@ pub fn watch_the_date() {
   loop {
     today = zone.to_local(Clock.now()).date
     if database.state().today != today {
-      database.change(rules.no_caller(), (db, tx) => begin_day(edit db, edit tx, zone))
+      database.change(server_rules.no_caller(), (db, tx) => begin_day(edit db, edit tx, zone))
     }
 
     tomorrow = today.plus_days(1) else return
@@ -46,7 +47,7 @@ pub fn begin_day(edit db: State, edit tx: Tx, zone: ServerZone) {
     db.calendar.row(date) is some(slot)
       and slot.stand_in is some(id)
       and slot.opens_at == zone.start_of_day(date)
-      and state.is_from_rotation(was, db, date)
+      and rules.is_from_rotation(was, db, date)
       and queue.is_next(was.listings, tx.members, (slot.editor_id, id))
       and queue.went_to_back(was.listings, db.listings, (slot.editor_id, id))
   } else {
@@ -84,7 +85,7 @@ pub fn begin_day(edit db: State, edit tx: Tx, zone: ServerZone) {
   db.puzzles.put(today, Private(editor_id, puzzle))
   queue.send_to_back(edit db.listings, key)
   prove db.puzzles.get(today)?.read(private_rows.read_as(editor_id))?.theme == kept.theme
-  prove state.is_from_rotation(old db, db, today)
+  prove rules.is_from_rotation(old db, db, today)
 }
 
 // Each date that had a puzzle still has that very one.

@@ -1,5 +1,5 @@
-// What the server saves, and the rules that it follows. Rows are held in memory, and each change is
-// synced to a log on disk before the reply is sent.
+// What the server saves, and the list of rules that it follows. Rows are held in memory, and each
+// change is synced to a log on disk before the reply is sent.
 import time { Date }
 import server/members
 import server/private_rows { Private }
@@ -79,25 +79,25 @@ pub State is saved_state.Stored {
   keeps_jobs = true
   staff_role = Role.editor.rank()  // The lowest rank for an export that takes `Staff`.
 
-  // This runs after every change, whichever mutation, job or sign-up made it. If a rule is broken,
-  // nothing is saved.
+  // Every rule is listed here, and rules.stet says what each one means. This runs after every
+  // change, whichever mutation, job or sign-up made it, and if a rule is broken, nothing is saved.
+  // Each `proved require`, which has to be in this function, proves that no change breaks its rule.
   fn rules(before: State, after: State, edit tx: saved_state.Tx) {
     // A new table won't compile until it's listed here.
     State {
-      names,
+      names: _,
       calendar: _,
       puzzles: _,
       attempts: _,
-      solves,
+      solves: _,
       listings: _,
       themes: _,
       today: _,
     } = after
 
-    only_own_name = names.all_changes(before.names, (member_id, _, _) => member_id == tx.user_id)
     kept_names = tx.keeps_rule(
       "only staff can set someone else's name",
-      only_own_name or tx.role >= Role.editor.rank(),
+      rules.only_staff_name_others(before, after, tx.user_id, tx.role),
     )
     proved require kept_names
 
@@ -113,13 +113,9 @@ pub State is saved_state.Stored {
     )
     proved require kept_own_puzzles
 
-    stand_ins_are_queued_themes = after.calendar.all_changes(before.calendar, (date, _, slot) => {
-      slot?.stand_in is none or is_from_rotation(before, after, date)
-    })
-
     kept_stand_ins = tx.keeps_rule(
       "a stand-in is a theme from the rotation, set by that theme's editor",
-      stand_ins_are_queued_themes,
+      rules.stand_ins_are_queued_themes(before, after),
     )
     proved require kept_stand_ins
 
@@ -153,69 +149,34 @@ pub State is saved_state.Stored {
     )
     proved require kept_own_grids
 
-    player = private_rows.read_as(tx.user_id)
     kept_hints = tx.keeps_rule(
       "each hint for new marks counts once, and nothing else changes that count",
-      rules.all_attempt_changes(
-        before,
-        after,
-        player,
-        (_, was, now) => rules.hints_are_counted(was, now),
-      ),
+      rules.all_hints_are_counted(before, after, tx.user_id),
     )
     proved require kept_hints
 
-    answers_are_counted = rules.all_attempt_changes(before, after, player, (date, was, now) => {
-      riddle_on(after, date) is some(riddle) and rules.answers_are_counted(was, now, riddle)
-    })
-
     kept_answers = tx.keeps_rule(
       "each new wrong answer counts once, and nothing else changes that count",
-      answers_are_counted,
+      rules.all_answers_are_counted(before, after, tx.user_id),
     )
     proved require kept_answers
 
     kept_solved = tx.keeps_rule(
       "a solved puzzle can't be played again",
-      rules.all_attempt_changes(before, after, player, (_, was, _) => not was.is_solved)
-        and solves.all_old_rows(before.solves, _ => false),
+      rules.solves_are_final(before, after, tx.user_id),
     )
     proved require kept_solved
 
-    scores_are_earned = solves.all_changes(before.solves, (key, _, solve) => {
-      riddle = riddle_on(after, key.0) else return false
-      solve is some(score) and rules.is_earned(after, key, score, riddle, player)
-    })
-
-    kept_scores =
-      tx.keeps_rule("a score takes the right answer, and shows what it cost", scores_are_earned)
+    kept_scores = tx.keeps_rule(
+      "a score takes the right answer, and shows what it cost",
+      rules.scores_are_earned(before, after, tx.user_id),
+    )
     proved require kept_scores
 
-    solvers_are_scored = rules.all_attempt_changes(before, after, player, (date, _, now) => {
-      is_editor = after.calendar.get(date)?.editor_id == tx.user_id
-      not now.is_solved or is_editor or solves.get((date, tx.user_id))?.at == tx.now
-    })
-
-    kept_solvers =
-      tx.keeps_rule("whoever solves another's puzzle gets a score at once", solvers_are_scored)
+    kept_solvers = tx.keeps_rule(
+      "whoever solves another's puzzle gets a score at once",
+      rules.solvers_are_scored(before, after, tx.user_id, tx.now),
+    )
     proved require kept_solvers
   }
-}
-
-// These open any puzzle or theme, so the claim in main.stet limits who may call them.
-pub fn is_from_rotation(before: State, after: State, date: Date) -> Bool {
-  key = rules.new_stand_in(before, after, date) else return false
-  editor = private_rows.read_as(key.0)
-  (some(stored_theme), some(stored_puzzle)) =
-    (before.themes.get(key), after.puzzles.get(date)) else return false
-  (some(kept), some(puzzle)) =
-    (stored_theme.read(editor), stored_puzzle.read(editor)) else return false
-  before.listings.get(key)?.place is not none
-    and puzzle.theme == kept.theme
-    and puzzle.difficulty == kept.difficulty
-}
-
-fn riddle_on(state: State, date: Date) -> Frozen<Riddle>? {
-  stored = try state.puzzles.get(date)
-  stored.read(private_rows.read_as(stored.owner))?.riddle
 }
