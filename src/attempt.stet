@@ -23,9 +23,7 @@ pub data Attempt {
 // the same, since it then also shows that the new marks are right.
 pub fn Attempt.take_hint(edit self, riddle: Riddle) {
   spec is_repeat = (old @last_hint)?.grid == old @grid
-  spec is_outdated =
-    (old @last_hint)?.hint is some(:deduction(_)) and next_hint(riddle, old @grid) is :all_done
-  claim if is_repeat and not is_outdated {
+  claim if is_repeat and not (old self).has_needless_deduction(riddle) {
     identical(self, old self)
   } else {
     @last_hint?.hint == next_hint(riddle, old @grid)
@@ -41,17 +39,23 @@ pub fn Attempt.take_hint(edit self, riddle: Riddle) {
   claim rules.hints_are_counted(old self, self)
 
   if edit @last_hint is some(taken) and taken.grid == @grid {
-    // An earlier version went on deducing after the answer was whole. No other hint is worked out
-    // again, since the same marks in another order could point out a second wrong one for free.
-    if taken.hint is :deduction(_) and next_hint(riddle, @grid) is :all_done {
-      taken.hint = :all_done
-    }
+    // This replaces a needless deduction, as `has_needless_deduction` explains.
+    if taken.hint is :deduction(_) and next_hint(riddle, @grid) is :ready { taken.hint = :ready }
 
     return
   }
 
   @last_hint = TakenHint { hint: next_hint(riddle, @grid), grid: @grid }
   @hints += 1
+}
+
+// An earlier version went on deducing after an answer was ready, so a saved hint may be such a
+// needless deduction. Asking again replaces it with `:ready`, for free. No other hint is worked out
+// again, since the same marks in another order could point out a second wrong one for free.
+//
+// This is for the claims, so `take_hint` mustn't call it.
+pub spec fn Attempt.has_needless_deduction(self, riddle: Riddle) -> Bool {
+  @last_hint?.hint is some(:deduction(_)) and next_hint(riddle, @grid) is :ready
 }
 
 // Giving the same wrong answer twice in a row counts once.
@@ -88,7 +92,7 @@ pub fn Attempt.standing_hint(self, shape: Shape) -> Hint? {
     :wrong_mark(cell, mark) => @grid.mark(cell) == mark
     :deduction(step) => step.given.all(fact => is_marked(fact, shown))
       and not step.found.all(fact => is_marked(fact, shown))
-    :all_done => @grid == taken.grid
+    :ready => @grid == taken.grid
   }
 
   if stands { taken.hint } else { none }

@@ -1,7 +1,7 @@
 import /share/grid { Change }
 import ./logic/steps { Fact, no, yes }
 import ./testing/small_riddle {
-  ann, bo, cat, dog, outdated_attempt, small, small_answer, small_riddle,
+  ann, bo, cat, dog, attempt_with_needless_deduction, small, small_answer, small_riddle,
 }
 
 fn mark(edit attempt: Attempt, fact: Fact) {
@@ -38,10 +38,10 @@ test "nor does making them in another order point out a second wrong one for fre
 }
 
 test "an earlier version's needless deduction stays until the player asks again, which is free" {
-  var attempt = outdated_attempt()
+  var attempt = attempt_with_needless_deduction()
   expect attempt.standing_hint(small) is some(:deduction(_))
   attempt.take_hint(small_riddle())
-  expect attempt.standing_hint(small) is some(:all_done) and attempt.hints == 1
+  expect attempt.standing_hint(small) is some(:ready) and attempt.hints == 1
 }
 
 test "a hint stands until it's used, whether other marks are right or wrong" {

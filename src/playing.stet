@@ -28,7 +28,7 @@ pub data Sheet {
 }
 
 // `given` has the cells that the hint builds on, and `changes` would act on it. `is_ready` is for
-// the hint that says to submit.
+// the hint `:ready`. An open page reads these fields by name, so their names have to stay.
 pub data Advice {
   text: Text,
   is_warning: Bool = false,
@@ -73,7 +73,7 @@ export query progress(user: User, db: State, now: Now, zone: ServerZone, date: D
   // A player is only told to submit by a hint that they took, and for just the marks that it saw.
   claim if succeeds and result.advice is some(advice) {
     attempt_of(db, user, date).last_hint is some(taken)
-      and advice.is_ready == (taken.hint is :all_done)
+      and advice.is_ready == (taken.hint is :ready)
       and if advice.is_ready { taken.grid == result.grid }
   }
 
@@ -104,7 +104,7 @@ pub fn advice_from(puzzle: Puzzle, hint: Hint) -> Advice {
       given: step.given.map(fact => fact.cell()),
       changes: step.found.map(fact => Change { cell: fact.cell(), mark: fact.is_yes }),
     }
-    :all_done => Advice { text, is_ready: true }
+    :ready => Advice { text, is_ready: true }
   }
 }
 
@@ -162,7 +162,7 @@ export mutation take_hint(user: User, edit db: State, edit tx: Tx, zone: ServerZ
     (was, now) = (attempt_of(old db, user, date), attempt_of(db, user, date))
     riddle_on(db, date) is some(asked)
       and now.grid == was.grid
-      and if was.last_hint?.grid == was.grid and not has_needless_deduction(was, asked) {
+      and if was.last_hint?.grid == was.grid and not was.has_needless_deduction(asked) {
         now == was
       } else {
         now.last_hint?.hint == next_hint(asked, was.grid)
@@ -251,10 +251,6 @@ spec fn can_play(db: State, user: User, now: Moment, zone: ServerZone, date: Dat
     and slot.opens_at <= now
     and date <= zone.to_local(now).date
     and not attempt_of(db, user, date).is_solved
-}
-
-spec fn has_needless_deduction(attempt: Attempt, riddle: Riddle) -> Bool {
-  attempt.last_hint?.hint is some(:deduction(_)) and next_hint(riddle, attempt.grid) is :all_done
 }
 
 spec fn attempt_of(db: State, user: User, date: Date) -> Attempt {

@@ -123,15 +123,18 @@ pub fn all_hints_are_counted(before: State, after: State, user_id: Str) -> Bool 
 // A new hint is for the marks as they were saved, which the last hint wasn't. A hint that's been
 // paid for is never just dropped, or asking again would cost another.
 pub fn hints_are_counted(was: Attempt, now: Attempt) -> Bool {
-  if now.last_hint == was.last_hint or is_hint_updated(was, now) { return now.hints == was.hints }
+  if now.last_hint == was.last_hint or replaces_needless_deduction(was, now) {
+    return now.hints == was.hints
+  }
+
   now.hints == was.hints + 1 and now.last_hint?.grid == was.grid and was.last_hint?.grid != was.grid
 }
 
-// Whether a deduction for the saved marks gives way to the hint that they're ready to submit.
-fn is_hint_updated(was: Attempt, now: Attempt) -> Bool {
+// See `Attempt.has_needless_deduction`. Both hints have to be for the saved marks.
+fn replaces_needless_deduction(was: Attempt, now: Attempt) -> Bool {
   (some(earlier), some(later)) = (was.last_hint, now.last_hint) else return false
   earlier.hint is :deduction(_)
-    and later.hint is :all_done
+    and later.hint is :ready
     and earlier.grid == was.grid
     and later.grid == was.grid
 }

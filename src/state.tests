@@ -7,7 +7,7 @@ import ./testing/grids { cell_at, grid_of }
 import ./testing/matchings { near_miss, renumbered }
 import ./testing/puzzles { march }
 import ./testing/sample_themes { vet_theme }
-import ./testing/small_riddle { outdated_attempt, small_answer, small_riddle }
+import ./testing/small_riddle { attempt_with_needless_deduction, small_answer, small_riddle }
 
 const wrong_answer = Matching { owners: [[0, 1, 2], [0, 1, 2], [0, 1, 2]] }
 
@@ -33,7 +33,7 @@ fn set_place(edit state: State, id: Str, place: Int?) {
 
 // Di has made no mark since her hint.
 fn dis_attempt() -> Attempt {
-  Attempt { hints: 2, last_hint: TakenHint { hint: :all_done, grid: Grid {} } }
+  Attempt { hints: 2, last_hint: TakenHint { hint: :ready, grid: Grid {} } }
 }
 
 // Ann has made one, and has given a wrong answer.
@@ -232,8 +232,8 @@ test "the same marks don't get a second hint" {
 }
 
 test "a deduction gives way for free only to the hint that the same marks are ready" {
-  was = outdated_attempt()
-  ready = Attempt { ..was, last_hint: TakenHint { hint: :all_done, grid: was.grid } }
+  was = attempt_with_needless_deduction()
+  ready = Attempt { ..was, last_hint: TakenHint { hint: :ready, grid: was.grid } }
   expect rules.hints_are_counted(was, ready)
   expect not rules.hints_are_counted(was, Attempt { ..ready, hints: each(0, 2) })
   expect not rules.hints_are_counted(ready, was)

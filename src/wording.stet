@@ -59,7 +59,7 @@ pub fn hint_text(theme: Theme, clues: [Clue], hint: Hint) -> Text {
       "Your {if mark { "yes" } else { "no" }} for {pair} is wrong. Check what you built on it, too."
     }
     :deduction(step) => step_text(theme, clues, step)
-    :all_done => "Your answer is right. Submit it."
+    :ready => "Your answer is right. Submit it."
   }
 }
 

@@ -1,12 +1,17 @@
 // Hints, which start from the player's own marks.
+import server/store
 import /share/grid { Cell, Grid, Shape }
 import /share/matching { agrees }
 import ./riddle { Riddle }
 import ./solver { can_take, is_blank, is_marked, is_settled, solve }
 import ./steps { Fact, Step, all_hold_for, all_steps }
 
-// `all_done` says that the owners' rows hold the whole right answer. Other cells may be blank.
-pub type Hint = wrong_mark(cell: Cell, mark: Bool) | deduction(step: Step) | all_done
+// `ready` says to submit, since the owners' rows hold the whole right answer. Other cells may be
+// blank.
+pub type Hint = wrong_mark(cell: Cell, mark: Bool) | deduction(step: Step) | ready
+
+// Players' hints are already saved under this name, so it has to stay.
+pub Hint is store.Row { ready as "all_done" }
 
 pub fn next_hint(riddle: Riddle, grid: Grid) -> Hint {
   // A wrong mark always comes first.
@@ -17,14 +22,14 @@ pub fn next_hint(riddle: Riddle, grid: Grid) -> Hint {
       grid.mark(cell) == mark and mark != riddle.answer.pairs(cell.first, cell.second)
     :deduction(step) => is_useful(step, riddle, grid.crossed_out(riddle.shape))
     // Nobody is ever stuck, whichever right marks they've made.
-    :all_done => grid.has_whole_answer(riddle.shape)
+    :ready => grid.has_whole_answer(riddle.shape)
   }
 
   // Nobody pays for a deduction once their answer is whole.
   claim if grid.has_whole_answer(riddle.shape) { result is not :deduction(_) }
 
   // No hint calls a wrong or unfinished answer right.
-  claim if result is :all_done { shows_answer(grid, riddle) }
+  claim if result is :ready { shows_answer(grid, riddle) }
 
   // No hint leads a player to a wrong mark.
   claim if result is :deduction(step) {
@@ -41,10 +46,10 @@ pub fn next_hint(riddle: Riddle, grid: Grid) -> Hint {
   }
 
   proof is_whole_when_right(riddle, grid)
-  if grid.has_whole_answer(riddle.shape) { return :all_done }
+  if grid.has_whole_answer(riddle.shape) { return :ready }
   match next_step(riddle, grid.crossed_out(riddle.shape)) {
     some(step) => :deduction(step)
-    none => :all_done  // The claims show that this takes a whole answer too.
+    none => :ready  // The claims show that this takes a whole answer too.
   }
 }
 

@@ -36,7 +36,7 @@ test "a hint builds on right marks that the player only guessed" {
 
 test "the whole right answer is ready, with the lower block blank or marked" {
   lower: List<Fact> = [no(cat, ten), yes(dog, ten), yes(fish, nine), yes(cat, eleven)]
-  expect hint_for(whole_answer() + lower[..each(0..=4)]) == :all_done
+  expect hint_for(whole_answer() + lower[..each(0..=4)]) == :ready
 }
 
 test "an answer that lacks any one yes isn't ready, though the lower block has all of its own" {
@@ -55,7 +55,7 @@ test "of all the whole answers, only the right one is ready" {
   for matching in all_matchings(small) {
     rows = small.cells().filter(it => it.first.list == 0 and matching.pairs(it.first, it.second))
     hint = next_hint(riddle, grid_of(rows.map(cell => (cell, true))))
-    expect if matching == riddle.answer { hint is :all_done } else { hint is :wrong_mark(_, _) }
+    expect if matching == riddle.answer { hint is :ready } else { hint is :wrong_mark(_, _) }
   }
 }
 
@@ -72,5 +72,5 @@ test "hints alone reach the answer, and stop at its last yes" (
   expect found.all(fact => fact.is_true_of(riddle.answer))
   expect found.count(is_owners_yes) == shape.items * (shape.lists - 1)
   expect taken[taken.size - 1].found.any(is_owners_yes)
-  expect next_hint(riddle, grid_of(found.map(fact => (fact.cell(), fact.is_yes)))) == :all_done
+  expect next_hint(riddle, grid_of(found.map(fact => (fact.cell(), fact.is_yes)))) == :ready
 }

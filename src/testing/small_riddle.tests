@@ -40,8 +40,8 @@ pub fn whole_answer() -> List<Fact> {
   [yes(ann, dog), yes(ann, ten), yes(bo, fish), yes(bo, nine), yes(cy, cat), yes(cy, eleven)]
 }
 
-// As an earlier version saved it, with a deduction for an answer that's whole and right.
-pub fn outdated_attempt() -> Attempt {
+// As an earlier version saved it. See `Attempt.has_needless_deduction`.
+pub fn attempt_with_needless_deduction() -> Attempt {
   grid = grid_of(whole_answer().map(fact => (fact.cell(), true)))
   step = Step { reason: :linked, given: [yes(ann, dog), yes(ann, ten)], found: [yes(dog, ten)] }
   Attempt { grid, hints: 1, last_hint: TakenHint { hint: :deduction(step), grid } }

@@ -10,8 +10,9 @@ const wide_window = "(min-width: 1200px)"
 
 // `grid` also has the marks that are still being saved.
 pub view HintPanel(sheet: Sheet, progress: Progress, grid: Grid, on.apply: List<Change>) {
-  live is_outdated = progress.advice?.is_ready == true and grid != progress.grid
-  live advice = if @is_outdated { none } else { progress.advice }
+  // The server only called the saved marks ready.
+  live is_ready_for_other_marks = progress.advice?.is_ready == true and grid != progress.grid
+  live advice = if @is_ready_for_other_marks { none } else { progress.advice }
   live unmade = (@advice?.changes else []).filter(it => progress.grid.mark(it.cell) != it.mark)
 
   fn take_hint() {
