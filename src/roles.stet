@@ -4,7 +4,7 @@ import calls
 
 pub type Role = player | editor | admin
 
-// The gap is for roles that you add later, since a saved rank can't change its meaning.
+// Accounts are saved with these numbers, so they can't change.
 pub table Role.rank(self) -> Int {
   :player => 0
   :editor => 1

@@ -7,7 +7,7 @@ import widgets/dialog
 import widgets/menus
 import widgets/toasts
 import widgets/tooltips
-import ../../src/account
+import /src/account
 import ./sign_in { SignInAgain }
 
 // Goes around every screen.

@@ -1,9 +1,9 @@
 // The staff's list of accounts. For anyone else the query is refused, and they get the error page.
 import editing { Draft }
 import widgets/dialog
-import ../../src/account { UserName }
-import ../../src/people { Person }
-import ../../src/roles { Role }
+import /src/account { UserName }
+import /src/people { Person }
+import /src/roles { Role }
 import ./layout { Field, Shell }
 
 view PeopleScreen() at "/people" in Shell {

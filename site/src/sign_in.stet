@@ -1,6 +1,6 @@
 // Signing in and joining. Either one loads the page afresh, at the same address.
 import calls
-import ../../src/account
+import /src/account
 import ./layout { Field }
 
 pub view SignInForm() {
