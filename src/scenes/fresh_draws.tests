@@ -102,12 +102,12 @@ fn act_in(ed: TestClient, tab: BrowserTab, act: Act, edit days: List<Int>) {
       tab.click("Maple Street")
       if tab.is_visible("Replace") { tab.click("Replace") }
     }
-    :type_lists => if is_blank { type_theme(tab, tiny_theme) }
+    :type_lists => if is_blank { type_theme(tab, tiny_theme, pastes_items: true) }
     :take_over => if tab.is_visible(last_offer) { tab.click(last_offer) }
     :reload => tab.reload()
     :cancel => tab.click("Cancel")
     :save => {
-      if is_blank { type_theme(tab, tiny_theme) }
+      if is_blank { type_theme(tab, tiny_theme, pastes_items: true) }
       days.push(days.size + 2)
       _ = schedule(ed, tab, days.size + 1)
     }

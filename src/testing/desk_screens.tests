@@ -3,21 +3,24 @@ import test_tabs { BrowserTab, css }
 import server/scenarios { wait }
 import /share/theme { Theme }
 
-// Types a theme of two lists into a blank form, leaving alone each field that's right already.
-pub fn type_theme(tab: BrowserTab, theme: Theme) {
-  [owners, things] = theme.lists else panic("this only types two lists")
+// Types a theme of two lists into a blank form, leaving alone each field that's right already. Each
+// key takes time, so a test that runs often can paste the items.
+pub fn type_theme(tab: BrowserTab, theme: Theme, pastes_items: Bool = false) {
   tab.click("Remove list 3")
   for (field, text) in [
     ("Title", theme.title),
     ("Story (optional)", theme.story),
-    ("Name of list 1", owners.name),
-    ("Items of list 1", owners.items.join(", ") + ", "),
-    ("Name of list 2", things.name),
-    ("Items of list 2", things.items.join(", ") + ", "),
-    ("Wording for list 2", things.phrase),
-    ("Comparison for list 2", things.comparison),
+    ("Name of list 1", theme.lists[0].name),
+    ("Name of list 2", theme.lists[1].name),
+    ("Wording for list 2", theme.lists[1].phrase),
+    ("Comparison for list 2", theme.lists[1].comparison),
   ] {
     if tab.value(field) != text { tab.type(field, text) }
+  }
+
+  for index, list in theme.lists {
+    (field, text) = ("Items of list {index + 1}", list.items.join(", ") + ", ")
+    if pastes_items { tab.paste(field, text) } else { tab.type(field, text) }
   }
 }
 
